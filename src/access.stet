@@ -1,0 +1,73 @@
+// Who is calling, and what they may write. Everyone who's signed in works for the one company, and
+// may read every design and unit. A statement takes each table from one of these functions.
+
+import json { Json }
+import keys
+import sql { Row }
+import server/auth
+import server/http { SignedIn, Staff }
+import server/row_ids
+import server/tables
+import server/verbs
+
+// ## Callers
+
+// In order of rank, since the library knows a role by its number. Each may do all that those before
+// it may.
+pub type Role = technician | designer | admin
+pub Role is Json
+pub Role is Row
+
+pub check Designer {}
+
+pub Designer is verbs.Caller<Text> {
+  checks = ["designer"]
+  role = Int(Role.designer)
+  fn admit(take _by: SignedIn<Text>, _given: (), edit _tx: verbs.NoDatabase) -> Designer {
+    Designer {}
+  }
+}
+
+// The first migration adds this account.
+const admin_id: Str = "1"
+
+data TokenOwner is Row { id: Int, role: Role }
+
+// The admin's token is a setting. Every other is stored, as its hash.
+pub fn sign_in(request: http.SignInRequest, admin_token: keys.Key) -> auth.SignIn<Text> {
+  proof = auth.verify_key("ADMIN_TOKEN", request.bearer(), admin_token) catch e {
+    return auth.key_unavailable(e)
+  }
+
+  if proof is not none {
+    return auth.by_proof_lookup(proof, _ => :found(copy admin_id, Int(Role.admin)))
+  }
+
+  auth.by_hash(request.bearer(), hash => {
+    owner = Accounts.whole().find_by_token<TokenOwner>("token_hash", hash) else return :unknown
+    :found("{owner.id}", Int(owner.role))
+  })
+}
+
+// ## Tables
+
+pub type Accounts {}
+
+Accounts is tables.OfMember {
+  name = "account"
+  member_column = "id"
+}
+
+pub fn accounts_for_admin(admin: Staff<Text>) -> sql.Writable<Accounts, sql.Everyone> {
+  Accounts.whole().for_staff(admin)
+}
+
+pub type Designs {}
+Designs is tables.Shared { name = "design" }
+
+pub Designs is row_ids.Table {
+  Key = Int
+  fn column() -> row_ids.Column { Designs.whole().ids_in("id") }
+}
+
+pub fn designs_to_edit(_: Designer) -> sql.Writable<Designs, sql.Everyone> { Designs.rows() }
