@@ -1,0 +1,154 @@
+// Which pins are joined to which. Pins are numbered from 0 here, and have no names.
+part proofs/continuity
+
+// What conducts between two pins: a board's track, the wire that a log entry added, or a cable.
+pub type Via = track(Text) | wire(Int) | cable(Text)
+
+// A link conducts both ways.
+pub data Link { from: Size, to: Size, via: Via }
+
+// ## What "joined" means
+
+pub spec fn is_linked(links: [Link], a: Int, b: Int) -> Bool {
+  any link in links {
+    (link.from == a and link.to == b) or (link.from == b and link.to == a)
+  }
+}
+
+// Whether `pins` lead from `a` to `b`, with a link between each and the next.
+pub spec fn is_path(links: [Link], pins: [Int], a: Int, b: Int) -> Bool {
+  pins.size > 0
+    and pins[0] == a
+    and pins[pins.size - 1] == b
+    and every i in 1..pins.size { is_linked(links, pins[i - 1], pins[i]) }
+}
+
+// Two pins are joined without the last link, or else by way of it. The two lemmas below show that
+// this is so exactly when there's a path between them.
+pub spec fn joined(links: [Link], a: Int, b: Int) -> Bool {
+  last = links.last() else return a == b
+  rest = links[..links.size - 1]
+  joined(rest, a, b)
+    or (joined(rest, a, last.from) and joined(rest, last.to, b))
+    or (joined(rest, a, last.to) and joined(rest, last.from, b))
+}
+
+pub proof fn any_path_joins(links: [Link], pins: [Int], a: Int, b: Int) {
+  require is_path(links, pins, a, b)
+  claim joined(links, a, b)
+
+  if pins.size > 1 {
+    previous = pins[pins.size - 2]
+    any_path_joins(links, pins[..pins.size - 1], a, previous)
+    link_joins(links, previous, b)
+    joined_is_transitive(links, a, previous, b)
+  } else {
+    joined_is_reflexive(links, a)
+  }
+}
+
+pub proof fn only_a_path_joins(links: [Link], a: Int, b: Int) {
+  require joined(links, a, b)
+  claim is_path(links, some_path(links, a, b), a, b)
+
+  some_path_is_path(links, a, b)
+}
+
+// ## Tracing
+
+pub spec fn stays_within(links: [Link], pin_count: Int) -> Bool {
+  every link in links { link.from < pin_count and link.to < pin_count }
+}
+
+// Whether pins have the same label exactly when they're joined.
+pub spec fn labels_groups(labels: [Size], links: [Link]) -> Bool {
+  every a in 0..labels.size {
+    every b in 0..labels.size { (labels[a] == labels[b]) == joined(links, a, b) }
+  }
+}
+
+// `labels` has a number for each pin, which stands for its connected group.
+pub type Circuit { pub readonly links: List<Link>, pub readonly labels: List<Size> }
+  claim stays_within(@links, @labels.size)
+  claim labels_groups(@labels, @links)
+
+// This doesn't use graph.UnionFind, which is only tested. It always relabels the smaller of two
+// groups, so no pin is relabeled more than log2(pin_count) times.
+pub fn trace_links(pin_count: Size, take links: List<Link>) -> Circuit {
+  require links.all(link => link.from < pin_count and link.to < pin_count)
+  claim result.labels.size == pin_count and result.links == old links
+
+  var labels: List<Size> = List.filled_by(pin_count, pin => pin)
+  var members: List<List<Size>> = List.filled_by(pin_count, pin => [pin])
+  for at, link in links {
+    invariant labels.size == pin_count and lists_members(members, labels)
+    invariant labels_groups(labels, links[..at])
+
+    spec before = labels
+    (a, b) = (labels[link.from], labels[link.to])
+    if a != b {
+      (kept, absorbed) = if members[a].size >= members[b].size { (a, b) } else { (b, a) }
+      merge(edit labels, edit members, kept, absorbed)
+    }
+
+    proof merging_follows_link(before, labels, links[..at + 1])
+  }
+
+  Circuit { links, labels }
+}
+
+fn merge(edit labels: List<Size>, edit members: List<List<Size>>, kept: Size, absorbed: Size) {
+  proved require lists_members(members, labels)
+  proved require kept != absorbed and kept < labels.size and absorbed < labels.size
+  claim labels.size == (old labels).size and lists_members(members, labels)
+  claim every pin, label in old labels {
+    labels[pin] == if label == absorbed { kept } else { label }
+  }
+
+  spec before = labels
+  moved = replace(edit members[absorbed], [])
+  for at, pin in moved {
+    invariant labels.size == before.size
+    invariant every other, label in before {
+      labels[other] == if moved[..at].has(other) { kept } else { label }
+    }
+
+    labels[pin] = kept
+  }
+
+  members[kept].append(moved)
+}
+
+pub fn Circuit.joins(self, a: Size, b: Size) -> Bool {
+  claim result == joined(@links, a, b)
+
+  @labels[a] == @labels[b]
+}
+
+// The connected groups, in order of their first pins. A pin that's joined to no other is a group.
+pub fn Circuit.groups(self) -> List<List<Size>> {
+  // Every pin is in exactly one group.
+  claim every pin in 0..@labels.size {
+    any group in result { group.has(pin) }
+  }
+
+  claim every i, one in result {
+    every j, other in result {
+      every a in one {
+        every b in other { (i == j) == joined(@links, a, b) }
+      }
+    }
+  }
+
+  var groups = Map<Size, List<Size>>()
+  for pin, label in @labels {
+    invariant every done in 0..pin { groups.get(@labels[done]) is some(group) and group.has(done) }
+    invariant every key, group in groups {
+      every member in group { member < pin and @labels[member] == key }
+    }
+
+    groups.get_or_insert(label, []).push(pin)
+  }
+
+  groups.values()
+}

@@ -1,0 +1,115 @@
+part of continuity
+
+// ## Paths
+
+proof fn joined_is_reflexive(links: [Link], a: Int) { claim joined(links, a, a) }
+
+proof fn joined_is_transitive(links: [Link], a: Int, b: Int, c: Int) {
+  require joined(links, a, b), joined(links, b, c)
+  claim joined(links, a, c)
+
+  if links.last() is some(last) {
+    rest = links[..links.size - 1]
+    (x, y) = (last.from, last.to)
+    if joined(rest, a, b) and joined(rest, b, c) { joined_is_transitive(rest, a, b, c) }
+    if joined(rest, a, b) and joined(rest, b, x) { joined_is_transitive(rest, a, b, x) }
+    if joined(rest, a, b) and joined(rest, b, y) { joined_is_transitive(rest, a, b, y) }
+    if joined(rest, x, b) and joined(rest, b, c) { joined_is_transitive(rest, x, b, c) }
+    if joined(rest, y, b) and joined(rest, b, c) { joined_is_transitive(rest, y, b, c) }
+    if joined(rest, a, x) and joined(rest, x, c) { joined_is_transitive(rest, a, x, c) }
+    if joined(rest, a, y) and joined(rest, y, c) { joined_is_transitive(rest, a, y, c) }
+  }
+}
+
+proof fn link_joins(links: [Link], a: Int, b: Int) {
+  require is_linked(links, a, b)
+  claim joined(links, a, b)
+
+  rest = links[..links.size - 1]
+  joined_is_reflexive(rest, a)
+  joined_is_reflexive(rest, b)
+  if is_linked(rest, a, b) { link_joins(rest, a, b) }
+}
+
+// A path from `a` to `b`, if they're joined.
+pub spec fn some_path(links: [Link], a: Int, b: Int) -> [Int] {
+  last = links.last() else return [a]
+  rest = links[..links.size - 1]
+  if joined(rest, a, b) { return some_path(rest, a, b) }
+  if joined(rest, a, last.from) and joined(rest, last.to, b) {
+    return some_path(rest, a, last.from) + some_path(rest, last.to, b)
+  }
+
+  some_path(rest, a, last.to) + some_path(rest, last.from, b)
+}
+
+proof fn some_path_is_path(links: [Link], a: Int, b: Int) {
+  require joined(links, a, b)
+  claim is_path(links, some_path(links, a, b), a, b)
+
+  if links.last() is some(last) {
+    rest = links[..links.size - 1]
+    if joined(rest, a, b) {
+      some_path_is_path(rest, a, b)
+      path_outlasts_new_link(links, some_path(rest, a, b), a, b)
+    } else {
+      is_forward = joined(rest, a, last.from) and joined(rest, last.to, b)
+      (near, far) = if is_forward { (last.from, last.to) } else { (last.to, last.from) }
+      some_path_is_path(rest, a, near)
+      some_path_is_path(rest, far, b)
+      path_outlasts_new_link(links, some_path(rest, a, near), a, near)
+      path_outlasts_new_link(links, some_path(rest, far, b), far, b)
+      linked_paths_join(links, some_path(rest, a, near), some_path(rest, far, b), a, near, far, b)
+    }
+  }
+}
+
+proof fn path_outlasts_new_link(links: [Link], pins: [Int], a: Int, b: Int) {
+  require links.size > 0, is_path(links[..links.size - 1], pins, a, b)
+  claim is_path(links, pins, a, b)
+}
+
+proof fn linked_paths_join(
+  links: [Link],
+  first: [Int],
+  second: [Int],
+  a: Int,
+  near: Int,
+  far: Int,
+  b: Int,
+) {
+  require is_path(links, first, a, near),
+    is_linked(links, near, far),
+    is_path(links, second, far, b)
+  claim is_path(links, first + second, a, b)
+}
+
+// ## Tracing
+
+// Whether `members` has, for each label, the pins that have that label.
+spec fn lists_members(members: [List<Size>], labels: [Size]) -> Bool {
+  members.size == labels.size
+    and (every pin, label in labels { label < members.size and members[label].has(pin) })
+    and every label, pins in members {
+      every pin in pins { pin < labels.size and labels[pin] == label }
+    }
+}
+
+// Merging the groups at the last link's ends, and no others, accounts for that link.
+proof fn merging_follows_link(before: [Size], after: [Size], links: [Link]) {
+  require links.size > 0, stays_within(links, before.size), after.size == before.size
+  require labels_groups(before, links[..links.size - 1])
+  require is_merge(
+    before,
+    after,
+    before[links[links.size - 1].from],
+    before[links[links.size - 1].to],
+  ) or is_merge(before, after, before[links[links.size - 1].to], before[links[links.size - 1].from])
+  claim labels_groups(after, links)
+}
+
+spec fn is_merge(before: [Size], after: [Size], kept: Int, absorbed: Int) -> Bool {
+  after.size == before.size and every pin, label in before {
+    after[pin] == if label == absorbed { kept } else { label }
+  }
+}
