@@ -29,7 +29,8 @@ pub Migrations is db.Schema {
       """
         create table design (
           id bigserial primary key,
-          name text not null unique)
+          name text not null unique,
+          hardware jsonb not null)
         """,
     ),
   ]

@@ -4,6 +4,7 @@ import keys { FakeKeys }
 import server/db { Schema }
 import server/scenarios { TestClient, anonymous, as_user }
 import server/test_db
+import ./samples
 
 with scenarios
 
@@ -44,10 +45,20 @@ test "only the admin hands out tokens, and a new token ends the last one" {
 test "a designer enters a design, and a technician can't" {
   with_server(() => {
     (dana, tom) = (add_account("dana", :designer), add_account("tom", :technician))
-    body = `{"name":"Logger"}`
+    body = samples.design_json
     expect anonymous().post("/designs", body).status() == 401
     expect tom.post("/designs", body).status() == 403
     expect dana.post("/designs", body).status() == 201
     expect dana.post("/designs", body).text_at("code") == "name_taken"
+  })
+}
+
+test "a design with a mistake is refused, with the name that's at fault" {
+  with_server(() => {
+    refused = admin().post("/designs", samples.design_json.replace("sensor:J1", "sensor:J2"))
+    expect refused.status() == 400
+    expect refused.body
+      == `{"error":"the design has no such connector","code":"unknown_connector","name":"sensor:J2"}`
+    expect admin().post("/designs", samples.design_json).status() == 201
   })
 }

@@ -1,0 +1,149 @@
+// A design's boards and cables, as every unit of it is first built.
+import json { Json }
+import unicode
+import ./continuity { Link }
+import ./mistakes { Mistake }
+
+pub const max_pins = 10_000
+pub const max_tracks = 20_000
+pub const max_conductors = 500
+
+// ## What a designer enters
+
+fn is_name(text: Str) -> Bool {
+  1 <= text.char_count() <= 64
+    and unicode.trim(text) == text
+    and not text.chars.any(char => char.is_unsafe_to_print())
+}
+
+pub type Name = Text
+  where is_name(it), "must have 1 to 64 printable characters, with no space at either end"
+
+pub type BoardName = Text
+  where is_name(it) and not it.has(':'), "must be a name with no colon in it"
+
+// Outside its board, a pin, a track or a connector goes by both names, as in "main:U1.3".
+pub type FullName = Text where it.char_count() <= 129
+
+fn full_name(board: Str, name: Str) -> Text { "{board}:{name}" }
+
+pub data Track { name: Name, from: Name, to: Name }
+
+// `pins` is in order of position, from 1.
+pub data Connector { name: Name, pins: List<Name> }
+
+pub data Board {
+  name: BoardName,
+  pins: List<Name>,
+  connectors: List<Connector> = [],
+  tracks: List<Track> = [],
+}
+
+pub type Position = Int where 1 <= it <= max_pins
+pub type Conductors = List<(Position, Position)> where it.size <= max_conductors
+
+// `from` and `to` are connectors, and each conductor has its position in the one and in the other.
+pub data Cable { name: Name, from: FullName, to: FullName, conductors: Conductors }
+
+pub data Hardware { boards: List<Board>, cables: List<Cable> = [] }
+pub Hardware is Json { is_saved = true }
+
+// ## The same, checked and with its pins numbered
+
+// A cable that fits its two connectors.
+pub type FittedCable {
+  pub readonly from: Text,
+  pub readonly to: Text,
+  pub readonly links: List<Link>,
+}
+
+pub fn FittedCable.is_in(self, connector: Str) -> Bool { @from == connector or @to == connector }
+
+// Everything here goes by its full name. Pins are numbered in the order that they were entered.
+pub type Layout {
+  pub readonly pin_names: List<Text> = [],
+  pub readonly pin_numbers: Map<Text, Size> = Map(),
+  pub readonly tracks: Map<Text, Link> = Map(),
+  pub readonly connectors: Map<Text, List<Size>> = Map(),
+  pub readonly cables: List<FittedCable> = [],
+}
+
+pub fn Layout.of(hardware: Hardware) -> Layout {
+  var layout = Layout {}, boards = Set<Text>(), plugged = Set<Text>()
+  for board in hardware.boards {
+    if not boards.add(board.name) { fail Mistake { kind: :duplicate_name, name: board.name } }
+    layout.add_pins(board)
+    layout.add_tracks(board)
+    layout.add_connectors(board)
+  }
+
+  for cable in hardware.cables {
+    layout.cables.push(layout.fit(cable))
+    for name in [cable.from, cable.to] {
+      if not plugged.add(name) { fail Mistake { kind: :connector_used_twice, name } }
+    }
+  }
+
+  layout
+}
+
+fn Layout.add_pins(edit self, board: Board) {
+  if @pin_names.size + board.pins.size > max_pins {
+    fail Mistake { kind: :too_many_pins, name: board.name }
+  }
+
+  for pin in board.pins {
+    name = full_name(board.name, pin)
+    if @pin_numbers.has(name) { fail Mistake { kind: :duplicate_name, name } }
+    @pin_numbers[name] = @pin_names.size
+    @pin_names.push(name)
+  }
+}
+
+fn Layout.add_tracks(edit self, board: Board) {
+  if @tracks.size + board.tracks.size > max_tracks {
+    fail Mistake { kind: :too_many_tracks, name: board.name }
+  }
+
+  for track in board.tracks {
+    name = full_name(board.name, track.name)
+    if @tracks.has(name) { fail Mistake { kind: :duplicate_name, name } }
+    (from, to) = (@pin(full_name(board.name, track.from)), @pin(full_name(board.name, track.to)))
+    if from == to { fail Mistake { kind: :same_ends, name } }
+    @tracks[name] = Link { from, to, via: :track(name) }
+  }
+}
+
+fn Layout.add_connectors(edit self, board: Board) {
+  var used = Set<Text>()
+  for connector in board.connectors {
+    name = full_name(board.name, connector.name)
+    if @connectors.has(name) { fail Mistake { kind: :duplicate_name, name } }
+    pins = connector.pins.map(pin => full_name(board.name, pin))
+    for pin in pins {
+      if not used.add(pin) { fail Mistake { kind: :pin_used_twice, name: pin } }
+    }
+
+    @connectors[name] = pins.map(pin => @pin(pin))
+  }
+}
+
+pub fn Layout.pin(self, name: Str) -> Size {
+  @pin_numbers.get(name) else fail Mistake { kind: :unknown_pin, name }
+}
+
+pub fn Layout.connector(self, name: Str) -> [Size] {
+  @connectors.get(name) else fail Mistake { kind: :unknown_connector, name }
+}
+
+pub fn Layout.fit(self, cable: Cable) -> FittedCable {
+  (from_pins, to_pins) = (@connector(cable.from), @connector(cable.to))
+  if cable.from == cable.to { fail Mistake { kind: :same_ends, name: cable.name } }
+  links = cable.conductors.map(((from, to)) => Link {
+    from: from_pins.get(from - 1) else fail Mistake { kind: :unknown_position, name: cable.from },
+    to: to_pins.get(to - 1) else fail Mistake { kind: :unknown_position, name: cable.to },
+    via: :cable(cable.name),
+  })
+
+  FittedCable { from: cable.from, to: cable.to, links }
+}

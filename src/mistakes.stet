@@ -1,0 +1,33 @@
+// What can be wrong with a design or a change, and how the caller is told.
+import error
+import json
+import server/http
+
+pub table Kind         | status: u16 | message: Literal {
+  duplicate_name       | 400         | "this name is given twice"
+  unknown_pin          | 400         | "the design has no such pin"
+  unknown_connector    | 400         | "the design has no such connector"
+  unknown_position     | 400         | "a conductor ends past this connector's last position"
+  same_ends            | 400         | "both ends are at the same place"
+  pin_used_twice       | 400         | "this pin is listed twice"
+  connector_used_twice | 400         | "two cables are plugged into this connector"
+  too_many_pins        | 400         | "this board gives the design too many pins"
+  too_many_tracks      | 400         | "this board gives the design too many tracks"
+}
+
+// `name` says which pin, track or other thing is at fault.
+pub data Mistake { kind: Kind, name: Text }
+
+pub fn Mistake.error(self) -> error.Error {
+  refusal = error.new(@kind.status, "{@kind.message}", code: "{@kind}")
+  error.with_sentence(refusal, @kind.message, [("name", @name)])
+}
+
+// Makes the response to any failure. It's the library's, with the name added for a Mistake.
+pub fn respond(request: http.Request, failure: error.Error) -> http.Response {
+  (message, values) = failure.sentence() else return http.json_errors(request, failure)
+  (_, name) =
+    values.first_where(((key, _)) => key == "name") else return http.json_errors(request, failure)
+  body = json.object().text("error", message).text("code", failure.client_code()).text("name", name)
+  http.json(failure.status, body.finish())
+}
