@@ -22,5 +22,17 @@
     "cables": [
       {"name": "ribbon", "from": "main:J1", "to": "sensor:J1", "conductors": [[1, 1], [2, 2], [3, 3]]}
     ]
+  },
+  "intent": {
+    "nets": [
+      {"name": "3V3", "pins": ["main:3V3", "main:J1.1", "sensor:VDD"]},
+      {"name": "SDA", "pins": ["main:SDA", "main:J1.2", "sensor:SDA"]},
+      {"name": "GND", "pins": ["main:GND", "main:J1.3", "sensor:GND"]}
+    ],
+    "supplies": [
+      {"name": "5V", "pins": ["main:5V"]},
+      {"name": "3V3", "pins": ["main:3V3"]},
+      {"name": "GND", "pins": ["main:GND"]}
+    ]
   }
 }

@@ -70,4 +70,5 @@ pub Designs is row_ids.Table {
   fn column() -> row_ids.Column { Designs.whole().ids_in("id") }
 }
 
+pub fn designs() -> sql.Rows<Designs> { Designs.rows().read_only() }
 pub fn designs_to_edit(_: Designer) -> sql.Writable<Designs, sql.Everyone> { Designs.rows() }

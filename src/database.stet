@@ -30,7 +30,9 @@ pub Migrations is db.Schema {
         create table design (
           id bigserial primary key,
           name text not null unique,
-          hardware jsonb not null)
+          hardware jsonb not null,
+          intent jsonb not null,
+          revision bigint not null default 1)
         """,
     ),
   ]

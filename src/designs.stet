@@ -1,30 +1,68 @@
-// The routes by which designers enter designs.
+// The routes by which designers enter designs, and anyone reads them.
 import error
 import json { Json }
 import sql { Row }
-import server/db { Tx }
-import server/http { Created }
+import server/db { Page, Tx }
+import server/http { Created, SignedIn }
+import server/owned
 import server/row_ids { Id }
 import server/verbs { Verbs }
 import ./access { Designer, Designs }
 import ./hardware { Hardware, Layout, Name }
+import ./intent { Intent, Plan }
 import ./mistakes { Mistake }
 
 pub fn add_routes(edit router: http.Router<Text>) {
+  router.read("GET /designs", list_designs)
+  router.query("GET /designs/:id", show_design)
   router.with(http.Options { max_body: 8 << 20 }, large => {
     large.change("POST /designs", add_design)
+    large.change("PUT /designs/:id/intent", replace_intent)
   })
 }
 
-data NewDesign is Json { name: Name, hardware: Hardware }
-data Summary is Json, Row { id: Id<Designs>, name: Text }
+// `revision` starts at 1, and goes up whenever the intent changes. The hardware never does.
+data Summary is Json, Row { id: Id<Designs>, name: Text, revision: Int }
+
+data Design is Json, Row {
+  id: Id<Designs>,
+  name: Text,
+  revision: Int,
+  hardware: json.AsText<Hardware>,
+  intent: json.AsText<Intent>,
+}
+
+fn list_designs(_: SignedIn<Text>, paging: owned.Wanted<100>) -> Page<Summary> {
+  db.page<Summary>(access.designs(), "id", paging.page())
+}
+
+fn show_design(_: SignedIn<Text>, edit tx: Tx, id: Int) -> Design { find(edit tx, id) }
+
+fn find(edit tx: Tx, id: Int) -> Design { error.found(tx.find<Design>(access.designs(), id)) }
+
+fn refuse_mistakes(hardware: Hardware, intent: Intent) {
+  _ = Plan.of(intent, Layout.of(hardware)) catch Mistake(mistake) { fail mistake.error() }
+}
+
+data NewDesign is Json { name: Name, hardware: Hardware, intent: Intent }
 
 fn add_design(designer: Designer, edit tx: Tx, new: NewDesign) -> Created<Summary> {
-  _ = Layout.of(new.hardware) catch Mistake(mistake) { fail mistake.error() }
+  refuse_mistakes(new.hardware, new.intent)
   added = tx.execute_one<Summary>("""
-    insert into {access.designs_to_edit(designer)} (name, hardware)
-    values ({new.name}, {json.AsText(new.hardware)})
-    on conflict (name) do nothing returning id, name
+    insert into {access.designs_to_edit(designer)} (name, hardware, intent)
+    values ({new.name}, {json.AsText(new.hardware)}, {json.AsText(new.intent)})
+    on conflict (name) do nothing returning id, name, revision
     """)
   Created(added else fail error.conflict("another design has this name", code: "name_taken"))
+}
+
+fn replace_intent(designer: Designer, edit tx: Tx, id: Int, intent: Intent) -> Summary {
+  design = find(edit tx, id)
+  refuse_mistakes(design.hardware.value, intent)
+  revision = if intent == design.intent.value { design.revision } else { design.revision + 1 }
+  tx.must_change("""
+    update {access.designs_to_edit(designer)}
+    set intent = {json.AsText(intent)}, revision = {revision} where id = {id}
+    """)
+  Summary { id: design.id, name: design.name, revision }
 }

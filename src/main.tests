@@ -36,7 +36,7 @@ test "only the admin hands out tokens, and a new token ends the last one" {
     expect dana.post("/accounts", `{"name":"eve","role":"admin"}`).status() == 403
     expect dana.post("/accounts/2/token", "").status() == 403
     expect admin().post("/accounts/2/token", "").status() == 201
-    expect dana.post("/designs", "").status() == 401
+    expect dana.get("/designs").status() == 401
   })
 }
 
@@ -60,5 +60,31 @@ test "a design with a mistake is refused, with the name that's at fault" {
     expect refused.body
       == `{"error":"the design has no such connector","code":"unknown_connector","name":"sensor:J2"}`
     expect admin().post("/designs", samples.design_json).status() == 201
+  })
+}
+
+test "a design reads back as it was entered" {
+  with_server(() => {
+    id = admin().post("/designs", samples.design_json).int_at("id")
+    tom = add_account("tom", :technician)
+    expect tom.get("/designs").json_at("items") == `[{"id":1,"name":"Logger","revision":1}]`
+    shown = tom.get("/designs/{id}")
+    expect samples.hardware_in(shown.body) == samples.hardware_in(samples.design_json)
+    expect shown.text_at("intent.nets.1.pins.2") == "sensor:SDA"
+    expect tom.get("/designs/99").status() == 404
+  })
+}
+
+test "a designer revises a design's nets and supplies" {
+  with_server(() => {
+    path = "/designs/{admin().post("/designs", samples.design_json).int_at("id")}"
+    (dana, tom) = (add_account("dana", :designer), add_account("tom", :technician))
+    body = `{"nets":[{"name":"probe","pins":["main:TP","main:5V"]}],"supplies":[]}`
+    expect tom.put("{path}/intent", body).status() == 403
+    expect dana.put("{path}/intent", body.replace("TP", "TQ")).text_at("name") == "main:TQ"
+    expect dana.put("{path}/intent", `{"nets":[]}`).status() == 400
+    expect dana.put("{path}/intent", body).int_at("revision") == 2
+    expect dana.put("{path}/intent", body).int_at("revision") == 2
+    expect tom.get(path).json_at("intent") == body
   })
 }
