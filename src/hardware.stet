@@ -132,6 +132,10 @@ pub fn Layout.pin(self, name: Str) -> Size {
   @pin_numbers.get(name) else fail Mistake { kind: :unknown_pin, name }
 }
 
+pub fn Layout.track(self, name: Str) -> Link {
+  @tracks.get(name) else fail Mistake { kind: :unknown_track, name }
+}
+
 pub fn Layout.connector(self, name: Str) -> [Size] {
   @connectors.get(name) else fail Mistake { kind: :unknown_connector, name }
 }

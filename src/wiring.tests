@@ -1,0 +1,66 @@
+import ./samples
+
+fn sample_layout() -> Layout { Layout.of(samples.hardware_in(samples.design_json)) }
+
+fn wiring_after(changes: [Change]) -> Wiring {
+  layout = sample_layout()
+  var wiring = Wiring.as_built(layout)
+  for change in changes { wiring.apply(layout, change) }
+  wiring
+}
+
+fn joins_after(changes: [Change], a: Str, b: Str) -> Bool {
+  layout = sample_layout()
+  wiring_after(changes).circuit(layout).joins(layout.pin(a), layout.pin(b))
+}
+
+fn cut(track: Text) -> Change { :cut_track(AtTrack { track }) }
+fn mend(track: Text) -> Change { :mend_track(AtTrack { track }) }
+fn wire(from: Text, to: Text) -> Change { :add_wire(Ends { from, to }) }
+fn unwire(number: Int) -> Change { :remove_wire(AtWire { wire: number }) }
+fn unplug(connector: Text) -> Change { :remove_cable(AtConnector { connector }) }
+
+fn plug(from: Text, to: Text, conductors: hardware.Conductors) -> Change {
+  :swap_cable(Cable { name: "spare", from, to, conductors })
+}
+
+test "a cut separates two pins only when no other path joins them" {
+  expect joins_after([cut("main:ground")], "main:GND", "sensor:GND")
+  expect not joins_after([cut("main:ground"), cut("main:ground2")], "main:GND", "sensor:GND")
+  expect not joins_after([cut("main:data")], "main:SDA", "main:J1.2")
+
+  // The other path may go through another board.
+  expect joins_after([wire("main:SDA", "sensor:SDA"), cut("main:data")], "main:SDA", "main:J1.2")
+}
+
+test "a cut can be mended, and each of two wires comes off by itself" {
+  expect joins_after([cut("main:data"), mend("main:data")], "main:SDA", "sensor:SDA")
+
+  twice = wire("main:TP", "main:5V")
+  expect joins_after([twice, twice, unwire(1)], "main:TP", "main:5V")
+  expect not joins_after([twice, twice, unwire(2), unwire(1)], "main:TP", "main:5V")
+}
+
+test "a new cable takes the old one's place, whichever way round it goes" {
+  swapped = plug("sensor:J1", "main:J1", [(3, 1)])
+  expect joins_after([swapped], "sensor:GND", "main:3V3")
+  expect not joins_after([swapped], "sensor:VDD", "main:3V3")
+  expect not joins_after([unplug(each("main:J1", "sensor:J1"))], "sensor:VDD", "main:3V3")
+}
+
+test "a change that can't have been made is refused" {
+  (changes, kind) = each<(List<Change>, mistakes.Kind)>(
+    ([cut("main:nothing")], :unknown_track),
+    ([mend("main:nothing")], :unknown_track),
+    ([cut("main:data"), cut("main:data")], :already_cut),
+    ([mend("main:data")], :not_cut),
+    ([wire("main:TP", "TP")], :unknown_pin),
+    ([wire("main:TP", "main:TP")], :same_ends),
+    ([cut("main:data"), unwire(1)], :no_such_wire),
+    ([wire("main:TP", "main:5V"), unwire(1), unwire(1)], :no_such_wire),
+    ([plug("main:J1", "sensor:J1", [(1, 4)])], :unknown_position),
+    ([unplug("main:J2")], :unknown_connector),
+    ([unplug("main:J1"), unplug("sensor:J1")], :no_cable),
+  )
+  expect wiring_after(changes) fails Mistake(mistake) and mistake.kind == kind
+}
