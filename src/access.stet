@@ -49,6 +49,10 @@ pub fn sign_in(request: http.SignInRequest, admin_token: keys.Key) -> auth.SignI
   })
 }
 
+pub fn account_id(caller: SignedIn<Text>) -> Int {
+  caller.id.to_int() else panic("sign_in only gives out accounts' ids")
+}
+
 // ## Tables
 
 pub type Accounts {}
@@ -62,6 +66,13 @@ pub fn accounts_for_admin(admin: Staff<Text>) -> sql.Writable<Accounts, sql.Ever
   Accounts.whole().for_staff(admin)
 }
 
+// Everyone may see who logged a change, but nothing else about their account.
+pub data Author is Row { id: Int, name: Text }
+
+pub fn authors() -> sql.Rows<Author> {
+  "select id, name from {Accounts.whole().shared().read_only()}"
+}
+
 pub type Designs {}
 Designs is tables.Shared { name = "design" }
 
@@ -72,3 +83,24 @@ pub Designs is row_ids.Table {
 
 pub fn designs() -> sql.Rows<Designs> { Designs.rows().read_only() }
 pub fn designs_to_edit(_: Designer) -> sql.Writable<Designs, sql.Everyone> { Designs.rows() }
+
+pub type Units {}
+
+Units is tables.Shared {
+  name = "unit"
+  fixed = ["design_id"]
+}
+
+pub Units is row_ids.Table {
+  Key = Int
+  fn column() -> row_ids.Column { Units.whole().ids_in("id") }
+}
+
+pub fn units() -> sql.Rows<Units> { Units.rows().read_only() }
+pub fn units_to_add(_: SignedIn<Text>) -> sql.Writable<Units, sql.Everyone> { Units.rows() }
+
+pub type Changes {}
+Changes is tables.Shared { name = "change" }
+
+pub fn changes() -> sql.Rows<Changes> { Changes.rows().read_only() }
+pub fn changes_to_add(_: SignedIn<Text>) -> sql.Writable<Changes, sql.Everyone> { Changes.rows() }

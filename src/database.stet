@@ -1,5 +1,6 @@
 // The tables. `stet test` checks every statement in the program against them.
 import server/db
+import server/db_rules
 import server/idempotency_sql
 
 pub type Migrations {}
@@ -35,5 +36,26 @@ pub Migrations is db.Schema {
           revision bigint not null default 1)
         """,
     ),
+    db.step(
+      "create_unit",
+      """
+        create table unit (
+          id bigserial primary key,
+          serial text not null unique,
+          design_id bigint not null references design);
+        create table change (
+          unit_id bigint not null references unit,
+          number bigint not null check (number >= 1),
+          details jsonb not null,
+          author_id bigint not null references account,
+          logged_at timestamptz not null default now(),
+          primary key (unit_id, number))
+        """,
+    ),
+
+    // A log is replayed on its design's hardware, so neither may be rewritten.
+    db_rules.on_update("hardware_is_final", "design", "new.hardware = old.hardware"),
+    db_rules.on_update("change_is_final", "change", "false"),
+    db_rules.on_delete("change_is_kept", "change", "false"),
   ]
 }

@@ -24,7 +24,7 @@ pub fn add_routes(edit router: http.Router<Text>) {
 // `revision` starts at 1, and goes up whenever the intent changes. The hardware never does.
 data Summary is Json, Row { id: Id<Designs>, name: Text, revision: Int }
 
-data Design is Json, Row {
+pub data Design is Json, Row {
   id: Id<Designs>,
   name: Text,
   revision: Int,
@@ -38,7 +38,7 @@ fn list_designs(_: SignedIn<Text>, paging: owned.Wanted<100>) -> Page<Summary> {
 
 fn show_design(_: SignedIn<Text>, edit tx: Tx, id: Int) -> Design { find(edit tx, id) }
 
-fn find(edit tx: Tx, id: Int) -> Design { error.found(tx.find<Design>(access.designs(), id)) }
+pub fn find(edit tx: Tx, id: Int) -> Design { error.found(tx.find<Design>(access.designs(), id)) }
 
 fn refuse_mistakes(hardware: Hardware, intent: Intent) {
   _ = Plan.of(intent, Layout.of(hardware)) catch Mistake(mistake) { fail mistake.error() }

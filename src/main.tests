@@ -1,8 +1,10 @@
 // These tests run the real server beside an empty database, on a simulated network and clock.
+import error
 import json
 import keys { FakeKeys }
+import tasks
 import server/db { Schema }
-import server/scenarios { TestClient, anonymous, as_user }
+import server/scenarios { TestClient, anonymous, as_user, kill, start }
 import server/test_db
 import ./samples
 
@@ -26,6 +28,26 @@ fn add_account(name: Str, role: Role) -> TestClient {
   body = json.object().text("name", name).text("role", role.name).finish()
   id = admin().post("/accounts", body).int_at("id")
   with_token(name, admin().post("/accounts/{id}/token", "").text_at("token"))
+}
+
+// Enters the sample design, and returns a technician.
+fn set_up() -> TestClient {
+  expect admin().post("/designs", samples.design_json).status() == 201
+  add_account("tom", :technician)
+}
+
+// Returns the new unit's path.
+fn add_unit(serial: Str, design_id: Int = 1) -> Text {
+  body = json.object().text("serial", serial).int("design_id", design_id).finish()
+  "/units/{admin().post("/units", body).int_at("id")}"
+}
+
+fn cut(track: Str) -> Text {
+  json.object().text("kind", "cut_track").text("track", track).finish()
+}
+
+fn wire(from: Str, to: Str) -> Text {
+  json.object().text("kind", "add_wire").text("from", from).text("to", to).finish()
 }
 
 // ## Accounts
@@ -86,5 +108,76 @@ test "a designer revises a design's nets and supplies" {
     expect dana.put("{path}/intent", body).int_at("revision") == 2
     expect dana.put("{path}/intent", body).int_at("revision") == 2
     expect tom.get(path).json_at("intent") == body
+  })
+}
+
+// ## Units and their logs
+
+test "a unit has a serial of its own, and a design" {
+  with_server(() => {
+    tom = set_up()
+    added = tom.post("/units", `{"serial":"P1","design_id":1}`)
+    expect added.status() == 201 and added.text_at("serial") == "P1"
+    expect tom.get("/units/1").body == added.body
+      and tom.get("/units").json_at("items.0") == added.body
+    expect tom.post("/units", `{"serial":"P1","design_id":1}`).text_at("code") == "serial_taken"
+    expect tom.post("/units", `{"serial":"P2","design_id":2}`).text_at("field") == "design_id"
+    expect tom.get("/units/9").status() == 404 and tom.get("/units/9/changes").status() == 404
+    expect tom.post("/units/9/changes", cut("main:data")).status() == 404
+  })
+}
+
+test "each unit has its own log, which outlasts a crash" {
+  with_server(() => {
+    tom = set_up()
+    (first, second) = (add_unit("P1"), add_unit("P2"))
+    expect tom.post("{first}/changes", cut("main:data")).int_at("number") == 1
+    expect admin().post("{first}/changes", wire("main:TP", "main:5V")).int_at("number") == 2
+
+    kill()
+    start([])
+    again = tom.post("{first}/changes", cut("main:data"))
+    expect again.status() == 409 and again.text_at("code") == "already_cut"
+    expect tom.post("{second}/changes", cut("main:data")).int_at("number") == 1
+
+    log = tom.get("{first}/changes")
+    expect log.int_at("items.size") == 2 and tom.get(first).int_at("change_count") == 2
+    expect log.json_at("items.0.change") == cut("main:data")
+    expect log.text_at("items.0.author") == "tom" and log.text_at("items.1.author") == "admin"
+  })
+}
+
+test "changes that are logged at once are all kept, but a track is cut only once" {
+  with_server(() => {
+    (tom, unit) = (set_up(), add_unit("P1"))
+    numbers = tasks.map_index(
+      4,
+      _ => tom.post("{unit}/changes", wire("main:TP", "main:5V")).int_at("number"),
+    )
+    expect numbers.sorted() == [1, 2, 3, 4]
+    statuses = tasks.map_index(3, _ => tom.post("{unit}/changes", cut("main:data")).status())
+    expect statuses.sorted() == [201, 409, 409]
+  })
+}
+
+test "a retry doesn't add a wire twice, even if a reply is lost" {
+  with_server(() => {
+    (tom, unit) = (set_up().with_header("idempotency-key", "k"), add_unit("P1"))
+    _ = simulate(only: [:lost_reply], () => tom.post("{unit}/changes", wire("main:TP", "main:5V")))
+    expect tom.post("{unit}/changes", wire("main:TP", "main:5V")).int_at("number") == 1
+    expect tom.get(unit).int_at("change_count") == 1
+  })
+}
+
+test "the database refuses to rewrite a log or the hardware under it" {
+  with_server(() => {
+    (tom, unit) = (set_up(), add_unit("P1"))
+    _ = tom.post("{unit}/changes", cut("main:data"))
+    with db.Pool = db.new_pool(), db.Db = test_db.of_scene() {
+      expect db.execute("update change set number = 2") fails error.Error { status: 500, .. }
+      expect db.execute("delete from change") fails error.Error { status: 500, .. }
+      expect db.execute("update design set hardware = '[]'") fails error.Error { status: 500, .. }
+      expect db.execute("update design set name = 'Renamed'") == 1
+    }
   })
 }

@@ -6,7 +6,7 @@ import server/http
 pub table Kind         | status: u16 | message: Literal {
   duplicate_name       | 400         | "this name is given twice"
   unknown_pin          | 400         | "the design has no such pin"
-  unknown_track | 400 | "the design has no such track"
+  unknown_track        | 400         | "the design has no such track"
   unknown_connector    | 400         | "the design has no such connector"
   unknown_position     | 400         | "a conductor ends past this connector's last position"
   same_ends            | 400         | "both ends are at the same place"
@@ -14,10 +14,10 @@ pub table Kind         | status: u16 | message: Literal {
   connector_used_twice | 400         | "two cables are plugged into this connector"
   too_many_pins        | 400         | "this board gives the design too many pins"
   too_many_tracks      | 400         | "this board gives the design too many tracks"
-  already_cut | 409 | "this track is already cut"
-  not_cut | 409 | "this track isn't cut"
-  no_such_wire | 409 | "the unit has no wire with this number"
-  no_cable | 409 | "no cable is plugged into this connector"
+  already_cut          | 409         | "this track is already cut"
+  not_cut              | 409         | "this track isn't cut"
+  no_such_wire         | 409         | "the unit has no wire with this number"
+  no_cable             | 409         | "no cable is plugged into this connector"
 }
 
 // `name` says which pin, track or other thing is at fault.

@@ -1,0 +1,123 @@
+// Units, and the log of what has been done to each. A unit's wiring isn't stored. It's worked out
+// from its design and its log, so that it can't disagree with them.
+import error
+import json { Json }
+import sql { Row }
+import server/db { Page, Tx }
+import server/http { Created, SignedIn }
+import server/owned
+import server/row_ids { Id }
+import server/verbs { Verbs }
+import ./access { Units }
+import ./continuity { Circuit }
+import ./designs
+import ./hardware { Layout, Name }
+import ./intent { Plan }
+import ./mistakes { Mistake }
+import ./wiring { Change, Wiring }
+
+pub const max_changes = 2_000
+
+pub fn add_routes(edit router: http.Router<Text>) {
+  router.change("POST /units", add_unit)
+  router.read("GET /units", list_units)
+  router.query("GET /units/:id", show_unit)
+  router.change("POST /units/:id/changes", log_change)
+  router.query("GET /units/:id/changes", list_changes)
+}
+
+// ## Units
+
+data Summary is Json, Row { id: Id<Units>, serial: Text, design_id: Int, change_count: Int }
+
+fn summaries() -> sql.Rows<Summary> {
+  """
+    select unit.id, unit.serial, unit.design_id,
+      (select count(*) from {access.changes()} where change.unit_id = unit.id) as change_count
+    from {access.units()}
+    """
+}
+
+fn find(edit tx: Tx, id: Int) -> Summary { error.found(tx.find<Summary>(summaries(), id)) }
+
+data NewUnit is Json { serial: Name, design_id: Int }
+
+fn add_unit(caller: SignedIn<Text>, edit tx: Tx, new: NewUnit) -> Created<Summary> {
+  design = tx.one<Int>("select id from {access.designs()} where id = {new.design_id}")
+  design_id = error.check_field("design_id", design, "isn't a design's id")
+  added = tx.execute_one<Int>("""
+    insert into {access.units_to_add(caller)} (serial, design_id) values ({new.serial}, {design_id})
+    on conflict (serial) do nothing returning id
+    """)
+  id = added else fail error.conflict("another unit has this serial", code: "serial_taken")
+  Created(find(edit tx, id))
+}
+
+fn list_units(_: SignedIn<Text>, paging: owned.Wanted<100>) -> Page<Summary> {
+  db.page<Summary>(summaries(), "id", paging.page())
+}
+
+fn show_unit(_: SignedIn<Text>, edit tx: Tx, id: Int) -> Summary { find(edit tx, id) }
+
+// A unit as it is now. Only `load` makes one.
+pub type Unit {
+  pub readonly id: Int,
+  pub readonly design_revision: Int,
+  pub readonly layout: Layout,
+  pub readonly plan: Plan,
+  pub readonly wiring: Wiring,
+}
+
+pub fn load(edit tx: Tx, id: Int) -> Unit {
+  design = designs.find(edit tx, find(edit tx, id).design_id)
+  log = tx.all<json.AsText<Change>>(
+    "select details from {access.changes()} where unit_id = {id} order by number"
+  )
+  {
+    layout = Layout.of(design.hardware.value)
+    plan = Plan.of(design.intent.value, layout)
+    var wiring = Wiring.as_built(layout)
+    for change in log { wiring.apply(layout, change.value) }
+    Unit { id, design_revision: design.revision, layout, plan, wiring }
+  } catch Mistake(_) {
+    panic("designs and changes are checked before they're saved")
+  }
+}
+
+pub fn Unit.circuit(self) -> Circuit { @wiring.circuit(@layout) }
+
+// ## The log
+
+data Logged is Json { number: Int }
+
+fn log_change(caller: SignedIn<Text>, edit tx: Tx, id: Int, change: Change) -> Created<Logged> {
+  var unit = load(edit tx, id)
+  if unit.wiring.change_count >= max_changes {
+    fail error.conflict("a unit's log holds {max_changes} changes", code: "log_full")
+  }
+
+  unit.wiring.apply(unit.layout, change) catch Mistake(mistake) { fail mistake.error() }
+  number = unit.wiring.change_count
+  tx.execute("""
+    insert into {access.changes_to_add(caller)} (unit_id, number, details, author_id)
+    values ({id}, {number}, {json.AsText(change)}, {access.account_id(caller)})
+    """)
+  Created(Logged { number })
+}
+
+data Entry is Json, Row {
+  number: Int,
+  change: json.AsText<Change>,
+  author: Text,
+  logged_at: Moment,
+}
+
+fn list_changes(_: SignedIn<Text>, edit tx: Tx, id: Int, paging: owned.Wanted<100>) -> Page<Entry> {
+  _ = find(edit tx, id)
+  entries: sql.Rows<Entry> = """
+    select change.number, change.details as change, author.name as author, change.logged_at
+    from {access.changes()} join {access.authors()} author on author.id = change.author_id
+    where change.unit_id = {id}
+    """
+  tx.page<Entry>(entries, "number", paging.page())
+}
