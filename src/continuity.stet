@@ -1,8 +1,12 @@
 // Which pins are joined to which. Pins are numbered from 0 here, and have no names.
 part proofs/continuity
 
+import graph
+import json { Json }
+
 // What conducts between two pins: a board's track, the wire that a log entry added, or a cable.
 pub type Via = track(Text) | wire(Int) | cable(Text)
+pub Via is Json
 
 // A link conducts both ways.
 pub data Link { from: Size, to: Size, via: Via }
@@ -151,4 +155,45 @@ pub fn Circuit.groups(self) -> List<List<Size>> {
   }
 
   groups.values()
+}
+
+// ## Showing a path
+
+// Whether `steps` lead from `a` to `b`, and each is one of `links`, perhaps turned around.
+pub spec fn is_route(links: [Link], steps: [Link], a: Int, b: Int) -> Bool {
+  (every step in steps { links.has(step) or links.has(step.turned()) })
+    and (every i in 1..steps.size { steps[i - 1].to == steps[i].from })
+    and if steps.size == 0 { a == b } else { steps[0].from == a and steps[steps.size - 1].to == b }
+}
+
+pub fn Link.turned(self) -> Link { Link { from: @to, to: @from, via: @via } }
+
+// Returns the fewest links that lead from `a` to `b`. The library's search proposes them, and each
+// is checked here.
+pub fn Circuit.route(self, a: Size, b: Size) -> List<Link>? {
+  claim (result is not none) == joined(@links, a, b)
+  claim if result is some(steps) { is_route(@links, steps, a, b) }
+
+  if not @joins(a, b) { return none }
+  var steps = List<Link>(), at = a
+  for index in @search(a, b) {
+    invariant is_route(@links, steps, a, at)
+
+    link = @links[index]
+    step = if link.from == at { link } else { link.turned() }
+    if step.from != at { panic("each link of a path begins where the last one ended") }
+    at = step.to
+    steps.push(step)
+  }
+
+  if at != b { panic("a path ends at its goal") }
+  steps
+}
+
+fn Circuit.search(self, a: Size, b: Size) -> List<u32> {
+  ends = @links.map(link => (Int(link.from), Int(link.to)))
+  network = graph.Network.undirected(@labels.size, ends) else panic("links are between pins")
+  found = network.shortest_path(a, b, List.filled(ends.size, u32(1)))
+    else panic("joined pins have a path")
+  found.edges
 }

@@ -13,12 +13,14 @@ import ./accounts
 import ./database
 import ./designs
 import ./mistakes
+import ./reports
 import ./units
 
 fn add_routes(edit router: http.Router<Text>) {
   accounts.add_routes(edit router)
   designs.add_routes(edit router)
   units.add_routes(edit router)
+  reports.add_routes(edit router)
   router.health("/healthz", () => true)
 }
 

@@ -181,3 +181,38 @@ test "the database refuses to rewrite a log or the hardware under it" {
     }
   })
 }
+
+// ## Reports
+
+test "a unit's groups follow its tracks and cables, and its changes" {
+  with_server(() => {
+    (tom, unit) = (set_up(), add_unit("P1"))
+    _ = tom.post("{unit}/changes", cut("main:power"))
+    _ = tom.post("{unit}/changes", wire("sensor:VDD", "main:5V"))
+    expect json.decode<List<List<Text>>>(tom.get("{unit}/groups").json_at("groups")) == [
+      ["main:5V", "main:J1.1", "sensor:VDD"],
+      ["main:3V3"],
+      ["main:GND", "main:J1.3", "sensor:GND"],
+      ["main:SDA", "main:J1.2", "sensor:SDA"],
+      ["main:TP"],
+    ]
+  })
+}
+
+test "two pins' continuity comes with the path between them" {
+  with_server(() => {
+    (tom, unit) = (set_up(), add_unit("P1"))
+    probe = "{unit}/continuity?from=main:TP&to=main:SDA"
+    expect tom.get(probe).body == `{"joined":false}`
+
+    _ = tom.post("{unit}/changes", wire("sensor:SDA", "main:TP"))
+    joined = tom.get(probe)
+    expect joined.json_at("joined") == "true" and joined.int_at("path.size") == 3
+    expect joined.json_at("path.0") == `{"from":"main:TP","to":"sensor:SDA","via":{"wire":1}}`
+    expect joined.json_at("path.1")
+      == `{"from":"sensor:SDA","to":"main:J1.2","via":{"cable":"ribbon"}}`
+    expect joined.json_at("path.2")
+      == `{"from":"main:J1.2","to":"main:SDA","via":{"track":"main:data"}}`
+    expect tom.get("{unit}/continuity?from=main:TP&to=TP").text_at("code") == "unknown_pin"
+  })
+}

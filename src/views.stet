@@ -1,0 +1,18 @@
+// Pins and links as a reply shows them, by name.
+import json { Json }
+import ./continuity { Link, Via }
+import ./hardware { Layout }
+
+pub data Step is Json { from: Text, to: Text, via: Via }
+
+pub fn steps(layout: Layout, links: [Link]) -> List<Step> {
+  links.map(link => Step {
+    from: layout.pin_names[link.from],
+    to: layout.pin_names[link.to],
+    via: link.via,
+  })
+}
+
+pub fn pins(layout: Layout, numbers: [Size]) -> List<Text> {
+  numbers.map(pin => copy layout.pin_names[pin])
+}
