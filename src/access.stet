@@ -104,3 +104,11 @@ Changes is tables.Shared { name = "change" }
 
 pub fn changes() -> sql.Rows<Changes> { Changes.rows().read_only() }
 pub fn changes_to_add(_: SignedIn<Text>) -> sql.Writable<Changes, sql.Everyone> { Changes.rows() }
+
+pub type Marks {}
+Marks is tables.Shared { name = "ready_mark" }
+
+pub fn marks() -> sql.Rows<Marks> { Marks.rows().read_only() }
+
+// package.stet lets only ready.stet call this.
+pub fn marks_to_edit(_: SignedIn<Text>) -> sql.Writable<Marks, sql.Everyone> { Marks.rows() }

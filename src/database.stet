@@ -57,5 +57,16 @@ pub Migrations is db.Schema {
     db_rules.on_update("hardware_is_final", "design", "new.hardware = old.hardware"),
     db_rules.on_update("change_is_final", "change", "false"),
     db_rules.on_delete("change_is_kept", "change", "false"),
+    db.step(
+      "create_ready_mark",
+      """
+        create table ready_mark (
+          unit_id bigint primary key references unit,
+          change_count bigint not null,
+          design_revision bigint not null,
+          author_id bigint not null references account,
+          marked_at timestamptz not null default now())
+        """,
+    ),
   ]
 }

@@ -13,6 +13,7 @@ import ./accounts
 import ./database
 import ./designs
 import ./mistakes
+import ./ready
 import ./reports
 import ./units
 
@@ -21,6 +22,7 @@ fn add_routes(edit router: http.Router<Text>) {
   designs.add_routes(edit router)
   units.add_routes(edit router)
   reports.add_routes(edit router)
+  ready.add_routes(edit router)
   router.health("/healthz", () => true)
 }
 

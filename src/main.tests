@@ -216,3 +216,84 @@ test "two pins' continuity comes with the path between them" {
     expect tom.get("{unit}/continuity?from=main:TP&to=TP").text_at("code") == "unknown_pin"
   })
 }
+
+// ## Marking a unit ready
+
+fn is_ready(unit: Str) -> Bool { admin().get(unit).json_at("ready") == "true" }
+
+test "a unit isn't marked ready while two supplies are connected, and the refusal shows the path" {
+  with_server(() => {
+    (tom, unit) = (set_up(), add_unit("P1"))
+    _ = tom.post("{unit}/changes", wire("sensor:VDD", "main:5V"))
+    refused = tom.put("{unit}/ready", "")
+    expect refused.status() == 409 and not is_ready(unit)
+    expect refused.text_at("code") == "supplies_connected"
+      and refused.json_at("supplies") == `["5V","3V3"]`
+    expect refused.int_at("path.size") == 3
+    expect refused.json_at("path.0") == `{"from":"main:5V","to":"sensor:VDD","via":{"wire":1}}`
+    expect refused.json_at("path.1")
+      == `{"from":"sensor:VDD","to":"main:J1.1","via":{"cable":"ribbon"}}`
+    expect refused.json_at("path.2")
+      == `{"from":"main:J1.1","to":"main:3V3","via":{"track":"main:power"}}`
+
+    // The sensor now runs on 5V alone, which isn't as designed, but is no short.
+    _ = tom.post("{unit}/changes", cut("main:power"))
+    expect tom.put("{unit}/ready", "").text_at("marked_by") == "tom" and is_ready(unit)
+  })
+}
+
+test "a change ends its own unit's mark, and a repeated request doesn't bring it back" {
+  with_server(() => {
+    tom = set_up()
+    (first, second) = (add_unit("P1"), add_unit("P2"))
+    retrying = tom.with_header("idempotency-key", "k")
+    expect retrying.put("{first}/ready", "").status() == 200 and not is_ready(second)
+    expect tom.put("{second}/ready", "").status() == 200
+
+    expect tom.post("{first}/changes", wire("main:GND", "main:5V")).status() == 201
+    expect retrying.put("{first}/ready", "").status() == 409
+    expect not is_ready(first) and is_ready(second)
+
+    _ = tom.post("{first}/changes", `{"kind":"remove_wire","wire":1}`)
+    expect not is_ready(first)
+    expect tom.put("{first}/ready", "").status() == 200 and is_ready(first)
+    expect tom.delete("{first}/ready").status() == 204 and not is_ready(first) and is_ready(second)
+  })
+}
+
+const clashing_intent: Str =
+  `{"nets":[],"supplies":[{"name":"a","pins":["main:3V3"]},{"name":"b","pins":["sensor:VDD"]}]}`
+
+test "revising a design ends its units' marks" {
+  with_server(() => {
+    (tom, unit) = (set_up(), add_unit("P1"))
+    expect tom.put("{unit}/ready", "").status() == 200
+    _ = admin().put("/designs/1/intent", admin().get("/designs/1").json_at("intent"))
+    expect is_ready(unit)
+
+    expect admin().put("/designs/1/intent", clashing_intent).status() == 200
+    expect not is_ready(unit) and tom.put("{unit}/ready", "").status() == 409
+  })
+}
+
+test "a mark that races with a new short never stands" {
+  with_server(() => {
+    (tom, unit) = (set_up(), add_unit("P1"))
+    short = if each(true, false) {
+      tom.new_request("POST", "{unit}/changes", wire("main:3V3", "main:5V"))
+    } else {
+      admin().new_request("PUT", "/designs/1/intent", clashing_intent)
+    }
+
+    statuses = simulate(only: [], () => {
+      tasks.map_index(2, i => if i == 0 {
+        tom.put("{unit}/ready", "").status()
+      } else {
+        short.send().status()
+      })
+    })
+
+    expect statuses[0] is 200 | 409 and statuses[1] is 200 | 201
+    expect not is_ready(unit)
+  })
+}

@@ -28,17 +28,33 @@ pub fn add_routes(edit router: http.Router<Text>) {
 
 // ## Units
 
-data Summary is Json, Row { id: Id<Units>, serial: Text, design_id: Int, change_count: Int }
+pub data Summary is Json, Row {
+  id: Id<Units>,
+  serial: Text,
+  design_id: Int,
+  change_count: Int,
+  ready: Bool,
+  marked_by: Text?,
+  marked_at: Moment?,
+}
 
+// A mark only counts if neither the log nor the design has changed since it was made.
 fn summaries() -> sql.Rows<Summary> {
   """
-    select unit.id, unit.serial, unit.design_id,
-      (select count(*) from {access.changes()} where change.unit_id = unit.id) as change_count
+    select unit.id, unit.serial, unit.design_id, log.change_count,
+      ready_mark.unit_id is not null as ready, author.name as marked_by, ready_mark.marked_at
     from {access.units()}
+    join {access.designs()} on design.id = unit.design_id
+    cross join lateral (
+      select count(*) as change_count from {access.changes()} where change.unit_id = unit.id) log
+    left join {access.marks()} on ready_mark.unit_id = unit.id
+      and ready_mark.change_count = log.change_count
+      and ready_mark.design_revision = design.revision
+    left join {access.authors()} author on author.id = ready_mark.author_id
     """
 }
 
-fn find(edit tx: Tx, id: Int) -> Summary { error.found(tx.find<Summary>(summaries(), id)) }
+pub fn find(edit tx: Tx, id: Int) -> Summary { error.found(tx.find<Summary>(summaries(), id)) }
 
 data NewUnit is Json { serial: Name, design_id: Int }
 

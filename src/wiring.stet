@@ -95,7 +95,7 @@ fn Wiring.remove_cable(edit self, layout: Layout, name: Str) {
   @cables.remove(at)
 }
 
-spec fn Wiring.conducts(self, link: Link) -> Bool {
+pub spec fn Wiring.conducts(self, link: Link) -> Bool {
   @tracks.values().has(link)
     or @wires.values().has(link)
     or any cable in @cables { cable.links.has(link) }
