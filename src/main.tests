@@ -217,6 +217,26 @@ test "two pins' continuity comes with the path between them" {
   })
 }
 
+test "a crossed cable shows as accidental joins and missing ones" {
+  with_server(() => {
+    (tom, unit) = (set_up(), add_unit("P1"))
+    expect tom.get("{unit}/faults").body == `{"accidental_joins":[],"missing_joins":[]}`
+
+    crossed = `{"kind":"swap_cable","name":"crossed","from":"main:J1","to":"sensor:J1","conductors":[[1,2],[2,1],[3,3]]}`
+    expect tom.post("{unit}/changes", crossed).status() == 201
+    _ = tom.post("{unit}/changes", wire("main:TP", "main:GND"))
+    found = tom.get("{unit}/faults")
+    expect found.int_at("accidental_joins.size") == 3 and found.int_at("missing_joins.size") == 2
+    expect found.json_at("accidental_joins.0.nets") == `["3V3","SDA"]`
+    expect found.json_at("accidental_joins.0.links")
+      == `[{"from":"main:J1.1","to":"sensor:SDA","via":{"cable":"crossed"}}]`
+    expect found.json_at("accidental_joins.1.nets") == `["GND"]`
+    expect found.json_at("accidental_joins.1.pins_in_no_net") == `["main:TP"]`
+    expect found.json_at("missing_joins.0")
+      == `{"net":"3V3","pieces":[["main:3V3","main:J1.1"],["sensor:VDD"]]}`
+  })
+}
+
 // ## Marking a unit ready
 
 fn is_ready(unit: Str) -> Bool { admin().get(unit).json_at("ready") == "true" }

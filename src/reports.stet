@@ -3,6 +3,7 @@ import json { Json }
 import server/db { Tx }
 import server/http { SignedIn }
 import server/verbs { Verbs }
+import ./faults
 import ./hardware { FullName }
 import ./mistakes { Mistake }
 import ./units
@@ -11,6 +12,7 @@ import ./views { Step }
 pub fn add_routes(edit router: http.Router<Text>) {
   router.query("GET /units/:id/groups", list_groups)
   router.query("GET /units/:id/continuity", probe)
+  router.query("GET /units/:id/faults", list_faults)
 }
 
 data Groups is Json { groups: List<List<Text>> }
@@ -31,4 +33,27 @@ fn probe(_: SignedIn<Text>, edit tx: Tx, id: Int, probes: Probes) -> Reading {
 
   route = unit.circuit().route(from, to)
   Reading { joined: route is not none, path: route.map(links => views.steps(unit.layout, links)) }
+}
+
+// `links` are those that lead from one of these nets to another, or to a pin that's in no net.
+data Accidental { nets: List<Text>, pins_in_no_net: List<Text>, links: List<Step> }
+data Missing { net: Text, pieces: List<List<Text>> }
+data Faults is Json { accidental_joins: List<Accidental>, missing_joins: List<Missing> }
+
+fn list_faults(_: SignedIn<Text>, edit tx: Tx, id: Int) -> Faults {
+  unit = units.load(edit tx, id)
+  circuit = unit.circuit()
+  net_of = unit.plan.net_of
+  accidental_joins = faults.accidental_joins(circuit, net_of).map(join => Accidental {
+    nets: Set.of(join.pins.filter_map(pin => copy net_of[pin])).keys(),
+    pins_in_no_net: views.pins(unit.layout, join.pins.filter(pin => net_of[pin] is none)),
+    links: views.steps(unit.layout, join.links),
+  })
+
+  missing_joins = faults.missing_joins(circuit, net_of).map(join => Missing {
+    net: join.net,
+    pieces: join.pieces.map(piece => views.pins(unit.layout, piece)),
+  })
+
+  Faults { accidental_joins, missing_joins }
 }

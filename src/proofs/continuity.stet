@@ -21,7 +21,7 @@ proof fn joined_is_transitive(links: [Link], a: Int, b: Int, c: Int) {
   }
 }
 
-proof fn link_joins(links: [Link], a: Int, b: Int) {
+pub proof fn link_joins(links: [Link], a: Int, b: Int) {
   require is_linked(links, a, b)
   claim joined(links, a, b)
 
