@@ -10,6 +10,7 @@ import server/db { Db, Tx }
 import server/http
 import ./access { Role }
 import ./accounts
+import ./comparison
 import ./database
 import ./designs
 import ./mistakes
@@ -23,6 +24,7 @@ fn add_routes(edit router: http.Router<Text>) {
   units.add_routes(edit router)
   reports.add_routes(edit router)
   ready.add_routes(edit router)
+  comparison.add_routes(edit router)
   router.health("/healthz", () => true)
 }
 

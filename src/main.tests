@@ -317,3 +317,51 @@ test "a mark that races with a new short never stands" {
     expect not is_ready(unit)
   })
 }
+
+// ## Comparing two units
+
+test "a meter tells two units apart by their connections, and not by their logs" {
+  with_server(() => {
+    tom = set_up()
+    (first, second) = (add_unit("P1"), add_unit("P2"))
+    _ = tom.post("{first}/changes", cut("main:ground"))
+    expect tom.get("{first}/differences/2").body
+      == `{"items":[],"pins_only_in_first":[],"pins_only_in_second":[]}`
+
+    _ = tom.post("{first}/changes", wire("main:TP", "main:5V"))
+    _ = tom.post("{second}/changes", cut("main:data"))
+    page = tom.get("{first}/differences/2?limit=2")
+    expect page.json_at("items.0") == `{"from":"main:5V","to":"main:TP","joined_in":"P1"}`
+    expect page.json_at("items.1") == `{"from":"main:SDA","to":"main:J1.2","joined_in":"P1"}`
+    last = tom.get("{first}/differences/2?limit=1&after={page.text_at("next")}")
+    expect last.json_at("items") == `[{"from":"main:SDA","to":"sensor:SDA","joined_in":"P1"}]`
+    expect not last.contains("next")
+
+    expect tom.get("{second}/differences/1").text_at("items.0.joined_in") == "P1"
+    expect tom.get("{first}/differences/1").int_at("items.size") == 0
+    expect tom.get("{first}/differences/3").status() == 404
+    for cursor in ["x", "1", "2-1", "-1-2", "0-11", "0-9223372036854775807"] {
+      expect tom.get("{first}/differences/2?after={cursor}").status() == 400
+    }
+  })
+}
+
+test "units of two designs are compared on the pins that both have" {
+  with_server(() => {
+    tom = set_up()
+    revised = samples.design_json
+      .replace("Logger", "Logger B")
+      .replace(`"TP", `, "")
+      .replace(`["5V", `, `["LED", "EN", "5V", `)
+    expect admin().post("/designs", revised).int_at("id") == 2
+    (first, second) = (add_unit("P1"), add_unit("P2", design_id: 2))
+    _ = tom.post("{second}/changes", wire("main:5V", "main:LED"))
+    _ = tom.post("{second}/changes", cut("main:power"))
+
+    found = tom.get("{first}/differences/2")
+    expect found.int_at("items.size") == 2
+    expect found.json_at("items.1") == `{"from":"main:3V3","to":"sensor:VDD","joined_in":"P1"}`
+    expect found.json_at("pins_only_in_first") == `["main:TP"]`
+    expect found.json_at("pins_only_in_second") == `["main:LED","main:EN"]`
+  })
+}

@@ -78,6 +78,7 @@ fn show_unit(_: SignedIn<Text>, edit tx: Tx, id: Int) -> Summary { find(edit tx,
 // A unit as it is now. Only `load` makes one.
 pub type Unit {
   pub readonly id: Int,
+  pub readonly serial: Text,
   pub readonly design_revision: Int,
   pub readonly layout: Layout,
   pub readonly plan: Plan,
@@ -85,7 +86,8 @@ pub type Unit {
 }
 
 pub fn load(edit tx: Tx, id: Int) -> Unit {
-  design = designs.find(edit tx, find(edit tx, id).design_id)
+  summary = find(edit tx, id)
+  design = designs.find(edit tx, summary.design_id)
   log = tx.all<json.AsText<Change>>(
     "select details from {access.changes()} where unit_id = {id} order by number"
   )
@@ -94,7 +96,7 @@ pub fn load(edit tx: Tx, id: Int) -> Unit {
     plan = Plan.of(design.intent.value, layout)
     var wiring = Wiring.as_built(layout)
     for change in log { wiring.apply(layout, change.value) }
-    Unit { id, design_revision: design.revision, layout, plan, wiring }
+    Unit { id, serial: summary.serial, design_revision: design.revision, layout, plan, wiring }
   } catch Mistake(_) {
     panic("designs and changes are checked before they're saved")
   }
