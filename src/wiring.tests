@@ -1,3 +1,4 @@
+import ./bench { Bench, Work }
 import ./samples
 
 fn sample_layout() -> Layout { Layout.of(samples.hardware_in(samples.design_json)) }
@@ -63,4 +64,31 @@ test "a change that can't have been made is refused" {
     ([unplug("main:J1"), unplug("sensor:J1")], :no_cable),
   )
   expect wiring_after(changes) fails Mistake(mistake) and mistake.kind == kind
+}
+
+fn expect_as_modeled(jobs: [Work]) {
+  layout = Layout.of(samples.hardware_in(bench.design_json))
+  var wiring = Wiring.as_built(layout), model = Bench()
+  for work in jobs {
+    change = json.decode<Change>(work.body())
+    if model.perform(work) {
+      wiring.apply(layout, change)
+    } else {
+      expect wiring.apply(layout, change) fails Mistake(_)
+    }
+
+    circuit = wiring.circuit(layout)
+    for a in 0..8 {
+      for b in 0..a { expect circuit.joins(a, b) == model.beeps(a, b) }
+    }
+  }
+}
+
+test "a unit's wiring agrees with a plain model" (jobs: List<Work>) { expect_as_modeled(jobs) }
+
+test "a cable that's moved between connectors displaces those at both of its ends" {
+  expect_as_modeled([
+    :plug(0, 1, true),
+    :plug(each(0, 1, 2, 3), each(0, 1, 2, 3), each(true, false)),
+  ])
 }
