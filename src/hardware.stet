@@ -11,30 +11,32 @@ pub const max_conductors = 500
 // ## What a designer enters
 
 fn is_name(text: Str) -> Bool {
-  1 <= text.char_count() <= 64
+  1 <= text.size <= 64
     and unicode.trim(text) == text
     and not text.chars.any(char => char.is_unsafe_to_print())
 }
 
 pub type Name = Text
-  where is_name(it), "must have 1 to 64 printable characters, with no space at either end"
+  where is_name(it), "must have 1 to 64 bytes of printable text, with no space at either end"
 
 pub type BoardName = Text
   where is_name(it) and not it.has(':'), "must be a name with no colon in it"
 
 // Outside its board, a pin, a track or a connector goes by both names, as in "main:U1.3".
-pub type FullName = Text where it.char_count() <= 129
+pub type FullName = Text where it.size <= 129
 
 fn full_name(board: Str, name: Str) -> Text { "{board}:{name}" }
+
+pub type PinNames = List<Name> where not it.is_empty(), "can't be empty"
 
 pub data Track { name: Name, from: Name, to: Name }
 
 // `pins` is in order of position, from 1.
-pub data Connector { name: Name, pins: List<Name> }
+pub data Connector { name: Name, pins: PinNames }
 
 pub data Board {
   name: BoardName,
-  pins: List<Name>,
+  pins: PinNames,
   connectors: List<Connector> = [],
   tracks: List<Track> = [],
 }
@@ -143,6 +145,12 @@ pub fn Layout.connector(self, name: Str) -> [Size] {
 pub fn Layout.fit(self, cable: Cable) -> FittedCable {
   (from_pins, to_pins) = (@connector(cable.from), @connector(cable.to))
   if cable.from == cable.to { fail Mistake { kind: :same_ends, name: cable.name } }
+
+  // Without this, a design with tiny connectors could have millions of conductors.
+  if Set.of(cable.conductors).size < cable.conductors.size {
+    fail Mistake { kind: :conductor_used_twice, name: cable.name }
+  }
+
   links = cable.conductors.map(((from, to)) => Link {
     from: from_pins.get(from - 1) else fail Mistake { kind: :unknown_position, name: cable.from },
     to: to_pins.get(to - 1) else fail Mistake { kind: :unknown_position, name: cable.to },

@@ -22,7 +22,7 @@ test "a name stands for one thing" {
   expect mistake_in(`"name": "sensor"`, `"name": "main"`) == "duplicate_name main"
   expect mistake_in(`"TP"`, `"5V"`) == "duplicate_name main:5V"
   expect mistake_in(`"ground2"`, `"ground"`) == "duplicate_name main:ground"
-  expect mistake_in(`"connectors": [`, `"connectors": [{"name": "J1", "pins": []}, `)
+  expect mistake_in(`"connectors": [`, `"connectors": [{"name": "J1", "pins": ["TP"]}, `)
     == "duplicate_name main:J1"
 }
 
@@ -41,6 +41,7 @@ test "a cable has to fit two free connectors" {
   expect mistake_in("sensor:J1", "main:J1") == "same_ends ribbon"
   expect mistake_in("[3, 3]", "[4, 3]") == "unknown_position main:J1"
   expect mistake_in("[3, 3]", "[3, 4]") == "unknown_position sensor:J1"
+  expect mistake_in("[3, 3]", "[1, 1]") == "conductor_used_twice ribbon"
 
   second = `"cables": [{"name": "b", "from": "sensor:J1", "to": "main:J1", "conductors": []}, `
   expect mistake_in(`"cables": [`, second) == "connector_used_twice main:J1"

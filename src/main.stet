@@ -20,11 +20,16 @@ import ./units
 
 fn add_routes(edit router: http.Router<Text>) {
   accounts.add_routes(edit router)
-  designs.add_routes(edit router)
-  units.add_routes(edit router)
-  reports.add_routes(edit router)
-  ready.add_routes(edit router)
-  comparison.add_routes(edit router)
+
+  // Most of these rebuild a unit from its design and its log, which is slow at the largest sizes.
+  router.with(http.Options { cpu: 10s, memory: 512 << 20 }, heavy => {
+    designs.add_routes(edit heavy)
+    units.add_routes(edit heavy)
+    reports.add_routes(edit heavy)
+    ready.add_routes(edit heavy)
+    comparison.add_routes(edit heavy)
+  })
+
   router.health("/healthz", () => true)
 }
 

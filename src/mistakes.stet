@@ -12,6 +12,7 @@ pub table Kind         | status: u16 | message: Literal {
   same_ends            | 400         | "both ends are at the same place"
   pin_used_twice       | 400         | "this pin is listed twice"
   connector_used_twice | 400         | "two cables are plugged into this connector"
+  conductor_used_twice | 400         | "this cable lists a conductor twice"
   too_many_pins        | 400         | "this board gives the design too many pins"
   too_many_tracks      | 400         | "this board gives the design too many tracks"
   already_cut          | 409         | "this track is already cut"

@@ -1,0 +1,128 @@
+#!/usr/bin/env python3
+"""Sends the largest design and the longest log through each route of the built server."""
+import json
+import os
+import subprocess
+import time
+import urllib.error
+import urllib.request
+from concurrent.futures import ThreadPoolExecutor
+
+TOKEN = "the admin's token for this script"
+PINS, TRACKS, CHANGES, CONDUCTORS = 10_000, 20_000, 2_000, 500
+CONNECTOR_SIZE = 23  # The smallest that takes 500 conductors, so the design has the most of those.
+
+
+def call(method, path, body=None, status=200):
+    data = None if body is None else json.dumps(body, separators=(",", ":")).encode()
+    headers = {"authorization": f"Bearer {TOKEN}", "content-type": "application/json"}
+    request = urllib.request.Request(os.environ["URL"] + path, data, headers, method=method)
+    began = time.monotonic()
+    try:
+        reply = urllib.request.urlopen(request, timeout=60)
+    except urllib.error.HTTPError as refusal:
+        reply = refusal
+    text = reply.read()
+    print(f"{time.monotonic() - began:5.2f} s {len(text):9} bytes  {method} {path[:50]}")
+    assert reply.status == status, (method, path, reply.status, text[:500])
+    return json.loads(text) if text else None
+
+
+def name(number):
+    return str(number).zfill(64)
+
+
+def full(number):
+    return f"{name(0)}:{name(number)}"
+
+
+def cable(first_connector):
+    conductors = [[1 + i // CONNECTOR_SIZE, 1 + i % CONNECTOR_SIZE] for i in range(CONDUCTORS)]
+    ends = {"from": full(first_connector), "to": full(first_connector + 1)}
+    return {"name": name(first_connector), **ends, "conductors": conductors}
+
+
+def design(title, has_cables):
+    """One chain of tracks runs through all the pins. Each pin is a net, and each end a supply."""
+    connectors = [
+        {"name": name(n), "pins": [name(n * CONNECTOR_SIZE + i) for i in range(CONNECTOR_SIZE)]}
+        for n in range(PINS // CONNECTOR_SIZE)
+    ]
+    tracks = [
+        {"name": name(n), "from": name(n % (PINS - 1)), "to": name(n % (PINS - 1) + 1)}
+        for n in range(TRACKS)
+    ]
+    pins = [name(n) for n in range(PINS)]
+    board = {"name": name(0), "pins": pins, "connectors": connectors, "tracks": tracks}
+    cables = [cable(n) for n in range(0, len(connectors), 2) if has_cables]
+    nets = [{"name": str(n), "pins": [full(n)]} for n in range(PINS)]
+    supplies = [{"name": "5V", "pins": [full(0)]}, {"name": "3V3", "pins": [full(PINS - 1)]}]
+    return {
+        "name": title,
+        "hardware": {"boards": [board], "cables": cables},
+        "intent": {"nets": nets, "supplies": supplies},
+    }
+
+
+def fill_log(unit, count):
+    """Writes straight to the database, since thousands of requests would take minutes."""
+    details = json.dumps({"kind": "swap_cable", **cable(0)})
+    statement = f"""insert into change (unit_id, number, details, author_id)
+        select {unit}, number, '{details}', 1 from generate_series(1, {count}) number"""
+    subprocess.run(["psql", "-Xq", os.environ["DATABASE_URL"], "-c", statement], check=True)
+
+
+def check_routes():
+    largest = design("largest", has_cables=True)
+    call("POST", "/designs", largest, 201)
+    call("POST", "/designs", design("chain", has_cables=False), 201)
+    assert call("GET", "/designs/1")["hardware"] == largest["hardware"]
+    for serial, design_id in [("P1", 1), ("P2", 1), ("P3", 2)]:
+        call("POST", "/units", {"serial": serial, "design_id": design_id}, 201)
+
+    fill_log(1, CHANGES - 1)
+    fill_log(2, CHANGES)
+    swap = {"kind": "swap_cable", **cable(2)}
+    assert call("POST", "/units/1/changes", swap, 201)["number"] == CHANGES
+    assert call("POST", "/units/1/changes", swap, 409)["code"] == "log_full"
+    assert len(call("GET", "/units/1/changes")["items"]) == 100
+    assert len(call("GET", "/units/1/groups")["groups"][0]) == PINS
+    [join] = call("GET", "/units/1/faults")["accidental_joins"]
+    assert len(join["links"]) == TRACKS + CONDUCTORS * len(largest["hardware"]["cables"])
+    assert call("GET", f"/units/1/continuity?from={full(0)}&to={full(PINS - 1)}")["joined"]
+    assert call("PUT", "/units/1/ready", status=409)["supplies"] == ["5V", "3V3"]
+    assert len(call("PUT", "/units/3/ready", status=409)["path"]) == PINS - 1
+
+    # Units that are alike take longest, since every pair is tried.
+    with ThreadPoolExecutor(4) as pool:
+        for page in pool.map(lambda _: call("GET", "/units/1/differences/2"), range(4)):
+            assert page["items"] == []
+
+    for track in [4_999, 4_999 + PINS - 1]:
+        call("POST", "/units/3/changes", {"kind": "cut_track", "track": full(track)}, 201)
+    page = call("GET", "/units/1/differences/3?limit=10000")
+    assert len(page["items"]) == 10_000 and page["next"] == "1-9999"
+    assert call("PUT", "/units/3/ready")["ready"]
+
+    each_pin = [{"name": name(n), "pins": [full(n)]} for n in range(PINS)]
+    call("PUT", "/designs/1/intent", {"nets": each_pin, "supplies": each_pin})
+    assert len(call("PUT", "/units/1/ready", status=409)["path"]) == 1
+
+
+def wait_until_serving(server):
+    for _ in range(600):
+        assert server.poll() is None, "the server stopped"
+        try:
+            return urllib.request.urlopen(os.environ["URL"] + "/healthz", timeout=5).close()
+        except OSError:
+            time.sleep(0.1)
+    raise TimeoutError("the server didn't start")
+
+
+server = subprocess.Popen([os.environ["PROGRAM"]], env={**os.environ, "ADMIN_TOKEN": TOKEN})
+try:
+    wait_until_serving(server)
+    check_routes()
+finally:
+    server.terminate()
+    server.wait()
