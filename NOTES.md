@@ -13,3 +13,16 @@
 4. Every accidental join and every missing one is reported, and a unit that's wired as intended has none.
 5. A pair of pins is listed for two units exactly when a meter would beep on one unit and not on the other.
 6. A logged change is never lost, altered or applied twice, and affects only its own unit.
+
+## Other rules that a user would notice
+- A change to a ready unit is accepted, even if it makes a short, since the log records what was really done. Any change ends the mark, and undoing the change doesn't bring it back.
+- Changing a design's nets or supplies ends the marks of all its units. Sending the same ones again doesn't.
+- A refusal shows one short. If there are others, the next try shows the next.
+- Only tracks, wires and cables conduct. Components don't, and a net says what should be joined without joining anything. To cut one branch of a track, enter its junction as a pin.
+- A supply's own pins may be joined or apart. A net may hold two supplies' pins, but a unit that's wired that way can't be marked ready.
+- A pin is in at most one net, one supply and one position of one connector. A board, a connector, a net and a supply each need a pin, and a cable can't list a conductor twice.
+- A connector holds one cable. Swapping one in removes any that's in either of its connectors, at both ends.
+- A wrong log entry is put right by logging its opposite. Nothing is deleted: no design, unit, change or account.
+- A unit whose log is full takes no more changes. Its mark can still be withdrawn.
+- Units of different designs are compared on the pins whose full names both have. The other pins are listed apart, though paths through them count.
+- Names are compared exactly, so `gnd` isn't `GND`. Designs' names and units' serials are unique.

@@ -1,3 +1,86 @@
 # Prototype Wiring Record
 
-An HTTP service on Postgres that traces continuity through each prototype's boards, cables, cut tracks and added wires, and compares the result with the intended design.
+An HTTP service on Postgres that records how each prototype is wired. Designers enter boards, cables and the pins that should be joined. Technicians log each unit's cuts, added wires and swapped cables. The service traces continuity to find accidental joins and missing ones, lists the pin pairs that tell two units apart, and refuses to mark a unit ready while two power supplies are connected.
+
+## Running it
+Postgres 14 or later has to be installed. This builds the server, and runs it on a development database at http://127.0.0.1:8080:
+
+    export ADMIN_TOKEN=$(openssl rand -hex 16)
+    stet run
+
+For production, `stet release` writes the program to out/. It reads `ADMIN_TOKEN`, `DATABASE_URL`, `HOST`, `PORT` and `HOSTS` (the names that it answers to).
+
+In another shell with the same `ADMIN_TOKEN`, enter [a design](examples/logger.json) and two units, and wire one unit's sensor to 5 V without cutting it off from 3.3 V:
+
+    api() { route=$1; shift; curl -s -w '\n' -H "Authorization: Bearer $ADMIN_TOKEN" "127.0.0.1:8080$route" "$@"; }
+    api /designs --json @examples/logger.json
+    api /units --json '{"serial": "P1", "design_id": 1}'
+    api /units --json '{"serial": "P2", "design_id": 1}'
+    api /units/1/changes --json '{"kind": "add_wire", "from": "main:5V", "to": "sensor:VDD"}'
+    api /units/1/ready -X PUT
+
+The last of those gets a 409:
+
+```json
+{"error": "two different power supplies are connected", "code": "supplies_connected",
+ "supplies": ["5V", "3V3"],
+ "path": [{"from": "main:5V", "to": "sensor:VDD", "via": {"wire": 1}},
+          {"from": "sensor:VDD", "to": "main:J1.1", "via": {"cable": "ribbon"}},
+          {"from": "main:J1.1", "to": "main:3V3", "via": {"track": "main:power"}}]}
+```
+
+Cut the track, and it's accepted. Then see how the unit differs from its design and from the other unit, and give a colleague a token:
+
+    api /units/1/changes --json '{"kind": "cut_track", "track": "main:power"}'
+    api /units/1/ready -X PUT
+    api /units/1/faults
+    api /units/1/differences/2
+    api /accounts --json '{"name": "Tom", "role": "technician"}'
+    api /accounts/2/token -X POST
+
+## Routes
+Each takes a bearer token, apart from `GET /healthz`. The roles are `technician`, `designer` and `admin`, and each may do all that those before it may.
+
+| Route | Role | What it does |
+|-|-|-|
+| `POST /accounts`, `POST /accounts/:id/token` | admin | Adds an account, or replaces its token |
+| `POST /designs` | designer | Enters a design's `name`, `hardware` and `intent` |
+| `PUT /designs/:id/intent` | designer | Replaces its `nets` and `supplies` |
+| `GET /designs`, `GET /designs/:id` | any | Reads designs |
+| `POST /units`, `GET /units`, `GET /units/:id` | any | Adds a unit, or reads units and whether they're `ready` |
+| `POST /units/:id/changes`, `GET /units/:id/changes` | any | Adds to its log, or reads the log |
+| `GET /units/:id/groups` | any | Lists its connected groups of pins |
+| `GET /units/:id/continuity?from=PIN&to=PIN` | any | Says whether two pins are joined, and by what path |
+| `GET /units/:id/faults` | any | Lists accidental joins with the links that make them, and broken nets with their pieces |
+| `GET /units/:id/differences/:other_id` | any | Lists the pin pairs on which a meter beeps in just one of the units |
+| `PUT /units/:id/ready`, `DELETE /units/:id/ready` | any | Marks it ready, or withdraws the mark |
+
+A reply with `items` is a page. It takes `limit`, and if it has a `next`, pass that as `after`. To retry a change safely, send an `Idempotency-Key` header.
+
+Outside its board, a pin, a track or a connector is named `board:name`. A *net* is a group of pins that should be joined, and a *supply* lists the pins that it comes out of. A cable's `conductors` are pairs of positions, from 1, in its `from` and `to` connectors.
+
+| A change's `kind` | Its other fields |
+|-|-|
+| `cut_track`, `mend_track` | `track` |
+| `add_wire` | `from` and `to`, which are pins |
+| `remove_wire` | `wire`, the `number` of the change that added it |
+| `swap_cable` | `name`, `from`, `to` and `conductors`, as for a design's cable |
+| `remove_cable` | `connector`, at either of its ends |
+
+A design may have 10,000 pins and 20,000 tracks in 8 MiB, a cable 500 conductors, a name 64 bytes, and a unit 2,000 changes. At those sizes a report takes about half a second, and a comparison just over one.
+
+## What's proved, and what's tested
+These are proved of the functions that work out the answers, for any wiring:
+- Every pin is in exactly one group, and two pins share a group exactly when a path joins them.
+- Tracing follows every track, wire and cable that's in place, and nothing else. A cut removes only its own track, so it separates two pins only when no other path joins them.
+- The check on supplies passes exactly when no two different ones are connected. The function that saves a ready mark can only be given a unit that passed it.
+- The links that are reported as accidental are exactly those that join pins which aren't in one net, and each group with an accidental join has one. A net is reported as broken exactly when two of its pins aren't joined.
+- The pairs for two units are exactly those, among the pins being compared, that are joined in one and not in the other. A page repeats none and skips none.
+
+Checked on every call: a path that's shown is made of the unit's own links, and leads from the one pin to the other. That it's a shortest one is only tested. The database refuses to alter or delete a logged change, or to alter a design's hardware.
+
+The rest is only tested, much of it against a plain model of a unit:
+- reading a design, applying each change, and saving and replaying the log, including through a crash, a retry and calls at the same time
+- that a ready mark ends when its unit or its design changes, even in a race
+- matching two units' pins by name, the cursors between pages, and arranging the answers into replies
+- who may use each route, and the largest sizes (test/largest.py, which needs `psql`)
