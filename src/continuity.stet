@@ -161,12 +161,14 @@ pub fn Circuit.groups(self) -> List<List<Size>> {
 
 // Whether `steps` lead from `a` to `b`, and each is one of `links`, perhaps turned around.
 pub spec fn is_route(links: [Link], steps: [Link], a: Int, b: Int) -> Bool {
-  (every step in steps { links.has(step) or links.has(step.turned()) })
+  (every step in steps {
+    links.has(step) or links.has(Link { from: step.to, to: step.from, via: step.via })
+  })
     and (every i in 1..steps.size { steps[i - 1].to == steps[i].from })
     and if steps.size == 0 { a == b } else { steps[0].from == a and steps[steps.size - 1].to == b }
 }
 
-pub fn Link.turned(self) -> Link { Link { from: @to, to: @from, via: @via } }
+fn Link.turned(self) -> Link { Link { from: @to, to: @from, via: @via } }
 
 // Returns the fewest links that lead from `a` to `b`. The library's search proposes them, and each
 // is checked here.
