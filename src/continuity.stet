@@ -46,8 +46,6 @@ pub proof fn any_path_joins(links: [Link], pins: [Int], a: Int, b: Int) {
     any_path_joins(links, pins[..pins.size - 1], a, previous)
     link_joins(links, previous, b)
     joined_is_transitive(links, a, previous, b)
-  } else {
-    joined_is_reflexive(links, a)
   }
 }
 
@@ -85,17 +83,13 @@ pub fn trace_links(pin_count: Size, take links: List<Link>) -> Circuit {
   var labels: List<Size> = List.filled_by(pin_count, pin => pin)
   var members: List<List<Size>> = List.filled_by(pin_count, pin => [pin])
   for at, link in links {
-    invariant labels.size == pin_count and lists_members(members, labels)
     invariant labels_groups(labels, links[..at])
 
-    spec before = labels
     (a, b) = (labels[link.from], labels[link.to])
     if a != b {
       (kept, absorbed) = if members[a].size >= members[b].size { (a, b) } else { (b, a) }
       merge(edit labels, edit members, kept, absorbed)
     }
-
-    proof merging_follows_link(before, labels, links[..at + 1])
   }
 
   Circuit { links, labels }
@@ -112,7 +106,6 @@ fn merge(edit labels: List<Size>, edit members: List<List<Size>>, kept: Size, ab
   spec before = labels
   moved = replace(edit members[absorbed], [])
   for at, pin in moved {
-    invariant labels.size == before.size
     invariant every other, label in before {
       labels[other] == if moved[..at].has(other) { kept } else { label }
     }

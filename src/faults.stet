@@ -36,7 +36,6 @@ pub fn stray_links(circuit: Circuit, net_of: [Text?]) -> List<Link> {
   claim every link in result { joined(circuit.links, link.from, link.to) }
 
   proof joins_have_stray_links(circuit.links, net_of)
-  proof links_join_their_ends(circuit.links)
   circuit.links.filter(link => not should_join(net_of, link.from, link.to))
 }
 

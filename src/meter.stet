@@ -62,8 +62,6 @@ fn differing_pairs(first: [Size], second: [Size], after: Pair, limit: Size) -> L
 
   var pairs = List<Pair>()
   for a in after.a..first.size {
-    invariant pairs.size < limit and lists_before(pairs, first, second, after, a, 0)
-
     start = if a == after.a { max(a, after.b) + 1 } else { a + 1 }
     for b in start..first.size {
       invariant pairs.size < limit and lists_before(pairs, first, second, after, a, b)

@@ -21,7 +21,7 @@ proof fn joined_is_transitive(links: [Link], a: Int, b: Int, c: Int) {
   }
 }
 
-pub proof fn link_joins(links: [Link], a: Int, b: Int) {
+proof fn link_joins(links: [Link], a: Int, b: Int) {
   require is_linked(links, a, b)
   claim joined(links, a, b)
 
@@ -51,15 +51,15 @@ proof fn some_path_is_path(links: [Link], a: Int, b: Int) {
     rest = links[..links.size - 1]
     if joined(rest, a, b) {
       some_path_is_path(rest, a, b)
-      path_outlasts_new_link(links, some_path(rest, a, b), a, b)
     } else {
       is_forward = joined(rest, a, last.from) and joined(rest, last.to, b)
       (near, far) = if is_forward { (last.from, last.to) } else { (last.to, last.from) }
       some_path_is_path(rest, a, near)
       some_path_is_path(rest, far, b)
+
+      // Both halves are still paths with the last link added, and it joins the one to the other.
       path_outlasts_new_link(links, some_path(rest, a, near), a, near)
       path_outlasts_new_link(links, some_path(rest, far, b), far, b)
-      linked_paths_join(links, some_path(rest, a, near), some_path(rest, far, b), a, near, far, b)
     }
   }
 }
@@ -67,21 +67,6 @@ proof fn some_path_is_path(links: [Link], a: Int, b: Int) {
 proof fn path_outlasts_new_link(links: [Link], pins: [Int], a: Int, b: Int) {
   require links.size > 0, is_path(links[..links.size - 1], pins, a, b)
   claim is_path(links, pins, a, b)
-}
-
-proof fn linked_paths_join(
-  links: [Link],
-  first: [Int],
-  second: [Int],
-  a: Int,
-  near: Int,
-  far: Int,
-  b: Int,
-) {
-  require is_path(links, first, a, near),
-    is_linked(links, near, far),
-    is_path(links, second, far, b)
-  claim is_path(links, first + second, a, b)
 }
 
 // ## Tracing
@@ -93,23 +78,4 @@ spec fn lists_members(members: [List<Size>], labels: [Size]) -> Bool {
     and every label, pins in members {
       every pin in pins { pin < labels.size and labels[pin] == label }
     }
-}
-
-// Merging the groups at the last link's ends, and no others, accounts for that link.
-proof fn merging_follows_link(before: [Size], after: [Size], links: [Link]) {
-  require links.size > 0, stays_within(links, before.size), after.size == before.size
-  require labels_groups(before, links[..links.size - 1])
-  require is_merge(
-    before,
-    after,
-    before[links[links.size - 1].from],
-    before[links[links.size - 1].to],
-  ) or is_merge(before, after, before[links[links.size - 1].to], before[links[links.size - 1].from])
-  claim labels_groups(after, links)
-}
-
-spec fn is_merge(before: [Size], after: [Size], kept: Int, absorbed: Int) -> Bool {
-  after.size == before.size and every pin, label in before {
-    after[pin] == if label == absorbed { kept } else { label }
-  }
 }

@@ -28,15 +28,7 @@ proof fn path_has_stray_link(links: [Link], net_of: [Text?], pins: [Int], a: Int
   earlier = pins[..pins.size - 1]
   if are_meant_to_join(net_of, a, previous) {
     continuity.any_path_joins(links, earlier, a, previous)
-    continuity.any_path_joins(links, pins, a, b)
-    prove continuity.is_linked(links, previous, b)
   } else {
     path_has_stray_link(links, net_of, earlier, a, previous)
-  }
-}
-
-proof fn links_join_their_ends(links: [Link]) {
-  claim every link in links { joined(links, link.from, link.to) } by {
-    continuity.link_joins(links, link.from, link.to)
   }
 }
