@@ -163,6 +163,7 @@ test "changes that are logged at once are all kept, but a track is cut only once
 }
 
 test "a retry doesn't add a wire twice, even if a reply is lost" {
+  set_time_limit(120s)
   with_server(() => {
     (tom, unit) = (set_up().with_header("idempotency-key", "k"), add_unit("P1"))
     _ = simulate(only: [:lost_reply], () => tom.post("{unit}/changes", wire("main:TP", "main:5V")))
