@@ -122,17 +122,43 @@ pub fn Circuit.joins(self, a: Size, b: Size) -> Bool {
   @labels[a] == @labels[b]
 }
 
+// Whether each pin is higher than the one before it, so that none is there twice.
+pub spec fn is_rising(pins: [Size]) -> Bool {
+  every j in 0..pins.size {
+    every i in 0..j { pins[i] < pins[j] }
+  }
+}
+
+// Whether two pins are in the same group exactly when they're joined, and no group is empty or
+// repeats a pin.
+pub spec fn are_groups(links: [Link], groups: [List<Size>]) -> Bool {
+  (every group in groups { group.size > 0 and is_rising(group) }) and every i, one in groups {
+    every j, other in groups {
+      every a in one {
+        every b in other { (i == j) == joined(links, a, b) }
+      }
+    }
+  }
+}
+
 // The connected groups, in order of their first pins. A pin that's joined to no other is a group.
 pub fn Circuit.groups(self) -> List<List<Size>> {
-  // Every pin is in exactly one group.
+  claim are_groups(@links, result)
+
+  // Every pin is listed, and nothing else is.
   claim every pin in 0..@labels.size {
     any group in result { group.has(pin) }
   }
 
+  claim every group in result {
+    every pin in group { pin < @labels.size }
+  }
+
+  // No pin is listed in two places, whatever "joined" means.
   claim every i, one in result {
     every j, other in result {
-      every a in one {
-        every b in other { (i == j) == joined(@links, a, b) }
+      every at, a in one {
+        every other_at, b in other { a != b or (i == j and at == other_at) }
       }
     }
   }
@@ -143,6 +169,8 @@ pub fn Circuit.groups(self) -> List<List<Size>> {
     invariant every key, group in groups {
       every member in group { member < pin and @labels[member] == key }
     }
+
+    invariant every _, group in groups { group.size > 0 and is_rising(group) }
 
     groups.get_or_insert(label, []).push(pin)
   }
