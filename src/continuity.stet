@@ -178,6 +178,27 @@ pub fn Circuit.groups(self) -> List<List<Size>> {
   groups.values()
 }
 
+// Splits `pins` into those that are joined to each other.
+pub fn Circuit.groups_among(self, pins: [Size]) -> List<List<Size>> {
+  proved require is_rising(pins) and every pin in pins { pin < @labels.size }
+  claim are_groups(@links, result)
+  claim every pin in pins {
+    any group in result { group.has(pin) }
+  }
+
+  claim every group in result {
+    every pin in group { pins.has(pin) }
+  }
+
+  groups = pins.group_by(pin => @labels[pin])
+  prove every _, group in groups { is_rising(group) }
+  prove every label, group in groups {
+    every pin in group { pins.has(pin) and @labels[pin] == label }
+  }
+
+  groups.values()
+}
+
 // ## Showing a path
 
 // Whether `steps` lead from `a` to `b`, and each is one of `links`, perhaps turned around.

@@ -2,7 +2,7 @@
 // net, if it has one.
 part proofs/faults
 
-import ./continuity { Circuit, Link, joined }
+import ./continuity { Circuit, Link, are_groups, is_rising, joined }
 
 // A pin that's in no net should be joined to nothing.
 pub fn should_join(net_of: [Text?], a: Size, b: Size) -> Bool {
@@ -77,9 +77,65 @@ pub fn broken_nets(circuit: Circuit, net_of: [Text?]) -> Set<Text> {
 // A connected group that's more than one net, or takes in a pin that's in none.
 pub data AccidentalJoin { pins: List<Size>, links: List<Link> }
 
+// Whether `join` has all the pins of one group, and just those of its links that leave a net.
+pub spec fn is_accidental_join(links: [Link], net_of: [Text?], join: AccidentalJoin) -> Bool {
+  join.pins.size > 0
+    and is_rising(join.pins)
+    and (every pin in join.pins { pin < net_of.size })
+    and (every pin in 0..net_of.size { join.pins.has(pin) == joined(links, join.pins[0], pin) })
+    and (every link in join.links { links.has(link) })
+    and every link in links {
+      join.links.has(link)
+        == (join.pins.has(link.from) and not are_meant_to_join(net_of, link.from, link.to))
+    }
+}
+
 pub fn accidental_joins(circuit: Circuit, net_of: [Text?]) -> List<AccidentalJoin> {
+  require net_of.size == circuit.labels.size
+  claim every join in result { is_accidental_join(circuit.links, net_of, join) }
+
+  // No two pins are joined by accident without being reported together.
+  claim every a in 0..net_of.size {
+    every b in 0..net_of.size {
+      if joined(circuit.links, a, b) and not are_meant_to_join(net_of, a, b) {
+        any join in result { join.pins.has(a) and join.pins.has(b) }
+      }
+    }
+  }
+
+  // There's no false alarm, and no group is reported twice.
+  claim every join in result {
+    join.links.size > 0
+      and every link in join.links { join.pins.has(link.from) and join.pins.has(link.to) }
+  }
+
+  claim every j in 0..result.size {
+    every i in 0..j {
+      not joined(circuit.links, result[i].pins[0], result[j].pins[0])
+    }
+  }
+
   by_group = stray_links(circuit, net_of).group_by(link => circuit.labels[link.from])
-  circuit.groups().filter_map(pins => {
+  prove every _, links in by_group {
+    every link in links { circuit.links.has(link) }
+  }
+
+  prove every label, links in by_group {
+    every link in circuit.links {
+      links.has(link)
+        == (circuit.labels[link.from] == label
+          and not are_meant_to_join(net_of, link.from, link.to))
+    }
+  }
+
+  groups = circuit.groups()
+  prove every pins in groups {
+    every pin in 0..net_of.size {
+      pins.has(pin) == (circuit.labels[pin] == circuit.labels[pins[0]])
+    }
+  }
+
+  groups.filter_map(pins => {
     AccidentalJoin { pins, links: try by_group.get(circuit.labels[pins[0]]) }
   })
 }
@@ -87,15 +143,52 @@ pub fn accidental_joins(circuit: Circuit, net_of: [Text?]) -> List<AccidentalJoi
 // A net that's in several pieces. The pins in each piece are joined.
 pub data MissingJoin { net: Text, pieces: List<List<Size>> }
 
+// Whether `join` has all the pins of its net and no others, in the pieces that they're really in.
+pub spec fn is_missing_join(links: [Link], net_of: [Text?], join: MissingJoin) -> Bool {
+  join.pieces.size > 1
+    and are_groups(links, join.pieces)
+    and (every piece in join.pieces {
+      every pin in piece { pin < net_of.size and net_of[pin] == some(join.net) }
+    })
+    and every pin in 0..net_of.size {
+      if net_of[pin] == some(join.net) {
+        any piece in join.pieces { piece.has(pin) }
+      }
+    }
+}
+
 pub fn missing_joins(circuit: Circuit, net_of: [Text?]) -> List<MissingJoin> {
+  require net_of.size == circuit.labels.size
+  claim every join in result { is_missing_join(circuit.links, net_of, join) }
+
+  // No two pins that should be joined are apart without their net being reported, and only once.
+  claim every a in 0..net_of.size {
+    every b in 0..net_of.size {
+      if are_meant_to_join(net_of, a, b) and not joined(circuit.links, a, b) {
+        any join in result { net_of[a] == some(join.net) }
+      }
+    }
+  }
+
+  claim result.all_distinct(join => join.net)
+
   broken = broken_nets(circuit, net_of)
   var pins_of = Map<Text, List<Size>>()
   for pin, named in net_of {
+    invariant every net, pins in pins_of {
+      broken.has(net)
+        and is_rising(pins)
+        and every member in pins { member < pin and net_of[member] == some(net) }
+    }
+
+    invariant every done in 0..pin {
+      if net_of[done] is some(net) and broken.has(net) {
+        pins_of.get(net) is some(pins) and pins.has(done)
+      }
+    }
+
     if named is some(net) and broken.has(net) { pins_of.get_or_insert(net, []).push(pin) }
   }
 
-  pins_of.map((net, pins) => MissingJoin {
-    net,
-    pieces: pins.group_by(pin => circuit.labels[pin]).values(),
-  })
+  pins_of.map((net, pins) => MissingJoin { net, pieces: circuit.groups_among(pins) })
 }
