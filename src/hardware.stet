@@ -58,6 +58,7 @@ pub type FittedCable {
   pub readonly to: Text,
   pub readonly links: List<Link>,
 }
+  claim every link in @links { link.via is :cable(_) }
 
 pub fn FittedCable.is_in(self, connector: Str) -> Bool { @from == connector or @to == connector }
 
@@ -69,6 +70,10 @@ pub type Layout {
   pub readonly connectors: Map<Text, List<Size>> = Map(),
   pub readonly cables: List<FittedCable> = [],
 }
+  // A pin has one name and one number.
+  claim every number, name in @pin_names { @pin_numbers.get(name) == number }
+  claim every name, number in @pin_numbers { @pin_names.get(number) == name }
+  claim every name, link in @tracks { link.via == :track(name) }
 
 pub fn Layout.of(hardware: Hardware) -> Layout {
   var layout = Layout {}, boards = Set<Text>(), plugged = Set<Text>()
@@ -142,7 +147,32 @@ pub fn Layout.connector(self, name: Str) -> [Size] {
   @connectors.get(name) else fail Mistake { kind: :unknown_connector, name }
 }
 
+// Whether `cable` runs between two of this layout's connectors, with no conductor past the end of
+// either or listed twice.
+pub spec fn Layout.takes(self, cable: Cable) -> Bool {
+  from_pins = @connectors.get(cable.from) else return false
+  to_pins = @connectors.get(cable.to) else return false
+  cable.from != cable.to
+    and cable.conductors.all_distinct(ends => ends)
+    and every ends in cable.conductors { ends.0 <= from_pins.size and ends.1 <= to_pins.size }
+}
+
+// Whether one of `cable`'s conductors makes `link`.
+pub spec fn Layout.is_conductor(self, cable: Cable, link: Link) -> Bool {
+  from_pins = @connectors.get(cable.from) else return false
+  to_pins = @connectors.get(cable.to) else return false
+  link.via == :cable(cable.name) and any ends in cable.conductors {
+    from_pins.get(ends.0 - 1) == link.from and to_pins.get(ends.1 - 1) == link.to
+  }
+}
+
 pub fn Layout.fit(self, cable: Cable) -> FittedCable {
+  claim succeeds == @takes(cable)
+  claim if succeeds { result.from == cable.from and result.to == cable.to }
+  claim if succeeds {
+    every link: Link { result.links.has(link) == @is_conductor(cable, link) }
+  }
+
   (from_pins, to_pins) = (@connector(cable.from), @connector(cable.to))
   if cable.from == cable.to { fail Mistake { kind: :same_ends, name: cable.name } }
 

@@ -5,7 +5,7 @@ import server/db { Tx }
 import server/http { SignedIn }
 import server/verbs { Verbs }
 import ./access
-import ./continuity { Circuit, Link }
+import ./continuity { Circuit }
 import ./hardware { Layout }
 import ./supplies { Short }
 import ./units { Unit }
@@ -19,7 +19,7 @@ pub fn add_routes(edit router: http.Router<Text>) {
 
 // What it takes to save a mark.
 type Clearance { unit: Unit, circuit: Circuit }
-  claim every link: Link { @circuit.links.has(link) == @unit.wiring.conducts(link) }
+  claim @unit.wiring.has_just(@circuit.links)
   claim supplies.are_apart(@circuit.links, @unit.plan.supply_of)
 
 fn mark_ready(caller: SignedIn<Text>, edit tx: Tx, id: Int) -> http.Response {

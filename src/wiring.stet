@@ -1,6 +1,6 @@
 // How one unit is wired: as it was built, and then as each change in its log has left it.
 import json { Json }
-import ./continuity { Circuit, Link }
+import ./continuity { Circuit, Link, is_route, joined }
 import ./hardware { Cable, FittedCable, FullName, Layout }
 import ./mistakes { Mistake }
 
@@ -23,6 +23,43 @@ pub Change is Json {
   is_saved = true
 }
 
+// ## What each change means
+
+// A track, a wire, or one conductor of a cable along with the connectors that the cable is in.
+pub spec data Piece { link: Link, connectors: (Text, Text)? }
+
+pub spec fn Piece.is_in(self, connector: Str) -> Bool {
+  @connectors is some((from, to)) and (from == connector or to == connector)
+}
+
+pub spec fn Change.takes_out(self, piece: Piece) -> Bool {
+  match self {
+    :cut_track(at) => piece.link.via == :track(at.track)
+    :remove_wire(at) => piece.link.via == :wire(at.wire)
+    :swap_cable(cable) => piece.is_in(cable.from) or piece.is_in(cable.to)
+    :remove_cable(at) => piece.is_in(at.connector)
+    :mend_track(_) | :add_wire(_) => false
+  }
+}
+
+// `number` is the change's place in its log.
+pub spec fn Change.puts_in(self, layout: Layout, number: Int, piece: Piece) -> Bool {
+  link = piece.link
+  match self {
+    :mend_track(at) => piece.connectors is none and layout.tracks.get(at.track) == link
+    :add_wire(ends) => piece.connectors is none
+      and layout.pin_names.get(link.from) == ends.from
+      and layout.pin_names.get(link.to) == ends.to
+      and link.via is :wire(wire)
+      and wire == number
+    :swap_cable(cable) =>
+      piece.connectors == (cable.from, cable.to) and layout.is_conductor(cable, link)
+    :cut_track(_) | :remove_wire(_) | :remove_cable(_) => false
+  }
+}
+
+// ## A unit's wiring
+
 // `tracks` has those that aren't cut. Changes are numbered from 1, and a wire goes by the number of
 // the change that added it.
 pub type Wiring {
@@ -31,25 +68,63 @@ pub type Wiring {
   wires: Map<Int, Link> = Map(),
   cables: List<FittedCable>,
 }
+  claim every name, link in @tracks { link.via == :track(name) }
+  claim every number, link in @wires { link.via == :wire(number) and number <= @change_count }
+
+pub spec fn Wiring.holds(self, piece: Piece) -> Bool {
+  (from, to) =
+    piece.connectors else return @tracks.values().has(piece.link) or @wires.values().has(piece.link)
+  any cable in @cables {
+    cable.from == from and cable.to == to and cable.links.has(piece.link)
+  }
+}
+
+// Whether a technician could really make this change.
+pub spec fn Wiring.allows(self, layout: Layout, change: Change) -> Bool {
+  match change {
+    :cut_track(at) => layout.tracks.has(at.track) and @tracks.has(at.track)
+    :mend_track(at) => layout.tracks.has(at.track) and not @tracks.has(at.track)
+    :add_wire(ends) =>
+      layout.pin_names.has(ends.from) and layout.pin_names.has(ends.to) and ends.from != ends.to
+    :remove_wire(at) => @wires.has(at.wire)
+    :swap_cable(cable) => layout.takes(cable)
+    :remove_cable(at) => layout.connectors.has(at.connector)
+      and any cable in @cables { cable.from == at.connector or cable.to == at.connector }
+  }
+}
 
 pub fn Wiring.as_built(layout: Layout) -> Wiring {
   Wiring { tracks: layout.tracks, cables: layout.cables }
 }
 
 pub fn Wiring.apply(edit self, layout: Layout, change: Change) {
+  claim succeeds == (old self).allows(layout, change)
   claim if fails { identical(self, old self) }
   claim if succeeds { @change_count == old @change_count + 1 }
 
+  // A change puts in and takes out what it says, and nothing else.
+  claim if succeeds {
+    every piece: Piece {
+      @holds(piece)
+        == (change.puts_in(layout, @change_count, piece)
+          or ((old self).holds(piece) and not change.takes_out(piece)))
+    }
+  }
+
+  // The same for a cut, in terms of what's traced.
+  claim if succeeds and change is :cut_track(at) { @is_after_cut(old self, at.track) }
+
+  number = @change_count + 1
   match change {
     :cut_track(at) => @cut_track(layout, at.track)
     :mend_track(at) => @mend_track(layout, at.track)
-    :add_wire(ends) => @add_wire(layout, ends, @change_count + 1)
+    :add_wire(ends) => @wires[number] = new_wire(layout, ends, number)
     :remove_wire(at) => @remove_wire(at.wire)
     :swap_cable(cable) => @swap_cable(layout.fit(cable))
     :remove_cable(at) => @remove_cable(layout, at.connector)
   }
 
-  @change_count += 1
+  @change_count = number
 }
 
 fn Wiring.cut_track(edit self, layout: Layout, name: Str) {
@@ -72,10 +147,10 @@ fn Wiring.mend_track(edit self, layout: Layout, name: Str) {
   @tracks[name] = layout.track(name)
 }
 
-fn Wiring.add_wire(edit self, layout: Layout, ends: Ends, number: Int) {
+fn new_wire(layout: Layout, ends: Ends, number: Int) -> Link {
   (from, to) = (layout.pin(ends.from), layout.pin(ends.to))
   if from == to { fail Mistake { kind: :same_ends, name: ends.from } }
-  @wires[number] = Link { from, to, via: :wire(number) }
+  Link { from, to, via: :wire(number) }
 }
 
 fn Wiring.remove_wire(edit self, number: Int) {
@@ -91,9 +166,11 @@ fn Wiring.swap_cable(edit self, take cable: FittedCable) {
 
 fn Wiring.remove_cable(edit self, layout: Layout, name: Str) {
   _ = layout.connector(name)
-  at = @cables.find_where(cable => cable.is_in(name)) else fail Mistake { kind: :no_cable, name }
-  @cables.remove(at)
+  if not @cables.any(cable => cable.is_in(name)) { fail Mistake { kind: :no_cable, name } }
+  @cables.retain(cable => not cable.is_in(name))
 }
+
+// ## What's traced
 
 pub spec fn Wiring.conducts(self, link: Link) -> Bool {
   @tracks.values().has(link)
@@ -101,11 +178,53 @@ pub spec fn Wiring.conducts(self, link: Link) -> Bool {
     or any cable in @cables { cable.links.has(link) }
 }
 
+pub proof fn only_pieces_conduct(wiring: Wiring, link: Link) {
+  claim wiring.conducts(link) == any piece: Piece { wiring.holds(piece) and piece.link == link }
+
+  prove wiring.holds(Piece { link, connectors: none })
+    == (wiring.tracks.values().has(link) or wiring.wires.values().has(link))
+  prove every cable in wiring.cables {
+    if cable.links.has(link) {
+      wiring.holds(Piece { link, connectors: (cable.from, cable.to) })
+    }
+  }
+}
+
+// Whether `links` has everything that's in place, and nothing else.
+pub spec fn Wiring.has_just(self, links: [Link]) -> Bool {
+  every link: Link { links.has(link) == @conducts(link) }
+}
+
 pub fn Wiring.circuit(self, layout: Layout) -> Circuit {
-  // Everything that's in place is traced, and nothing else is.
-  claim every link: Link { result.links.has(link) == @conducts(link) }
+  claim @has_just(result.links)
   claim result.labels.size == layout.pin_names.size
 
   links = @tracks.values() + @wires.values() + @cables.flat_map(cable => copy cable.links)
   continuity.trace_links(layout.pin_names.size, links)
+}
+
+// ## Cuts
+
+pub spec fn Wiring.is_after_cut(self, before: Wiring, track: Text) -> Bool {
+  every link: Link {
+    @conducts(link) == (before.conducts(link) and link.via != :track(track))
+  }
+}
+
+// A cut doesn't separate two pins that some other path joins.
+pub proof fn other_path_outlasts_cut(
+  before: Wiring,
+  after: Wiring,
+  track: Text,
+  was: Circuit,
+  now: Circuit,
+  steps: [Link],
+  a: Int,
+  b: Int,
+) {
+  require after.is_after_cut(before, track), before.has_just(was.links), after.has_just(now.links)
+  require is_route(was.links, steps, a, b), every step in steps { step.via != :track(track) }
+  claim joined(now.links, a, b)
+
+  continuity.any_route_joins(now.links, steps, a, b)
 }
