@@ -94,8 +94,7 @@ pub fn load(edit tx: Tx, id: Int) -> Unit {
   {
     layout = Layout.of(design.hardware.value)
     plan = Plan.of(design.intent.value, layout)
-    var wiring = Wiring.as_built(layout)
-    for change in log { wiring.apply(layout, change.value) }
+    wiring = Wiring.replay(layout, log.map(change => copy change.value))
     Unit { id, serial: summary.serial, design_revision: design.revision, layout, plan, wiring }
   } catch Mistake(_) {
     panic("designs and changes are checked before they're saved")

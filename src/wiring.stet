@@ -32,6 +32,13 @@ pub spec fn Piece.is_in(self, connector: Str) -> Bool {
   @connectors is some((from, to)) and (from == connector or to == connector)
 }
 
+pub spec fn is_built_in(layout: Layout, piece: Piece) -> Bool {
+  (from, to) = piece.connectors else return layout.tracks.values().has(piece.link)
+  any cable in layout.cables {
+    cable.from == from and cable.to == to and cable.links.has(piece.link)
+  }
+}
+
 pub spec fn Change.takes_out(self, piece: Piece) -> Bool {
   match self {
     :cut_track(at) => piece.link.via == :track(at.track)
@@ -94,6 +101,9 @@ pub spec fn Wiring.allows(self, layout: Layout, change: Change) -> Bool {
 }
 
 pub fn Wiring.as_built(layout: Layout) -> Wiring {
+  claim result.change_count == 0
+  claim every piece: Piece { result.holds(piece) == is_built_in(layout, piece) }
+
   Wiring { tracks: layout.tracks, cables: layout.cables }
 }
 
@@ -168,6 +178,53 @@ fn Wiring.remove_cable(edit self, layout: Layout, name: Str) {
   _ = layout.connector(name)
   if not @cables.any(cable => cable.is_in(name)) { fail Mistake { kind: :no_cable, name } }
   @cables.retain(cable => not cable.is_in(name))
+}
+
+// ## Replaying a log
+
+// Whether no change after the first `count` takes `piece` out.
+pub spec fn is_left_in(log: [Change], count: Int, piece: Piece) -> Bool {
+  every at, change in log { at < count or not change.takes_out(piece) }
+}
+
+// Whether `piece` was built in or put in, and hasn't been taken out since.
+pub spec fn is_in_place(layout: Layout, log: [Change], piece: Piece) -> Bool {
+  (is_built_in(layout, piece) and is_left_in(log, 0, piece)) or any at, change in log {
+    change.puts_in(layout, at + 1, piece) and is_left_in(log, at + 1, piece)
+  }
+}
+
+pub fn Wiring.replay(layout: Layout, log: [Change]) -> Wiring {
+  claim if succeeds { result.change_count == log.size }
+  claim if succeeds {
+    every piece: Piece { result.holds(piece) == is_in_place(layout, log, piece) }
+  }
+
+  var wiring = Wiring.as_built(layout)
+  for at, change in log {
+    invariant wiring.change_count == at
+    invariant every piece: Piece { wiring.holds(piece) == is_in_place(layout, log[..at], piece) }
+
+    wiring.apply(layout, change)
+    prove every piece: Piece {
+      is_in_place(layout, log[..at + 1], piece)
+        == (change.puts_in(layout, at + 1, piece)
+          or (is_in_place(layout, log[..at], piece) and not change.takes_out(piece)))
+    } by {
+      last_change_decides(layout, log[..at + 1], piece)
+    }
+  }
+
+  wiring
+}
+
+proof fn last_change_decides(layout: Layout, log: [Change], piece: Piece) {
+  require log.size > 0
+
+  spec last = log[log.size - 1]
+  claim is_in_place(layout, log, piece)
+    == (last.puts_in(layout, log.size, piece)
+      or (is_in_place(layout, log[..log.size - 1], piece) and not last.takes_out(piece)))
 }
 
 // ## What's traced
