@@ -15,17 +15,63 @@ pub Intent is Json { is_saved = true }
 // An Intent that has been checked against a layout. Each list has an item for every pin.
 pub type Plan { pub readonly net_of: List<Text?>, pub readonly supply_of: List<Text?> }
 
+spec fn lists(pins: [FullName], layout: Layout, pin: Int) -> Bool {
+  any name in pins {
+    layout.pin_numbers.get(name) is some(number) and number == pin
+  }
+}
+
+// Whether `names` has, for each pin, the name of the group that lists it, and none if none does.
+pub spec fn names_pins(names: [Text?], groups: [NamedPins], layout: Layout) -> Bool {
+  names.size == layout.pin_names.size
+    and (every group in groups {
+      every name in group.pins {
+        layout.pin_numbers.get(name) is some(pin) and names.get(pin) == some(some(group.name))
+      }
+    })
+    and every pin, named in names {
+      if named is some(name) {
+        any group in groups { group.name == name and lists(group.pins, layout, pin) }
+      }
+    }
+}
+
+pub spec fn Plan.is_of(self, intent: Intent, layout: Layout) -> Bool {
+  names_pins(@net_of, intent.nets, layout) and names_pins(@supply_of, intent.supplies, layout)
+}
+
 pub fn Plan.of(intent: Intent, layout: Layout) -> Plan {
+  claim if succeeds { result.is_of(intent, layout) }
+
   Plan { net_of: name_pins(intent.nets, layout), supply_of: name_pins(intent.supplies, layout) }
 }
 
-// Returns, for each pin, the name of the group that lists it.
 fn name_pins(groups: [NamedPins], layout: Layout) -> List<Text?> {
+  claim if succeeds { names_pins(result, groups, layout) }
+
+  // So two supplies can't pass for one.
+  claim if succeeds { groups.all_distinct(group => group.name) }
+
   var names: List<Text?> = List.filled(layout.pin_names.size, none)
   var seen = Set<Text>()
-  for group in groups {
+  for at, group in groups {
+    invariant names_pins(names, groups[..at], layout)
+    invariant groups[..at].all_distinct(done => done.name)
+    invariant every done in groups[..at] { seen.has(done.name) }
+
     if not seen.add(group.name) { fail Mistake { kind: :duplicate_name, name: group.name } }
-    for name in group.pins {
+    spec before = names
+    for count, name in group.pins {
+      invariant names.size == before.size
+      invariant every done in group.pins[..count] {
+        layout.pin_numbers.get(done) is some(pin) and before[pin] is none
+      }
+
+      invariant every pin, named in names {
+        named
+          == if lists(group.pins[..count], layout, pin) { some(group.name) } else { before[pin] }
+      }
+
       pin = layout.pin(name)
       if names[pin] is not none { fail Mistake { kind: :pin_used_twice, name } }
       names[pin] = group.name
