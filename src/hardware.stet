@@ -1,4 +1,6 @@
 // A design's boards and cables, as every unit of it is first built.
+part proofs/hardware
+
 import json { Json }
 import unicode
 import ./continuity { Link }
@@ -25,7 +27,11 @@ pub type BoardName = Text
 // Outside its board, a pin, a track or a connector goes by both names, as in "main:U1.3".
 pub type FullName = Text where it.size <= 129
 
-fn full_name(board: Str, name: Str) -> Text { "{board}:{name}" }
+fn full_name(board: Str, name: Str) -> Text {
+  claim result == board + ":" + name
+
+  "{board}:{name}"
+}
 
 pub type PinNames = List<Name> where not it.is_empty(), "can't be empty"
 
@@ -76,15 +82,21 @@ pub type Layout {
   claim every name, link in @tracks { link.via == :track(name) }
 
 pub fn Layout.of(hardware: Hardware) -> Layout {
+  claim if succeeds { result.is_of(hardware) }
+
   var layout = Layout {}, boards = Set<Text>(), plugged = Set<Text>()
-  for board in hardware.boards {
+  for at, board in hardware.boards {
+    invariant layout.has_boards(hardware.boards[..at]) and layout.cables.size == 0
+
     if not boards.add(board.name) { fail Mistake { kind: :duplicate_name, name: board.name } }
     layout.add_pins(board)
     layout.add_tracks(board)
     layout.add_connectors(board)
   }
 
-  for cable in hardware.cables {
+  for at, cable in hardware.cables {
+    invariant layout.has_boards(hardware.boards) and layout.has_cables(hardware.cables[..at])
+
     layout.cables.push(layout.fit(cable))
     for name in [cable.from, cable.to] {
       if not plugged.add(name) { fail Mistake { kind: :connector_used_twice, name } }
@@ -95,11 +107,16 @@ pub fn Layout.of(hardware: Hardware) -> Layout {
 }
 
 fn Layout.add_pins(edit self, board: Board) {
+  claim if succeeds { @adds_pins(old self, board.name, board.pins) }
+
+  spec before = self
   if @pin_names.size + board.pins.size > max_pins {
     fail Mistake { kind: :too_many_pins, name: board.name }
   }
 
-  for pin in board.pins {
+  for at, pin in board.pins {
+    invariant @adds_pins(before, board.name, board.pins[..at])
+
     name = full_name(board.name, pin)
     if @pin_numbers.has(name) { fail Mistake { kind: :duplicate_name, name } }
     @pin_numbers[name] = @pin_names.size
@@ -108,11 +125,16 @@ fn Layout.add_pins(edit self, board: Board) {
 }
 
 fn Layout.add_tracks(edit self, board: Board) {
+  claim if succeeds { @adds_tracks(old self, board.name, board.tracks) }
+
+  spec before = self
   if @tracks.size + board.tracks.size > max_tracks {
     fail Mistake { kind: :too_many_tracks, name: board.name }
   }
 
-  for track in board.tracks {
+  for at, track in board.tracks {
+    invariant @adds_tracks(before, board.name, board.tracks[..at])
+
     name = full_name(board.name, track.name)
     if @tracks.has(name) { fail Mistake { kind: :duplicate_name, name } }
     (from, to) = (@pin(full_name(board.name, track.from)), @pin(full_name(board.name, track.to)))
@@ -122,8 +144,13 @@ fn Layout.add_tracks(edit self, board: Board) {
 }
 
 fn Layout.add_connectors(edit self, board: Board) {
+  claim if succeeds { @adds_connectors(old self, board.name, board.connectors) }
+
+  spec before = self
   var used = Set<Text>()
-  for connector in board.connectors {
+  for at, connector in board.connectors {
+    invariant @adds_connectors(before, board.name, board.connectors[..at])
+
     name = full_name(board.name, connector.name)
     if @connectors.has(name) { fail Mistake { kind: :duplicate_name, name } }
     pins = connector.pins.map(pin => full_name(board.name, pin))
@@ -188,4 +215,50 @@ pub fn Layout.fit(self, cable: Cable) -> FittedCable {
   })
 
   FittedCable { from: cable.from, to: cable.to, links }
+}
+
+// ## What it means for a layout to be a design's
+
+// Whether this has every pin, track, connector and cable that was entered, with the right ends, and
+// has no other pin, track or cable.
+pub spec fn Layout.is_of(self, hardware: Hardware) -> Bool {
+  @has_boards(hardware.boards) and @has_cables(hardware.cables)
+}
+
+spec fn Layout.has_boards(self, boards: [Board]) -> Bool {
+  (every board in boards {
+    (every pin in board.pins { @pin_numbers.has(full_name(board.name, pin)) })
+      and (every track in board.tracks { @has_track(board.name, track) })
+      and every connector in board.connectors { @has_connector(board.name, connector) }
+  })
+    and (every name, _ in @pin_numbers {
+      any board in boards {
+        any pin in board.pins { name == full_name(board.name, pin) }
+      }
+    })
+    and every name, _ in @tracks {
+      any board in boards {
+        any track in board.tracks { name == full_name(board.name, track.name) }
+      }
+    }
+}
+
+spec fn Layout.has_track(self, board: BoardName, track: Track) -> Bool {
+  @tracks.get(full_name(board, track.name)) is some(link)
+    and @pin_numbers.get(full_name(board, track.from)) == link.from
+    and @pin_numbers.get(full_name(board, track.to)) == link.to
+}
+
+spec fn Layout.has_connector(self, board: BoardName, connector: Connector) -> Bool {
+  @connectors.get(full_name(board, connector.name)) is some(pins)
+    and pins.size == connector.pins.size
+    and every at, pin in connector.pins { @pin_numbers.get(full_name(board, pin)) == pins[at] }
+}
+
+spec fn Layout.has_cables(self, cables: [Cable]) -> Bool {
+  @cables.size == cables.size and every at, cable in cables {
+    @cables[at].from == cable.from
+      and @cables[at].to == cable.to
+      and every link: Link { @cables[at].links.has(link) == @is_conductor(cable, link) }
+  }
 }
