@@ -5,6 +5,13 @@ import server/idempotency_sql
 
 pub type Migrations {}
 
+const mark_is_current: Literal = """
+  new.change_count = (select count(*) from change where change.unit_id = new.unit_id)
+  and new.design_revision = (
+    select design.revision from unit join design on design.id = unit.design_id
+    where unit.id = new.unit_id)
+  """
+
 // At startup the server runs any of these that it hasn't run before. To change a table, add a step
 // at the end, and never edit one that has run. For a rule that spans rows, such as a total, add a
 // step from server/db_rules (`stet doc SQL-RULES.checked`).
@@ -68,5 +75,27 @@ pub Migrations is db.Schema {
           marked_at timestamptz not null default now())
         """,
     ),
+
+    // A mark stands for a length of log and a revision, so each of those may only ever mean one
+    // wiring and one list of supplies.
+    db_rules.on_update("unit_keeps_design", "unit", "new.design_id = old.design_id"),
+    db_rules.on_update(
+      "new_intent_has_new_revision",
+      "design",
+      "new.revision > old.revision or (new.revision = old.revision and new.intent = old.intent)",
+    ),
+    db_rules.on_insert(
+      "change_follows_last",
+      "change",
+      """
+        new.number = 1 or exists (
+          select 1 from change earlier
+          where earlier.unit_id = new.unit_id and earlier.number = new.number - 1)
+        """,
+    ),
+
+    // A mark that ran ahead of its unit would start to count later, for wiring that nobody checked.
+    db_rules.on_insert("new_mark_is_current", "ready_mark", mark_is_current),
+    db_rules.on_update("renewed_mark_is_current", "ready_mark", mark_is_current),
   ]
 }

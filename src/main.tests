@@ -185,6 +185,26 @@ test "the database refuses to rewrite a log or the hardware under it" {
   })
 }
 
+test "the database refuses a gap in a log" {
+  with_server(() => {
+    (tom, unit) = (set_up(), add_unit("P1"))
+    _ = add_unit("P2")
+    _ = tom.post("{unit}/changes", cut("main:data"))
+    with db.Pool = db.new_pool(), db.Db = test_db.of_scene() {
+      expect copy_first_change(unit_id: 1, number: 3) fails error.Error { status: 500, .. }
+      expect copy_first_change(unit_id: 2, number: 2) fails error.Error { status: 500, .. }
+      expect copy_first_change(unit_id: 1, number: 2) == 1
+    }
+  })
+}
+
+fn copy_first_change(unit_id: Int, number: Int) -> Int {
+  db.execute("""
+    insert into change (unit_id, number, details, author_id)
+    select {unit_id}, {number}, details, author_id from change where number = 1
+    """)
+}
+
 // ## Reports
 
 test "a unit's groups follow its tracks and cables, and its changes" {
@@ -318,6 +338,45 @@ test "a mark that races with a new short never stands" {
 
     expect statuses[0] is 200 | 409 and statuses[1] is 200 | 201
     expect not is_ready(unit)
+  })
+}
+
+test "the database refuses to change what a mark stands for" {
+  with_server(() => {
+    (_, _) = (set_up(), add_unit("P1"))
+    _ = admin().post("/designs", bench.design_json)
+    expect admin().put("/designs/1/intent", clashing_intent).int_at("revision") == 2
+    with db.Pool = db.new_pool(), db.Db = test_db.of_scene() {
+      expect db.execute("update unit set design_id = 2") fails error.Error { status: 500, .. }
+      expect db.execute("update design set revision = 1") fails error.Error { status: 500, .. }
+      expect db.execute("update design set intent = '[]'") fails error.Error { status: 500, .. }
+      expect db.execute("update design set intent = '[]', revision = 3") == 2
+    }
+  })
+}
+
+fn write_mark(change_count: Int, revision: Int) -> Int {
+  db.execute("""
+    insert into ready_mark (unit_id, change_count, design_revision, author_id)
+    values (1, {change_count}, {revision}, 1)
+    on conflict (unit_id) do update
+    set change_count = excluded.change_count, design_revision = excluded.design_revision
+    """)
+}
+
+test "the database only takes a mark for a unit as it is now" {
+  with_server(() => {
+    (tom, unit) = (set_up(), add_unit("P1"))
+    if each(true, false) { expect tom.put("{unit}/ready", "").status() == 200 }
+    _ = tom.post("{unit}/changes", cut("main:data"))
+    _ = admin().put("/designs/1/intent", `{"nets":[],"supplies":[]}`)
+    with db.Pool = db.new_pool(), db.Db = test_db.of_scene() {
+      for (change_count, revision) in [(0, 2), (2, 2), (1, 1), (1, 3)] {
+        expect write_mark(change_count, revision) fails error.Error { status: 500, .. }
+      }
+
+      expect write_mark(1, 2) == 1
+    }
   })
 }
 
