@@ -22,8 +22,10 @@ spec fn lists(pins: [FullName], layout: Layout, pin: Int) -> Bool {
 }
 
 // Whether `names` has, for each pin, the name of the group that lists it, and none if none does.
+// No two groups have one name, so two supplies can't pass for one.
 pub spec fn names_pins(names: [Text?], groups: [NamedPins], layout: Layout) -> Bool {
   names.size == layout.pin_names.size
+    and groups.all_distinct(group => group.name)
     and (every group in groups {
       every name in group.pins {
         layout.pin_numbers.get(name) is some(pin) and names.get(pin) == some(some(group.name))
@@ -49,14 +51,10 @@ pub fn Plan.of(intent: Intent, layout: Layout) -> Plan {
 fn name_pins(groups: [NamedPins], layout: Layout) -> List<Text?> {
   claim if succeeds { names_pins(result, groups, layout) }
 
-  // So two supplies can't pass for one.
-  claim if succeeds { groups.all_distinct(group => group.name) }
-
   var names: List<Text?> = List.filled(layout.pin_names.size, none)
   var seen = Set<Text>()
   for at, group in groups {
     invariant names_pins(names, groups[..at], layout)
-    invariant groups[..at].all_distinct(done => done.name)
     invariant every done in groups[..at] { seen.has(done.name) }
 
     if not seen.add(group.name) { fail Mistake { kind: :duplicate_name, name: group.name } }

@@ -18,6 +18,9 @@ import ./ready
 import ./reports
 import ./units
 
+// No other route adds to a log.
+claim never uses access.changes_to_add except [units.log_change]
+
 fn add_routes(edit router: http.Router<Text>) {
   accounts.add_routes(edit router)
 

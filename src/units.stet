@@ -10,7 +10,7 @@ import server/row_ids { Id }
 import server/verbs { Verbs }
 import ./access { Units }
 import ./continuity { Circuit }
-import ./designs
+import ./designs { Design }
 import ./hardware { Layout, Name }
 import ./intent { Plan }
 import ./mistakes { Mistake }
@@ -85,29 +85,71 @@ pub type Unit {
   pub readonly wiring: Wiring,
 }
 
+pub spec fn Unit.is_of(self, design: Design, log: [Change]) -> Bool {
+  @design_revision == design.revision
+    and @layout.is_of(design.hardware.value)
+    and @plan.is_of(design.intent.value, @layout)
+    and @wiring.is_of(@layout, log)
+}
+
 pub fn load(edit tx: Tx, id: Int) -> Unit {
+  // It's made from this unit's own design and log.
+  claim if succeeds {
+    result.id == id and any find(_, unit_id) returned summary {
+      any designs.find(_, design_id) returned design {
+        any read_log(_, log_id) returned log {
+          unit_id == id
+            and log_id == id
+            and design_id == summary.design_id
+            and result.is_of(design, log)
+        }
+      }
+    }
+  }
+
   summary = find(edit tx, id)
   design = designs.find(edit tx, summary.design_id)
-  log = tx.all<json.AsText<Change>>(
-    "select details from {access.changes()} where unit_id = {id} order by number"
-  )
-  {
-    layout = Layout.of(design.hardware.value)
-    plan = Plan.of(design.intent.value, layout)
-    wiring = Wiring.replay(layout, log.map(change => copy change.value))
-    Unit { id, serial: summary.serial, design_revision: design.revision, layout, plan, wiring }
-  } catch Mistake(_) {
+  log = read_log(edit tx, id)
+  Unit.of(id, summary.serial, design, log) catch Mistake(_) {
     panic("designs and changes are checked before they're saved")
   }
+}
+
+fn Unit.of(id: Int, serial: Str, design: Design, log: [Change]) -> Unit {
+  claim if succeeds { result.id == id and result.is_of(design, log) }
+
+  layout = Layout.of(design.hardware.value)
+  plan = Plan.of(design.intent.value, layout)
+  wiring = Wiring.replay(layout, log)
+  Unit { id, serial, design_revision: design.revision, layout, plan, wiring }
 }
 
 pub fn Unit.circuit(self) -> Circuit { @wiring.circuit(@layout) }
 
 // ## The log
 
+fn read_log(edit tx: Tx, id: Int) -> List<Change> {
+  rows = tx.all<json.AsText<Change>>(
+    "select details from {access.changes()} where unit_id = {id} order by number"
+  )
+  rows.map(row => copy row.value)
+}
+
+data NewEntry is Row { unit_id: Int, number: Int, details: json.AsText<Change>, author_id: Int }
 data Logged is Json { number: Int }
 
 fn log_change(caller: SignedIn<Text>, edit tx: Tx, id: Int, change: Change) -> Created<Logged> {
+  // The change goes at the end of its own unit's log as it was sent, and only if it's possible.
+  claim before save_entry(_, _, entry) {
+    entry.unit_id == id and entry.details.value == change and any load(_, loaded) returned unit {
+      loaded == id
+        and entry.number == unit.wiring.change_count + 1
+        and unit.wiring.allows(unit.layout, change)
+    }
+  }
+
+  claim if succeeds { save_entry.calls.size == 1 }
+
   var unit = load(edit tx, id)
   if unit.wiring.change_count >= max_changes {
     fail error.conflict("a unit's log holds {max_changes} changes", code: "log_full")
@@ -115,11 +157,19 @@ fn log_change(caller: SignedIn<Text>, edit tx: Tx, id: Int, change: Change) -> C
 
   unit.wiring.apply(unit.layout, change) catch Mistake(mistake) { fail mistake.error() }
   number = unit.wiring.change_count
-  tx.execute("""
-    insert into {access.changes_to_add(caller)} (unit_id, number, details, author_id)
-    values ({id}, {number}, {json.AsText(change)}, {access.account_id(caller)})
-    """)
+  author_id = access.account_id(caller)
+  save_entry(caller, edit tx, NewEntry {
+    unit_id: id,
+    number,
+    details: json.AsText(change),
+    author_id,
+  })
+
   Created(Logged { number })
+}
+
+fn save_entry(caller: SignedIn<Text>, edit tx: Tx, entry: NewEntry) {
+  tx.insert(access.changes_to_add(caller), entry)
 }
 
 data Entry is Json, Row {

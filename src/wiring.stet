@@ -194,16 +194,17 @@ pub spec fn is_in_place(layout: Layout, log: [Change], piece: Piece) -> Bool {
   }
 }
 
+pub spec fn Wiring.is_of(self, layout: Layout, log: [Change]) -> Bool {
+  @change_count == log.size
+    and every piece: Piece { @holds(piece) == is_in_place(layout, log, piece) }
+}
+
 pub fn Wiring.replay(layout: Layout, log: [Change]) -> Wiring {
-  claim if succeeds { result.change_count == log.size }
-  claim if succeeds {
-    every piece: Piece { result.holds(piece) == is_in_place(layout, log, piece) }
-  }
+  claim if succeeds { result.is_of(layout, log) }
 
   var wiring = Wiring.as_built(layout)
   for at, change in log {
-    invariant wiring.change_count == at
-    invariant every piece: Piece { wiring.holds(piece) == is_in_place(layout, log[..at], piece) }
+    invariant wiring.is_of(layout, log[..at])
 
     wiring.apply(layout, change)
     prove every piece: Piece {
