@@ -18,6 +18,14 @@ import ./ready
 import ./reports
 import ./units
 
+// Whatever the route, a mark is only saved for a unit that was read in the same transaction, and
+// has passed the check on supplies.
+claim never uses access.marks_to_edit except [ready.save_mark, ready.withdraw_mark]
+
+claim before ready.save_mark(_, _, clearance) inside db.change {
+  any units.load returned unit { identical(unit, clearance.unit) }
+}
+
 // No other route adds to a log.
 claim never uses access.changes_to_add except [units.log_change]
 

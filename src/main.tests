@@ -341,6 +341,16 @@ test "a mark that races with a new short never stands" {
   })
 }
 
+test "several technicians can mark a unit at once, and the next mark is its new author's" {
+  with_server(() => {
+    (tom, unit) = (set_up(), add_unit("P1"))
+    statuses =
+      simulate(only: [], () => tasks.map_index(3, _ => tom.put("{unit}/ready", "").status()))
+    expect statuses == [200, 200, 200] and is_ready(unit)
+    expect admin().put("{unit}/ready", "").text_at("marked_by") == "admin"
+  })
+}
+
 test "the database refuses to change what a mark stands for" {
   with_server(() => {
     (_, _) = (set_up(), add_unit("P1"))

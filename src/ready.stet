@@ -1,10 +1,11 @@
 // Marking a unit ready. A mark records how long the unit's log was, and its design's revision. It
 // only counts while both are the same, so it can't cover wiring or supplies that weren't checked.
 import json { Json }
+import sql { Row }
 import server/db { Tx }
 import server/http { SignedIn }
 import server/verbs { Verbs }
-import ./access
+import ./access { Marks }
 import ./continuity { Circuit }
 import ./hardware { Layout }
 import ./supplies { Short }
@@ -18,11 +19,26 @@ pub fn add_routes(edit router: http.Router<Text>) {
 }
 
 // What it takes to save a mark.
-type Clearance { unit: Unit, circuit: Circuit }
+type Clearance { pub readonly unit: Unit, circuit: Circuit }
   claim @unit.wiring.has_just(@circuit.links)
   claim supplies.are_apart(@circuit.links, @unit.plan.supply_of)
 
 fn mark_ready(caller: SignedIn<Text>, edit tx: Tx, id: Int) -> http.Response {
+  claim before save_mark(_, _, clearance) { clearance.unit.id == id }
+
+  // It saves a mark or shows a short, and never both.
+  claim if succeeds { save_mark.calls.size + refuse.calls.size == 1 }
+  claim before refuse(layout, short) {
+    any units.load returned unit {
+      any Unit.circuit returned circuit {
+        unit.id == id
+          and identical(layout, unit.layout)
+          and unit.wiring.has_just(circuit.links)
+          and supplies.is_short(circuit.links, unit.plan.supply_of, short)
+      }
+    }
+  }
+
   unit = units.load(edit tx, id)
   circuit = unit.circuit()
   if supplies.find_short(circuit, unit.plan.supply_of) is some(short) {
@@ -33,14 +49,32 @@ fn mark_ready(caller: SignedIn<Text>, edit tx: Tx, id: Int) -> http.Response {
   http.json(200, json.encode(units.find(edit tx, id)))
 }
 
+data Mark is Row { unit_id: Int, change_count: Int, design_revision: Int, author_id: Int }
+
+spec fn Mark.is_for(self, unit: Unit) -> Bool {
+  @unit_id == unit.id
+    and @change_count == unit.wiring.change_count
+    and @design_revision == unit.design_revision
+}
+
 fn save_mark(caller: SignedIn<Text>, edit tx: Tx, clearance: Clearance) {
+  claim before Tx.insert_all<Marks, sql.Everyone, Mark>(_, _, marks, _) {
+    every mark in marks { mark.is_for(clearance.unit) }
+  }
+
   unit = clearance.unit
-  tx.execute("""
-    insert into {access.marks_to_edit(caller)} (unit_id, change_count, design_revision, author_id)
-    values ({unit.id}, {unit.wiring.change_count}, {unit.design_revision}, {access.account_id(caller)})
-    on conflict (unit_id) do update set change_count = excluded.change_count,
+  mark = Mark {
+    unit_id: unit.id,
+    change_count: unit.wiring.change_count,
+    design_revision: unit.design_revision,
+    author_id: access.account_id(caller),
+  }
+
+  renewal: sql.Conflict<Marks, sql.Everyone> = """
+    (unit_id) do update set change_count = excluded.change_count,
       design_revision = excluded.design_revision, author_id = excluded.author_id, marked_at = now()
-    """)
+    """
+  _ = tx.insert_all(access.marks_to_edit(caller), [mark], on_conflict: renewal)
 }
 
 data Refusal is Json { error: Text, code: Text, supplies: (Text, Text), path: List<Step> }

@@ -13,16 +13,18 @@ pub spec fn are_apart(links: [Link], supply_of: [Text?]) -> Bool {
 // Two supplies, a pin of each, and a route from the one pin to the other.
 pub data Short { supplies: (Text, Text), from: Size, to: Size, route: List<Link> }
 
+pub spec fn is_short(links: [Link], supply_of: [Text?], short: Short) -> Bool {
+  short.supplies.0 != short.supplies.1
+    and supply_of.get(short.from) == some(some(short.supplies.0))
+    and supply_of.get(short.to) == some(some(short.supplies.1))
+    and is_route(links, short.route, short.from, short.to)
+}
+
 // If there are several shorts, this returns the one whose second pin comes first in the design.
 pub fn find_short(circuit: Circuit, supply_of: [Text?]) -> Short? {
   require supply_of.size == circuit.labels.size
   claim (result is none) == are_apart(circuit.links, supply_of)
-  claim if result is some(short) {
-    short.supplies.0 != short.supplies.1
-      and supply_of.get(short.from) == some(some(short.supplies.0))
-      and supply_of.get(short.to) == some(some(short.supplies.1))
-      and is_route(circuit.links, short.route, short.from, short.to)
-  }
+  claim if result is some(short) { is_short(circuit.links, supply_of, short) }
 
   // For each group's label, the latest pin in it that's a supply's, and that supply.
   var latest = Map<Size, (Size, Text)>()
