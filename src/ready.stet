@@ -1,15 +1,19 @@
 // Marking a unit ready. A mark records how long the unit's log was, and its design's revision. It
 // only counts while both are the same, so it can't cover wiring or supplies that weren't checked.
+part proofs/ready
+
 import json { Json }
 import sql { Row }
 import server/db { Tx }
 import server/http { SignedIn }
 import server/verbs { Verbs }
 import ./access { Marks }
-import ./continuity { Circuit }
+import ./continuity { Circuit, joined }
 import ./hardware { Layout }
 import ./supplies { Short }
-import ./units { Unit }
+import ./units { Stored, Unit }
+import ./wiring { Change }
+import ./designs { Design }
 import ./views { Step }
 
 pub fn add_routes(edit router: http.Router<Text>) {

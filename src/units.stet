@@ -6,7 +6,7 @@ import sql { Row }
 import server/db { Page, Tx }
 import server/http { Created, SignedIn }
 import server/owned
-import server/row_ids { Id }
+import server/row_ids { Id, Searchable }
 import server/verbs { Verbs }
 import ./access { Units }
 import ./continuity { Circuit }
@@ -28,33 +28,67 @@ pub fn add_routes(edit router: http.Router<Text>) {
 
 // ## Units
 
-pub data Summary is Json, Row {
+// A unit's row, with how far its log and its design have got, and the last mark that it was given.
+pub data Stored is Row {
   id: Id<Units>,
   serial: Text,
   design_id: Int,
   change_count: Int,
-  ready: Bool,
+  design_revision: Int,
+  marked_change_count: Int?,
+  marked_revision: Int?,
   marked_by: Text?,
   marked_at: Moment?,
 }
 
-// A mark only counts if neither the log nor the design has changed since it was made.
-fn summaries() -> sql.Rows<Summary> {
+fn stored_units() -> sql.Rows<Stored> {
   """
     select unit.id, unit.serial, unit.design_id, log.change_count,
-      ready_mark.unit_id is not null as ready, author.name as marked_by, ready_mark.marked_at
+      design.revision as design_revision, ready_mark.change_count as marked_change_count,
+      ready_mark.design_revision as marked_revision, author.name as marked_by, ready_mark.marked_at
     from {access.units()}
     join {access.designs()} on design.id = unit.design_id
     cross join lateral (
       select count(*) as change_count from {access.changes()} where change.unit_id = unit.id) log
     left join {access.marks()} on ready_mark.unit_id = unit.id
-      and ready_mark.change_count = log.change_count
-      and ready_mark.design_revision = design.revision
     left join {access.authors()} author on author.id = ready_mark.author_id
     """
 }
 
-pub fn find(edit tx: Tx, id: Int) -> Summary { error.found(tx.find<Summary>(summaries(), id)) }
+// Only `Stored.summary` makes one.
+pub type Summary {
+  id: Id<Units>,
+  serial: Text,
+  design_id: Int,
+  change_count: Int,
+  pub readonly ready: Bool,
+  marked_by: Text?,
+  marked_at: Moment?,
+}
+
+pub Summary is Json
+pub Summary is Searchable
+
+pub fn Stored.summary(self) -> Summary {
+  // A mark counts for just as long as neither the log nor the design has changed.
+  claim result.ready
+    == (@marked_change_count == @change_count and @marked_revision == @design_revision)
+
+  ready = @marked_change_count == @change_count and @marked_revision == @design_revision
+  Summary {
+    id: @id,
+    serial: @serial,
+    design_id: @design_id,
+    change_count: @change_count,
+    ready,
+    marked_by: if ready { @marked_by } else { none },
+    marked_at: if ready { @marked_at } else { none },
+  }
+}
+
+pub fn find(edit tx: Tx, id: Int) -> Summary {
+  error.found(tx.find<Stored>(stored_units(), id)).summary()
+}
 
 data NewUnit is Json { serial: Name, design_id: Int }
 
@@ -70,12 +104,13 @@ fn add_unit(caller: SignedIn<Text>, edit tx: Tx, new: NewUnit) -> Created<Summar
 }
 
 fn list_units(_: SignedIn<Text>, paging: owned.Wanted<100>) -> Page<Summary> {
-  db.page<Summary>(summaries(), "id", paging.page())
+  page = db.page<Stored>(stored_units(), "id", paging.page())
+  Page { items: page.items.map(stored => stored.summary()), next: page.next }
 }
 
 fn show_unit(_: SignedIn<Text>, edit tx: Tx, id: Int) -> Summary { find(edit tx, id) }
 
-// A unit as it is now. Only `load` makes one.
+// A unit, as its design and its log describe it.
 pub type Unit {
   pub readonly id: Int,
   pub readonly serial: Text,
@@ -115,7 +150,7 @@ pub fn load(edit tx: Tx, id: Int) -> Unit {
   }
 }
 
-fn Unit.of(id: Int, serial: Str, design: Design, log: [Change]) -> Unit {
+pub fn Unit.of(id: Int, serial: Str, design: Design, log: [Change]) -> Unit {
   claim if succeeds { result.id == id and result.is_of(design, log) }
 
   layout = Layout.of(design.hardware.value)
