@@ -53,13 +53,44 @@ fn compare(_: SignedIn<Text>, edit tx: Tx, id: Int, other_id: Int, paging: Pagin
 }
 
 fn shared_pins(first: Layout, second: Layout) -> List<SharedPin> {
-  first.pin_numbers.filter_map((name, number) => SharedPin {
-    first: number,
-    second: try second.pin_numbers.get(name),
-  })
+  // Two pins are matched exactly when they have the same name, and only once.
+  claim every pin in result {
+    first.pin_names.get(pin.first) is some(name) and second.pin_names.get(pin.second) == name
+  }
+
+  claim every a, one in first.pin_names {
+    every b, other in second.pin_names {
+      one != other or result.has(SharedPin { first: a, second: b })
+    }
+  }
+
+  claim result.all_distinct(pin => pin.first)
+
+  var shared = List<SharedPin>()
+  for number, name in first.pin_names {
+    invariant every pin in shared {
+      pin.first < number and second.pin_names.get(pin.second) == first.pin_names[pin.first]
+    }
+
+    invariant every done in 0..number {
+      if second.pin_numbers.get(first.pin_names[done]) is some(other) {
+        shared.has(SharedPin { first: done, second: other })
+      }
+    }
+
+    invariant shared.all_distinct(pin => pin.first)
+
+    shared.push(SharedPin { first: number, second: second.pin_numbers.get(name) else continue })
+  }
+
+  shared
 }
 
 fn unshared_pins(layout: Layout, other: Layout) -> List<Text> {
+  claim every name: Text {
+    result.has(name) == (layout.pin_names.has(name) and not other.pin_names.has(name))
+  }
+
   layout.pin_names.filter(name => not other.pin_numbers.has(name))
 }
 
@@ -70,4 +101,10 @@ fn read_cursor(cursor: Str?, pin_count: Size) -> Pair? {
   (first, second) = (cursor else return Pair { a: 0, b: 0 }).cut('-')
   (a, b) = (try first.to_int(), try (try second).to_int())
   if 0 <= a < b < pin_count { Pair { a, b } } else { none }
+}
+
+// The next page starts just where the last one ended.
+pub proof fn cursor_reads_back(pair: Pair, pin_count: Size) {
+  require pair.a < pair.b < pin_count
+  claim read_cursor(cursor_at(pair), pin_count) == pair
 }
