@@ -1,63 +1,202 @@
-// A slow, plain model of one unit, written from the spec. It calls none of the server's code.
-import json
+// A slow, plain model of designs and units, written from the spec. It calls none of the server's
+// code.
+import json { Json }
 
-// There are eight pins, "b:0" to "b:7". Connector "b:Jn" has pins 2n and 2n + 1.
-pub const design_json: Str = embed "../test/bench.json"
+// ## Designs
 
-const track_ends: List<(Int, Int)> = [(0, 2), (2, 4), (4, 0), (1, 5)]
-pub const nets: List<(Text, List<Int>)> = [("A", [0, 2, 4, 6]), ("B", [1, 5, 7])]
-pub const supplies: List<(Text, Int)> = [("5V", 0), ("5V", 6), ("3V3", 1), ("12V", 3)]
+// There are two boards, "a" and "b". Each has pins "0" to "3" and perhaps "4", connectors "J0" and
+// "J1" on the first four of those, and up to three tracks. These number them over both boards.
+pub type Pin = Int where 0 <= it < 10
+pub type Connector = Int where 0 <= it < 4
+pub type Track = Int where 0 <= it < 6
 
-pub type Pin = Int where 0 <= it < 8
-pub type OneOfFour = Int where 0 <= it < 4
+const boards: List<Text> = ["a", "b"]
+
+pub fn pin_name(pin: Int) -> Text { "{boards[pin / 5]}:{pin % 5}" }
+fn connector_name(connector: Int) -> Text { "{boards[connector / 2]}:J{connector % 2}" }
+fn track_name(track: Int) -> Text { "{boards[track / 3]}:T{track % 3}" }
+
+fn pin_at(connector: Int, position: Int) -> Int {
+  connector / 2 * 5 + connector % 2 * 2 + position - 1
+}
+
+pub type Shape = straight | crossed | forked
+
+table conductors(shape: Shape) -> List<(Int, Int)> {
+  :straight => [(1, 1), (2, 2)]
+  :crossed  => [(1, 2), (2, 1)]
+  :forked   => [(1, 1), (1, 2)]
+}
+
+pub data Cable { from: Connector, to: Connector, shape: Shape }
+
+data SentCable is Json { name: Text, from: Text, to: Text, conductors: List<(Int, Int)> }
+
+fn Cable.sent(self) -> SentCable {
+  SentCable {
+    name: @shape.name,
+    from: connector_name(@from),
+    to: connector_name(@to),
+    conductors: conductors(@shape),
+  }
+}
+
+pub type Net = power | signal | clock
+pub type OnBoard = Int where 0 <= it < 5
+
+// `supplies` has two pins for 5V, and one each for 3V3 and 12V.
+pub data Purpose { nets: [Net?; 10], supplies: [Pin; 4] }
+
+const supply_names: List<Text> = ["5V", "5V", "3V3", "12V"]
+
+// Anything here that a design can't have, such as a track to a missing pin, is left out of it.
+pub data Blueprint {
+  has_fifth_pin: [Bool; 2],
+  is_entered_backwards: Bool,
+  tracks: [(OnBoard, OnBoard); 6],
+  cable: Cable,
+  purpose: Purpose,
+}
+
+// Board a has a ring of tracks. As built, its nets are whole, and no supplies are joined.
+pub const sample = Blueprint {
+  has_fifth_pin: [true, false],
+  is_entered_backwards: false,
+  tracks: [(0, 2), (2, 4), (4, 0), (0, 2), (1, 3), (0, 0)],
+  cable: Cable { from: 1, to: 2, shape: :straight },
+  purpose: Purpose {
+    nets: [:power, none, :power, :signal, :power, :power, :signal, :power, :signal, none],
+    supplies: [0, 7, 3, 1],
+  },
+}
+
+// In the order that they're entered.
+pub fn Blueprint.pins(self) -> List<Text> {
+  all = List.filled_by(10, pin => pin).filter(pin => pin % 5 < 4 or @has_fifth_pin[pin / 5])
+  (if @is_entered_backwards { all.reversed() } else { all }).map(pin => pin_name(pin))
+}
+
+fn Blueprint.track(self, track: Int) -> Metal? {
+  (first_pin, ends) = (track / 3 * 5, @tracks[track])
+  (from, to) = (pin_name(first_pin + ends.0), pin_name(first_pin + ends.1))
+  if not @can_join(from, to) { return none }
+  Metal { from, to, via: :track(track_name(track)) }
+}
+
+fn Blueprint.can_join(self, a: Text, b: Text) -> Bool {
+  a != b and @pins().has(a) and @pins().has(b)
+}
+
+fn Blueprint.cables(self) -> List<Cable> {
+  if @cable.from == @cable.to { [] } else { [@cable] }
+}
+
+pub fn Blueprint.net_of(self, name: Str) -> Text? {
+  pin = try List.filled_by(10, pin => pin_name(pin)).find_where(other => other == name)
+  @purpose.nets[pin].map(net => copy net.name)
+}
+
+pub fn Blueprint.supply_of(self, name: Str) -> Text? {
+  supply_names[try @purpose.supplies.find_where(pin => pin_name(pin) == name)]
+}
+
+data SentPins is Json { name: Text, pins: List<Text> }
+data SentTrack is Json { name: Text, from: Text, to: Text }
+data SentIntent is Json { nets: List<SentPins>, supplies: List<SentPins> }
+
+data SentBoard is Json {
+  name: Text,
+  pins: List<Text>,
+  connectors: List<SentPins>,
+  tracks: List<SentTrack>,
+}
+
+fn Blueprint.gather(self, name_of: fn(Str) -> Text?) -> List<SentPins> {
+  @pins()
+    .group_by(pin => name_of(pin))
+    .filter_map((name, pins) => SentPins { name: try name, pins })
+}
+
+fn Blueprint.intent(self) -> SentIntent {
+  SentIntent { nets: @gather(pin => @net_of(pin)), supplies: @gather(pin => @supply_of(pin)) }
+}
+
+fn Blueprint.board(self, board: Int) -> SentBoard {
+  SentBoard {
+    name: boards[board],
+    pins: @pins().filter_map(pin => copy pin.strip_prefix("{boards[board]}:")),
+    connectors: [
+      SentPins { name: "J0", pins: ["0", "1"] },
+      SentPins { name: "J1", pins: ["2", "3"] },
+    ],
+    tracks: [0, 1, 2].filter_map(n => {
+      metal = try @track(3 * board + n)
+      SentTrack { name: "T{n}", from: metal.from[2..], to: metal.to[2..] }
+    }),
+  }
+}
+
+pub fn Blueprint.body(self, name: Str) -> Text {
+  order = if @is_entered_backwards { [1, 0] } else { [0, 1] }
+  hardware = json.object()
+    .put("boards", order.map(board => @board(board)))
+    .put("cables", @cables().map(cable => cable.sent()))
+  json.object().text("name", name).object("hardware", hardware).put("intent", @intent()).finish()
+}
+
+// ## Units
+
 pub type Number = Int where 1 <= it <= 4
 
 pub type Work =
-  | cut(OneOfFour)
-  | mend(OneOfFour)
+  | cut(Track)
+  | mend(Track)
   | wire(Pin, Pin)
   | unwire(Number)
-  | plug(OneOfFour, OneOfFour, Bool)
-  | unplug(OneOfFour)
+  | plug(Cable)
+  | unplug(Connector)
 
 pub fn Work.body(self) -> Text {
   entry = json.object()
   match self {
-    :cut(track) => entry.text("kind", "cut_track").text("track", "b:T{track}").finish()
-    :mend(track) => entry.text("kind", "mend_track").text("track", "b:T{track}").finish()
-    :wire(a, b) => entry.text("kind", "add_wire").text("from", "b:{a}").text("to", "b:{b}").finish()
+    :cut(track) => entry.text("kind", "cut_track").text("track", track_name(track)).finish()
+    :mend(track) => entry.text("kind", "mend_track").text("track", track_name(track)).finish()
+    :wire(a, b) =>
+      entry.text("kind", "add_wire").text("from", pin_name(a)).text("to", pin_name(b)).finish()
     :unwire(number) => entry.text("kind", "remove_wire").int("wire", number).finish()
-    :unplug(at) => entry.text("kind", "remove_cable").text("connector", "b:J{at}").finish()
-    :plug(a, b, is_crossed) => {
-      conductors: List<(Int, Int)> = if is_crossed { [(1, 2), (2, 1)] } else { [(1, 1), (2, 2)] }
-      cable = entry.text("kind", "swap_cable").text("name", "cable")
-      cable.text("from", "b:J{a}").text("to", "b:J{b}").put("conductors", conductors).finish()
-    }
+    :unplug(at) => entry.text("kind", "remove_cable").text("connector", connector_name(at)).finish()
+    :plug(cable) => json.encode(cable.sent()).replace(`{"name"`, `{"kind":"swap_cable","name"`)
   }
 }
 
+pub type Via = track(Text) | wire(Int) | cable(Text)
+pub data Metal { from: Text, to: Text, via: Via }
+pub Metal is Json
+
 pub type Bench {
+  pub design: Blueprint,
   done: Int = 0,
   cut: List<Int> = [],
-  wires: List<(Int, Int, Int)> = [],
-  cables: List<(Int, Int, Bool)> = [(2, 3, false)],
+  wires: List<Metal> = [],
+  cables: List<Cable>,
 }
 
-pub fn Bench.new() -> Bench { Bench {} }
+pub fn Bench.new(design: Blueprint) -> Bench { Bench { design, cables: design.cables() } }
 
 // Returns false, and does nothing, if the work is impossible.
 pub fn Bench.perform(edit self, work: Work) -> Bool {
   match work {
-    :cut(track) if not @cut.has(track) => @cut.push(track)
+    :cut(track) if @design.track(track) is not none and not @cut.has(track) => @cut.push(track)
     :mend(track) if @cut.has(track) => @cut.retain(other => other != track)
-    :wire(a, b) if a != b => @wires.push((@done + 1, a, b))
-    :unwire(number) if @wires.any(wire => wire.0 == number) =>
-      @wires.retain(wire => wire.0 != number)
-    :unplug(at) if @cables.any(cable => cable.0 == at or cable.1 == at) => @pull(at)
-    :plug(a, b, is_crossed) if a != b => {
-      @pull(a)
-      @pull(b)
-      @cables.push((a, b, is_crossed))
+    :wire(a, b) if @design.can_join(pin_name(a), pin_name(b)) =>
+      @wires.push(Metal { from: pin_name(a), to: pin_name(b), via: :wire(@done + 1) })
+    :unwire(number) if @wires.any(wire => wire.via == :wire(number)) =>
+      @wires.retain(wire => wire.via != :wire(number))
+    :unplug(at) if @cables.any(cable => cable.from == at or cable.to == at) => @pull(at)
+    :plug(cable) if cable.from != cable.to => {
+      @pull(cable.from)
+      @pull(cable.to)
+      @cables.push(cable)
     }
     else => return false
   }
@@ -66,33 +205,37 @@ pub fn Bench.perform(edit self, work: Work) -> Bool {
   true
 }
 
-fn Bench.pull(edit self, at: Int) { @cables.retain(cable => cable.0 != at and cable.1 != at) }
+fn Bench.pull(edit self, at: Int) { @cables.retain(cable => cable.from != at and cable.to != at) }
 
-// Whether one piece of metal touches both pins.
-pub fn Bench.touches(self, a: Int, b: Int) -> Bool {
-  var ends = @wires.map(wire => (wire.1, wire.2))
-  for track, pair in track_ends {
-    if not @cut.has(track) { ends.push(pair) }
+// Every track, wire and conductor that's in place.
+pub fn Bench.metal(self) -> List<Metal> {
+  var found = copy @wires
+  for track in 0..6 {
+    if @design.track(track) is some(metal) and not @cut.has(track) { found.push(metal) }
   }
 
-  for (from, to, is_crossed) in @cables {
-    for side in 0..2 {
-      ends.push((2 * from + side, 2 * to + if is_crossed { 1 - side } else { side }))
+  for cable in @cables {
+    for (near, far) in conductors(cable.shape) {
+      (from, to) = (pin_name(pin_at(cable.from, near)), pin_name(pin_at(cable.to, far)))
+      found.push(Metal { from, to, via: :cable(cable.shape.name) })
     }
   }
 
-  ends.has((a, b)) or ends.has((b, a))
+  found
 }
 
-pub fn Bench.beeps(self, a: Int, b: Int) -> Bool {
-  var live: List<Int> = [a], at = 0
-  while at < live.size {
-    for pin in 0..8 {
-      if not live.has(pin) and @touches(live[at], pin) { live.push(pin) }
+// The fewest pieces of metal that lead from `pin` to each pin that it beeps with.
+pub fn Bench.distances(self, pin: Text) -> Map<Text, Int> {
+  metal = @metal()
+  var found = Map.of_pairs([(copy pin, 0)])
+  for distance in 0..10 {
+    for piece in metal {
+      if found.get(piece.from) == distance { _ = found.get_or_insert(piece.to, distance + 1) }
+      if found.get(piece.to) == distance { _ = found.get_or_insert(piece.from, distance + 1) }
     }
-
-    at += 1
   }
 
-  live.has(b)
+  found
 }
+
+pub fn Bench.beeps(self, a: Text, b: Text) -> Bool { @distances(a).has(b) }

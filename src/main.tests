@@ -1,14 +1,15 @@
 // These tests run the real server beside an empty database, on a simulated network and clock.
 import error
-import json { Json }
+import json
 import keys { FakeKeys }
 import tasks
 import server/access_test { Customer }
 import server/db { Schema }
 import server/scenarios { TestClient, anonymous, as_user, kill, start }
 import server/test_db
-import ./bench { Bench, Work }
+import ./bench { Blueprint, Work }
 import ./samples
+import ./workshop { Which, Workshop }
 
 with scenarios
 
@@ -354,7 +355,7 @@ test "several technicians can mark a unit at once, and the next mark is its new 
 test "the database refuses to change what a mark stands for" {
   with_server(() => {
     (_, _) = (set_up(), add_unit("P1"))
-    _ = admin().post("/designs", bench.design_json)
+    _ = admin().post("/designs", bench.sample.body("Bench"))
     expect admin().put("/designs/1/intent", clashing_intent).int_at("revision") == 2
     with db.Pool = db.new_pool(), db.Db = test_db.of_scene() {
       expect db.execute("update unit set design_id = 2") fails error.Error { status: 500, .. }
@@ -440,107 +441,18 @@ test "units of two designs are compared on the pins that both have" {
 
 // ## Against a plain model
 
-type Jobs = List<(Bool, Work)> where it.size <= 12
-
-fn pin_number(name: Str) -> Int {
-  name.trim_prefix("b:").to_int() else panic("it's a bench pin")
-}
-
-// Splits `pins` into those that beep with each other, by name.
-fn pieces(model: Bench, pins: [Int]) -> List<List<Text>> {
-  var found = List<List<Text>>()
-  for a in pins {
-    _ = found.push_unique(pins.filter(b => model.beeps(a, b)).map(b => "b:{b}"))
-  }
-
-  found
-}
-
-const all_pins: List<Int> = [0, 1, 2, 3, 4, 5, 6, 7]
-
-data SeenJoin is Json { nets: List<Text>, pins_in_no_net: List<Text> }
-data SeenBreak is Json { net: Text, pieces: List<List<Text>> }
-data SeenStep is Json { from: Text, to: Text }
-data SeenPair is Json { from: Text, to: Text, joined_in: Text }
-
-fn expect_reports(unit: Str, model: Bench) {
-  groups = pieces(model, all_pins)
-  expect admin().get("{unit}/groups").json_at("groups") == json.encode(groups)
-
-  joins = groups.map(group => SeenJoin {
-    nets: Set.of(group.filter_map(name => net_of(name))).keys(),
-    pins_in_no_net: group.filter(name => net_of(name) is none),
-  })
-
-  breaks = bench.nets.map(((net, pins)) => SeenBreak { net, pieces: pieces(model, pins) })
-  found = admin().get("{unit}/faults")
-  expect json.decode<List<SeenJoin>>(found.json_at("accidental_joins"))
-    == joins.filter(join => join.nets.size + join.pins_in_no_net.size > 1)
-  expect found.json_at("missing_joins") == json.encode(breaks.filter(net => net.pieces.size > 1))
-}
-
-fn net_of(name: Str) -> Text? {
-  bench.nets.first_where(net => net.1.has(pin_number(name))).map(net => copy net.0)
-}
-
-fn expect_marking(unit: Str, model: Bench) {
-  is_shorted =
-    bench.supplies.any(a => bench.supplies.any(b => a.0 != b.0 and model.beeps(a.1, b.1)))
-  reply = admin().put("{unit}/ready", "")
-  expect reply.status() == (if is_shorted { 409 } else { 200 }) and is_ready(unit) == not is_shorted
-  if not is_shorted { return }
-
-  steps = json.decode<List<SeenStep>>(reply.json_at("path"))
-  (one, other) = (reply.text_at("supplies.0"), reply.text_at("supplies.1"))
-  var at = pin_number(steps[0].from)
-  expect one != other and bench.supplies.has((one, at))
-  for step in steps {
-    expect pin_number(step.from) == at and model.touches(at, pin_number(step.to))
-    at = pin_number(step.to)
-  }
-
-  expect bench.supplies.has((other, at))
-}
-
-fn expect_differences(first: Bench, second: Bench) {
-  var expected = List<SeenPair>(), listed = List<SeenPair>(), after = ""
-  for a in 0..8 {
-    for b in a + 1..8 {
-      if first.beeps(a, b) == second.beeps(a, b) { continue }
-      joined_in = if first.beeps(a, b) { "P1" } else { "P2" }
-      expected.push(SeenPair { from: "b:{a}", to: "b:{b}", joined_in })
-    }
-  }
-
-  loop {
-    page = json.parse(admin().get("/units/1/differences/2?limit=5&after={after}").body)
-    listed.append(page.at("items").decode<List<SeenPair>>())
-    after = page.at("next").opt_text() else break
-  }
-
-  expect listed == expected
-}
-
-test "two units agree with a plain model, whatever is done to them" (jobs: Jobs) {
+// An array and not a list, so that no run is nearly empty.
+test "units agree with a plain model, whatever is done to them" (
+  designs: [Blueprint; 2],
+  jobs: [(Which, Work); 16],
+) {
   set_time_limit(5m)
   with_server(() => {
-    expect admin().post("/designs", bench.design_json).status() == 201
-    paths = [add_unit("P1"), add_unit("P2")]
-    var models = [Bench(), Bench()]
-    for (is_first, work) in jobs {
-      which = if is_first { 0 } else { 1 }
-      status = admin().post("{paths[which]}/changes", work.body()).status()
-      if not models[which].perform(work) {
-        expect status is 400 | 409
-        continue
-      }
-
-      expect status == 201 and not is_ready(paths[which])
-      expect_reports(paths[which], models[which])
-      expect_marking(paths[which], models[which])
-    }
-
-    expect_differences(models[0], models[1])
+    var workshop = Workshop(admin(), designs)
+    for (which, work) in jobs { workshop.work(which, work) }
+    workshop.compare(0, 1, limit: 5)
+    workshop.compare(1, 2, limit: 3)
+    workshop.compare(2, 0, limit: 50)
   })
 }
 

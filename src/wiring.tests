@@ -1,4 +1,4 @@
-import ./bench { Bench, Work }
+import ./bench { Bench, Blueprint, Work }
 import ./samples
 
 fn sample_layout() -> Layout { Layout.of(samples.hardware_in(samples.design_json)) }
@@ -66,9 +66,9 @@ test "a change that can't have been made is refused" {
   expect wiring_after(changes) fails Mistake(mistake) and mistake.kind == kind
 }
 
-fn expect_as_modeled(jobs: [Work]) {
-  layout = Layout.of(samples.hardware_in(bench.design_json))
-  var wiring = Wiring.as_built(layout), model = Bench()
+fn expect_as_modeled(design: Blueprint, jobs: [Work]) {
+  layout = Layout.of(samples.hardware_in(design.body("Bench")))
+  var wiring = Wiring.as_built(layout), model = Bench(design)
   for work in jobs {
     change = json.decode<Change>(work.body())
     if model.perform(work) {
@@ -78,17 +78,24 @@ fn expect_as_modeled(jobs: [Work]) {
     }
 
     circuit = wiring.circuit(layout)
-    for a in 0..8 {
-      for b in 0..a { expect circuit.joins(a, b) == model.beeps(a, b) }
+    pins = design.pins()
+    for a in pins {
+      reached = model.distances(a)
+      for b in pins {
+        expect circuit.joins(layout.pin(a), layout.pin(b)) == reached.has(b)
+      }
     }
   }
 }
 
-test "a unit's wiring agrees with a plain model" (jobs: List<Work>) { expect_as_modeled(jobs) }
+test "a unit's wiring agrees with a plain model" (design: Blueprint, jobs: List<Work>) {
+  expect_as_modeled(each(design, bench.sample), jobs)
+}
 
 test "a cable that's moved between connectors displaces those at both of its ends" {
-  expect_as_modeled([
-    :plug(0, 1, true),
-    :plug(each(0, 1, 2, 3), each(0, 1, 2, 3), each(true, false)),
+  moved = bench.Cable { from: each(0, 1, 2, 3), to: each(0, 1, 2, 3), shape: each(bench.Shape.all) }
+  expect_as_modeled(bench.sample, [
+    :plug(bench.Cable { from: 0, to: 3, shape: :crossed }),
+    :plug(moved),
   ])
 }
