@@ -121,6 +121,8 @@ fn Blueprint.intent(self) -> SentIntent {
   SentIntent { nets: @gather(pin => @net_of(pin)), supplies: @gather(pin => @supply_of(pin)) }
 }
 
+pub fn Blueprint.intent_body(self) -> Text { json.encode(@intent()) }
+
 fn Blueprint.board(self, board: Int) -> SentBoard {
   SentBoard {
     name: boards[board],

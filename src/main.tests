@@ -7,9 +7,9 @@ import server/access_test { Customer }
 import server/db { Schema }
 import server/scenarios { TestClient, anonymous, as_user, kill, start }
 import server/test_db
-import ./bench { Blueprint, Work }
+import ./bench { Blueprint, Purpose, Work }
 import ./samples
-import ./workshop { Which, Workshop }
+import ./workshop { Action, Which, Workshop }
 
 with scenarios
 
@@ -441,19 +441,72 @@ test "units of two designs are compared on the pins that both have" {
 
 // ## Against a plain model
 
-// An array and not a list, so that no run is nearly empty.
-test "units agree with a plain model, whatever is done to them" (
-  designs: [Blueprint; 2],
-  jobs: [(Which, Work); 16],
-) {
-  set_time_limit(5m)
+fn expect_as_modeled(designs: [Blueprint; 2], actions: [Action]) {
   with_server(() => {
     var workshop = Workshop(admin(), designs)
-    for (which, work) in jobs { workshop.work(which, work) }
-    workshop.compare(0, 1, limit: 5)
-    workshop.compare(1, 2, limit: 3)
-    workshop.compare(2, 0, limit: 50)
+    for action in actions { workshop.perform(action) }
+    workshop.inspect()
   })
+}
+
+// Each round has a change and one other action. It's an array, so that no run is nearly empty.
+test "units agree with a plain model, whatever is done to them" (
+  designs: [Blueprint; 2],
+  rounds: [(Which, Work, Action); 16],
+) {
+  set_time_limit(5m)
+  expect_as_modeled(designs, rounds.flat_map(((which, work, action)) => [
+    :work(which, work),
+    action,
+  ]))
+}
+
+// This doesn't leave any kind of change or action to chance.
+test "units agree with a plain model through every kind of change" {
+  other = Blueprint { ..bench.sample, has_fifth_pin: [false, true], is_entered_backwards: true }
+  clashing = Purpose { ..bench.sample.purpose, supplies: [0, 0, 7, 1] }
+  expect_as_modeled(
+    [bench.sample, other],
+    [
+      :mark(0),
+      :mark(1),
+      :mark(2),
+
+      // The ring outlasts one cut. A second splits it, until the first is mended.
+      :work(0, :cut(0)),
+      :probe(0, 0),
+      :work(0, :cut(1)),
+      :compare(0, 1, 2),
+      :work(0, :mend(0)),
+      :work(0, :mend(0)),
+
+      // A wire shorts two supplies by way of the cable, and so does a crossed cable.
+      :work(1, :wire(8, 7)),
+      :work(1, :unplug(2)),
+      :work(1, :unplug(1)),
+      :work(1, :unwire(1)),
+      :work(1, :plug(bench.Cable { from: 2, to: 1, shape: :crossed })),
+      :crash,
+      :mark(1),
+      :work(1, :plug(bench.Cable { from: 1, to: 3, shape: :straight })),
+
+      // A path may run through a pin that the other unit doesn't have.
+      :work(2, :wire(4, 1)),
+      :work(2, :wire(9, 1)),
+      :work(2, :wire(9, 0)),
+      :compare(2, 0, 1),
+      :work(2, :unwire(2)),
+
+      // Going back to the first supplies doesn't bring back the marks that were made under them.
+      :resend(0),
+      :revise(0, clashing),
+      :mark(0),
+      :revise(0, bench.sample.purpose),
+      :mark(0),
+      :withdraw(2),
+      :withdraw(2),
+    ],
+  )
 }
 
 // ## Roles

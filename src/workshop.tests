@@ -1,12 +1,24 @@
 // Does the same work on a running server and on the plain model, and expects the two to agree.
 import json { Json }
-import server/scenarios { TestClient }
-import ./bench { Bench, Blueprint, Metal, Work }
+import server/scenarios { TestClient, kill, start }
+import ./bench { Bench, Blueprint, Metal, Pin, Purpose, Work }
 
 // Units 0 and 1 are of the first design, and unit 2 is of the second.
 pub type Which = Int where 0 <= it < 3
 
-type Unit { path: Text, serial: Text, model: Bench }
+pub type Limit = Int where 1 <= it <= 50
+
+pub type Action =
+  | work(Which, Work)
+  | mark(Which)
+  | withdraw(Which)
+  | revise(Which, Purpose)  // This and the next are done to that unit's design.
+  | resend(Which)
+  | probe(Which, Pin)
+  | compare(Which, Which, Limit)
+  | crash
+
+type Unit { path: Text, serial: Text, model: Bench, is_ready: Bool = false, log: List<Text> = [] }
 
 pub type Workshop { client: TestClient, units: List<Unit> }
 
@@ -26,16 +38,73 @@ pub fn Workshop.new(take client: TestClient, designs: [Blueprint; 2]) -> Worksho
   Workshop { client, units }
 }
 
-pub fn Workshop.work(edit self, which: Which, work: Work) {
-  status = @client.post("{@units[which].path}/changes", work.body()).status()
-  if not @units[which].model.perform(work) {
-    expect status is 400 | 409
+pub fn Workshop.perform(edit self, action: Action) {
+  match action {
+    :work(which, work) => @work(which, work)
+    :mark(which) => @mark(which)
+    :withdraw(which) => @withdraw(which)
+    :revise(which, purpose) => @revise(which / 2, purpose)
+    :resend(which) => @revise(which / 2, @units[which].model.design.purpose)
+    :probe(which, pin) => @probe(which, bench.pin_name(pin))
+    :compare(which, other, limit) => @compare(which, other, limit)
+    :crash => {
+      kill()
+      start([])
+    }
+  }
+
+  @expect_summaries()
+}
+
+// Checks all that can be read of each unit.
+pub fn Workshop.inspect(self) {
+  for which in 0..3 {
+    @expect_log(which)
+    @expect_reports(which)
+    @probe(which, bench.pin_name(3 * which))
+    @compare(which, (which + 1) % 3, limit: 3 + 2 * which)
+  }
+}
+
+// ## Changes
+
+fn Workshop.work(edit self, which: Which, work: Work) {
+  edit unit = @units[which]
+  reply = @client.post("{unit.path}/changes", work.body())
+  if not unit.model.perform(work) {
+    expect reply.status() is 400 | 409
     return
   }
 
-  expect status == 201 and not @is_ready(which)
+  unit.log.push(work.body())
+  unit.is_ready = false
+  expect reply.status() == 201 and reply.int_at("number") == unit.log.size
+  @expect_summaries()
   @expect_reports(which)
   @mark(which)
+}
+
+fn Workshop.revise(edit self, design: Int, take purpose: Purpose) {
+  before = @units[2 * design].model.design
+  after = Blueprint { ..before, purpose }
+  is_new = after.intent_body() != before.intent_body()
+  expect @client.put("/designs/{design + 1}/intent", after.intent_body()).status() == 200
+  for which in 0..3 {
+    if which / 2 != design { continue }
+    @units[which].model.design = after
+    if is_new { @units[which].is_ready = false }
+    @expect_reports(which)
+  }
+}
+
+fn Workshop.expect_log(self, which: Which) {
+  Unit { path, log, .. } = @units[which]
+  listed = @client.get("{path}/changes")
+  expect listed.int_at("items.size") == log.size
+  for at, body in log {
+    expect listed.int_at("items.{at}.number") == at + 1
+    expect listed.json_at("items.{at}.change") == body
+  }
 }
 
 // ## Reports
@@ -103,6 +172,23 @@ fn expect_path(model: Bench, steps: [Metal], from: Text, to: Text) {
   expect at == to and model.distances(from).get(to) == steps.size
 }
 
+// Measures from one pin to each of the ten that a design may have.
+fn Workshop.probe(self, which: Which, from: Text) {
+  Unit { path, model, .. } = @units[which]
+  for pin in 0..10 {
+    to = bench.pin_name(pin)
+    reading = @client.get("{path}/continuity?from={from}&to={to}")
+    if not model.design.pins().has(from) or not model.design.pins().has(to) {
+      expect reading.status() == 400 and reading.text_at("code") == "unknown_pin"
+    } else if model.beeps(from, to) {
+      expect reading.json_at("joined") == "true"
+      expect_path(model, json.decode<List<Metal>>(reading.json_at("path")), from, to)
+    } else {
+      expect reading.body == `{"joined":false}`
+    }
+  }
+}
+
 // ## Ready marks
 
 fn is_shorted(model: Bench) -> Bool {
@@ -113,15 +199,31 @@ fn is_shorted(model: Bench) -> Bool {
   )
 }
 
-fn Workshop.is_ready(self, which: Which) -> Bool {
-  @client.get(@units[which].path).json_at("ready") == "true"
+fn Workshop.expect_summaries(self) {
+  listed = @client.get("/units")
+  for which, unit in @units {
+    shown = @client.get(unit.path)
+    expect listed.json_at("items.{which}") == shown.body
+    expect shown.int_at("change_count") == unit.log.size
+
+    is_shown_ready = shown.json_at("ready") == "true"
+    expect not (is_shown_ready and is_shorted(unit.model))
+    expect is_shown_ready == unit.is_ready
+    expect shown.contains("marked_by") == unit.is_ready
+      and shown.contains("marked_at") == unit.is_ready
+  }
 }
 
-fn Workshop.mark(self, which: Which) {
+fn Workshop.withdraw(edit self, which: Which) {
+  expect @client.delete("{@units[which].path}/ready").status() == 204
+  @units[which].is_ready = false
+}
+
+fn Workshop.mark(edit self, which: Which) {
+  @units[which].is_ready = not is_shorted(@units[which].model)
   Unit { path, model, .. } = @units[which]
   reply = @client.put("{path}/ready", "")
   expect reply.status() == if is_shorted(model) { 409 } else { 200 }
-  expect @is_ready(which) == not is_shorted(model)
   if not is_shorted(model) { return }
 
   steps = json.decode<List<Metal>>(reply.json_at("path"))
@@ -156,7 +258,7 @@ fn pins_only_in(unit: Unit, other: Unit) -> Text {
   json.encode(unit.model.design.pins().filter(pin => not other.model.design.pins().has(pin)))
 }
 
-pub fn Workshop.compare(self, which: Which, other: Which, limit: Int) {
+fn Workshop.compare(self, which: Which, other: Which, limit: Int) {
   (first, second) = (@units[which], @units[other])
   route = "{first.path}/differences/{second.path.trim_prefix("/units/")}?limit={limit}"
   expected = telling_pairs(first, second)
