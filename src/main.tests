@@ -130,6 +130,27 @@ test "a unit has a serial of its own, and a design" {
   })
 }
 
+test "units are listed a page at a time" {
+  with_server(() => {
+    tom = set_up()
+    for serial in ["P1", "P2", "P3"] { _ = add_unit(serial) }
+    first = tom.get("/units?limit=2")
+    last = tom.get("/units?limit=2&after={first.text_at("next")}")
+    expect first.int_at("items.size") == 2 and first.text_at("items.1.serial") == "P2"
+    expect last.json_at("items") == "[{tom.get("/units/3").body}]" and not last.contains("next")
+  })
+}
+
+test "text that Postgres can't store is refused" {
+  with_server(() => {
+    (tom, unit) = (set_up(), add_unit("P1"))
+    expect admin().post("/accounts", `{"name":"a\u0000","role":"admin"}`).status() == 400
+    expect tom.post("/units", `{"serial":"a\u0000","design_id":1}`).status() == 400
+    expect tom.post("{unit}/changes", cut("main:data\0")).status() == 400
+    expect tom.get(unit).int_at("change_count") == 0
+  })
+}
+
 test "each unit has its own log, which outlasts a crash" {
   with_server(() => {
     tom = set_up()
@@ -170,6 +191,41 @@ test "a retry doesn't add a wire twice, even if a reply is lost" {
     _ = simulate(only: [:lost_reply], () => tom.post("{unit}/changes", wire("main:TP", "main:5V")))
     expect tom.post("{unit}/changes", wire("main:TP", "main:5V")).int_at("number") == 1
     expect tom.get(unit).int_at("change_count") == 1
+  })
+}
+
+test "whatever fails, a change that was acknowledged is in the log, and a retry adds it once" {
+  set_time_limit(5m)
+  with_server(() => {
+    (tom, unit) = (set_up().with_header("idempotency-key", "k"), add_unit("P1"))
+    body = wire("main:TP", "main:5V")
+    reply = simulate(() => tom.post("{unit}/changes", body))
+    if reply.end is :status(201) { expect tom.get(unit).int_at("change_count") == 1 }
+    expect tom.post("{unit}/changes", body).int_at("number") == 1
+    log = tom.get("{unit}/changes")
+    expect log.int_at("items.size") == 1 and log.json_at("items.0.change") == body
+  })
+}
+
+test "a log is replayed and listed in order, however its rows are stored" {
+  with_server(() => {
+    (tom, unit) = (set_up(), add_unit("P1"))
+
+    // The track is cut and mended in turn, and the last entry is stored first.
+    with db.Pool = db.new_pool(), db.Db = test_db.of_scene() {
+      _ = db.execute("""
+        insert into change (unit_id, number, details, author_id)
+        select 1, number, jsonb_build_object('track', 'main:data',
+          'kind', case when number % 2 = 1 then 'cut_track' else 'mend_track' end), 1
+        from generate_series(150, 1, -1) number
+        """)
+    }
+
+    expect tom.post("{unit}/changes", cut("main:data")).int_at("number") == 151
+    first = tom.get("{unit}/changes")
+    second = tom.get("{unit}/changes?after={first.text_at("next")}")
+    expect first.int_at("items.0.number") == 1 and first.int_at("items.99.number") == 100
+    expect second.int_at("items.0.number") == 101 and second.int_at("items.size") == 51
   })
 }
 
@@ -522,7 +578,10 @@ fn set_up_team(name: Str) -> Customer {
     "{unit}/changes?after={technician.get("{unit}/changes?limit=1").text_at("next")}"
   )
   _ = technician.get("{unit}/continuity?from=main:TP&to=main:SDA")
-  _ = technician.get("{unit}/differences/{add_unit("{name} 2", id).trim_prefix("/units/")}")
+  differences = "{unit}/differences/{add_unit("{name} 2", id).trim_prefix("/units/")}"
+  _ = technician.get(
+    "{differences}?after={technician.get("{differences}?limit=1").text_at("next")}"
+  )
   _ = technician.put("{unit}/ready", "")
   Customer {
     people: [designer, technician],
