@@ -72,14 +72,6 @@ fn shared_pins(first: Layout, second: Layout) -> List<SharedPin> {
       pin.first < number and second.pin_names.get(pin.second) == first.pin_names[pin.first]
     }
 
-    invariant every done in 0..number {
-      if second.pin_numbers.get(first.pin_names[done]) is some(other) {
-        shared.has(SharedPin { first: done, second: other })
-      }
-    }
-
-    invariant shared.all_distinct(pin => pin.first)
-
     shared.push(SharedPin { first: number, second: second.pin_numbers.get(name) else continue })
   }
 

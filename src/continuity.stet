@@ -213,10 +213,8 @@ pub spec fn is_route(links: [Link], steps: [Link], a: Int, b: Int) -> Bool {
 pub proof fn any_route_joins(links: [Link], steps: [Link], a: Int, b: Int) {
   claim if is_route(links, steps, a, b) { joined(links, a, b) }
 
-  joined_is_reflexive(links, a)
   if is_route(links, steps, a, b) and steps.last() is some(last) {
     any_route_joins(links, steps[..steps.size - 1], a, last.from)
-    prove is_route(links, steps[..steps.size - 1], a, last.from)
     link_joins(links, last.from, b)
     joined_is_transitive(links, a, last.from, b)
   }

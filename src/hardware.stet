@@ -109,14 +109,11 @@ pub fn Layout.of(hardware: Hardware) -> Layout {
 fn Layout.add_pins(edit self, board: Board) {
   claim if succeeds { @adds_pins(old self, board.name, board.pins) }
 
-  spec before = self
   if @pin_names.size + board.pins.size > max_pins {
     fail Mistake { kind: :too_many_pins, name: board.name }
   }
 
-  for at, pin in board.pins {
-    invariant @adds_pins(before, board.name, board.pins[..at])
-
+  for pin in board.pins {
     name = full_name(board.name, pin)
     if @pin_numbers.has(name) { fail Mistake { kind: :duplicate_name, name } }
     @pin_numbers[name] = @pin_names.size

@@ -54,13 +54,13 @@ fn name_pins(groups: [NamedPins], layout: Layout) -> List<Text?> {
   var names: List<Text?> = List.filled(layout.pin_names.size, none)
   var seen = Set<Text>()
   for at, group in groups {
+    // The same holds for the groups so far, and the inner loop only names pins that had no name.
     invariant names_pins(names, groups[..at], layout)
     invariant every done in groups[..at] { seen.has(done.name) }
 
     if not seen.add(group.name) { fail Mistake { kind: :duplicate_name, name: group.name } }
     spec before = names
     for count, name in group.pins {
-      invariant names.size == before.size
       invariant every done in group.pins[..count] {
         layout.pin_numbers.get(done) is some(pin) and before[pin] is none
       }

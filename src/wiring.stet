@@ -1,4 +1,6 @@
 // How one unit is wired: as it was built, and then as each change in its log has left it.
+part proofs/wiring
+
 import json { Json }
 import ./continuity { Circuit, Link, is_route, joined }
 import ./hardware { Cable, FittedCable, FullName, Layout }
@@ -204,6 +206,7 @@ pub fn Wiring.replay(layout: Layout, log: [Change]) -> Wiring {
 
   var wiring = Wiring.as_built(layout)
   for at, change in log {
+    // The same holds for the part of the log that has been applied.
     invariant wiring.is_of(layout, log[..at])
 
     wiring.apply(layout, change)
@@ -217,15 +220,6 @@ pub fn Wiring.replay(layout: Layout, log: [Change]) -> Wiring {
   }
 
   wiring
-}
-
-proof fn last_change_decides(layout: Layout, log: [Change], piece: Piece) {
-  require log.size > 0
-
-  spec last = log[log.size - 1]
-  claim is_in_place(layout, log, piece)
-    == (last.puts_in(layout, log.size, piece)
-      or (is_in_place(layout, log[..log.size - 1], piece) and not last.takes_out(piece)))
 }
 
 // ## What's traced
