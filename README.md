@@ -70,17 +70,30 @@ Outside its board, a pin, a track or a connector is named `board:name`. A *net* 
 A design may have 10,000 pins and 20,000 tracks in 8 MiB, a cable 500 conductors, a name 64 bytes, and a unit 2,000 changes. At those sizes a report takes about half a second, and a comparison just over one.
 
 ## What's proved, and what's tested
-These are proved of the functions that work out the answers, for any wiring:
-- Every pin is in exactly one group, and two pins share a group exactly when a path joins them.
-- Tracing follows every track, wire and cable that's in place, and nothing else. A cut removes only its own track, so it separates two pins only when no other path joins them.
-- The check on supplies passes exactly when no two different ones are connected. The function that saves a ready mark can only be given a unit that passed it.
-- The links that are reported as accidental are exactly those that join pins which aren't in one net, and each group with an accidental join has one. A net is reported as broken exactly when two of its pins aren't joined.
-- The pairs for two units are exactly those, among the pins being compared, that are joined in one and not in the other. A page repeats none and skips none.
+### Proved
+These hold for any design and any log. They're about the functions that work out the answers, so they stop where a row is read or written, and where an answer is turned into a reply.
+- **Reading a design.** A design that's accepted has every pin, track and cable that was entered, with the right ends, and no others. Each pin gets the net and the supply that list it.
+- **Changes.** A change can be applied exactly when it's possible, and it puts in and takes out what it says and nothing else. So a cut removes only its own track, and doesn't separate two pins that another path joins.
+- **The log.** A unit has just the tracks, wires and cables that were built in or put in, and haven't been taken out since. Only one route adds to a log. It hands over one entry to be saved: the change as it was sent, for its own unit, with the next number.
+- **Groups.** Tracing follows all that's in place, and nothing else. Every pin is listed once, in one group, and two pins share a group exactly when a path joins them. No group is empty or has a pin that doesn't exist.
+- **Faults.** A group is reported as an accidental join exactly when it has two pins that aren't in one net. It comes once, with all of its pins and just those of its links that join such pins. A net is reported as broken exactly when two of its pins aren't joined. It comes once, with the pieces that it's really in.
+- **Marking.** The check on supplies passes exactly when no two different ones are connected. On any route, a mark is only handed over to be saved if its unit was read in the same transaction and passed that check, and it has that unit's id, log length and revision. A refusal is only made from a real short in the unit that was asked about.
+- **Staying ready.** A mark counts exactly when its log length and revision are still the unit's. A unit whose mark counts has no two supplies connected, whatever has been done to it or its design since. That proof (src/proofs/ready.stet) assumes the database's rules below, and that the queries return the right rows.
+- **Comparing.** Two units' pins are matched exactly when their names are the same. The pairs are exactly those that are joined in one unit and not in the other. A page repeats none and skips none, and a cursor reads back as the pair that it was made from.
 
-Checked on every call: a path that's shown is made of the unit's own links, and leads from the one pin to the other. That it's a shortest one is only tested. The database refuses to alter or delete a logged change, or to alter a design's hardware.
+### Checked at run time
+- On every call: a path that's shown is made of the unit's own links, and leads from the one pin to the other.
+- At every commit, the database refuses:
+  - to alter or delete a logged change, or to leave a gap in a log
+  - to alter a design's hardware, or to move a unit to another design
+  - to change nets or supplies without raising the revision, or to lower a revision
+  - to save a mark whose log length or revision isn't its unit's
 
-The rest is only tested, much of it against a plain model of a unit:
-- reading a design, applying each change, and saving and replaying the log, including through a crash, a retry and calls at the same time
-- that a ready mark ends when its unit or its design changes, even in a race
-- matching two units' pins by name, the cursors between pages, and arranging the answers into replies
+### Only tested
+Much of this is tested by doing the same things to the server and to a plain model (src/bench.tests and src/workshop.tests), on generated two-board designs and on a fixed tour of every kind of change.
+- that a valid design is accepted and a faulty one refused, and that a saved log can always be replayed
+- that each SQL statement reads and writes the right rows, including through crashes, retries and calls at the same time
+- that a revision goes up only when the nets or supplies differ, and withdrawing a mark
+- that a path is always found for joined pins, and is a shortest one
+- arranging the answers into replies: naming the pins and nets, saying which unit a pair is joined in, and when a page has a `next`
 - who may use each route, and the largest sizes (test/largest.py, which needs `psql`)
