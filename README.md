@@ -95,5 +95,5 @@ Much of this is tested by doing the same things to the server and to a plain mod
 - that each SQL statement reads and writes the right rows, including through crashes, retries and calls at the same time
 - that a revision goes up only when the nets or supplies differ, and withdrawing a mark
 - that a path is always found for joined pins, and is a shortest one
-- arranging the answers into replies: naming the pins and nets, saying which unit a pair is joined in, and when a page has a `next`
+- arranging the answers into replies: naming the pins and nets, saying which unit a pair is joined in, and cutting a page to its `limit` with the right `next`
 - who may use each route, and the largest sizes (test/largest.py, which needs `psql`)
