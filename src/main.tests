@@ -210,17 +210,7 @@ test "whatever fails, a change that was acknowledged is in the log, and a retry 
 test "a log is replayed and listed in order, however its rows are stored" {
   with_server(() => {
     (tom, unit) = (set_up(), add_unit("P1"))
-
-    // The track is cut and mended in turn, and the last entry is stored first.
-    with db.Pool = db.new_pool(), db.Db = test_db.of_scene() {
-      _ = db.execute("""
-        insert into change (unit_id, number, details, author_id)
-        select 1, number, jsonb_build_object('track', 'main:data',
-          'kind', case when number % 2 = 1 then 'cut_track' else 'mend_track' end), 1
-        from generate_series(150, 1, -1) number
-        """)
-    }
-
+    fill_log(150)
     expect tom.post("{unit}/changes", cut("main:data")).int_at("number") == 151
     first = tom.get("{unit}/changes")
     second = tom.get("{unit}/changes?after={first.text_at("next")}")
@@ -358,6 +348,46 @@ test "a change ends its own unit's mark, and a repeated request doesn't bring it
     expect not is_ready(first)
     expect tom.put("{first}/ready", "").status() == 200 and is_ready(first)
     expect tom.delete("{first}/ready").status() == 204 and not is_ready(first) and is_ready(second)
+  })
+}
+
+// Logs `count` changes for unit 1, which cut and mend one track in turn. They're written straight
+// to the database, and the last is stored first.
+fn fill_log(count: Int) {
+  with db.Pool = db.new_pool(), db.Db = test_db.of_scene() {
+    _ = db.execute("""
+      insert into change (unit_id, number, details, author_id)
+      select 1, number, jsonb_build_object('track', 'main:data',
+        'kind', case when number % 2 = 1 then 'cut_track' else 'mend_track' end), 1
+      from generate_series({count}::int, 1, -1) number
+      """)
+  }
+}
+
+test "a unit whose log is too full to take a short isn't ready, and can't be marked" {
+  with_server(() => {
+    (tom, unit) = (set_up(), add_unit("P1"))
+    fill_log(2_000)
+
+    // An earlier version may have left it a mark.
+    if each(true, false) {
+      with db.Pool = db.new_pool(), db.Db = test_db.of_scene() { _ = write_mark(2_000, 1) }
+    }
+
+    expect tom.post("{unit}/changes", wire("main:3V3", "main:5V")).text_at("code") == "log_full"
+    refused = tom.put("{unit}/ready", "")
+    expect not is_ready(unit)
+    expect refused.status() == 409 and refused.text_at("code") == "log_full"
+  })
+}
+
+test "a unit can be ready until the last change that its log takes" {
+  with_server(() => {
+    (tom, unit) = (set_up(), add_unit("P1"))
+    fill_log(1_999)
+    expect tom.put("{unit}/ready", "").status() == 200 and is_ready(unit)
+    expect tom.post("{unit}/changes", wire("main:3V3", "main:5V")).int_at("number") == 2_000
+    expect not is_ready(unit) and tom.put("{unit}/ready", "").int_at("path.size") == 1
   })
 }
 
