@@ -26,6 +26,7 @@ pub fn add_routes(edit router: http.Router<Text>) {
 type Clearance { pub readonly unit: Unit, circuit: Circuit }
   claim @unit.wiring.has_just(@circuit.links)
   claim supplies.are_apart(@circuit.links, @unit.plan.supply_of)
+  claim @unit.wiring.change_count < units.max_changes
 
 fn mark_ready(caller: SignedIn<Text>, edit tx: Tx, id: Int) -> http.Response {
   claim before save_mark(_, _, clearance) { clearance.unit.id == id }

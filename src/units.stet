@@ -74,6 +74,9 @@ pub fn Stored.summary(self) -> Summary {
   claim result.ready
     == (@marked_change_count == @change_count and @marked_revision == @design_revision)
 
+  // Whatever is done next to a ready unit can be logged, so no short can hide behind its mark.
+  claim if result.ready { @change_count < max_changes }
+
   ready = @marked_change_count == @change_count and @marked_revision == @design_revision
   Summary {
     id: @id,
