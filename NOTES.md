@@ -1,6 +1,7 @@
 # Notes
 
 ## Open questions
+- **Is 2,000 changes enough for a unit?** The spec sets no limit, but every request replays the log. At the limit a unit can't be changed or be ready again, and has to be entered afresh under a new serial. Lifting it would take a saved copy of each unit's wiring.
 - **Is ground a power supply?** Only if the designer lists it as one. A design that does has a short from a rail to ground refused too.
 - **Should other faults keep a unit from being ready?** The spec names only joined supplies, and prototypes are often rewired on purpose. So other accidental joins and missing ones are reported, and don't stop the mark.
 - **What is meant for a pin that's in no net?** It's taken to be meant to join nothing, so any join to it is accidental.
@@ -23,6 +24,6 @@
 - A pin is in at most one net, one supply and one position of one connector. A board, a connector, a net and a supply each need a pin, and a cable can't list a conductor twice.
 - A connector holds one cable. Swapping one in removes any that's in either of its connectors, at both ends.
 - A wrong log entry is put right by logging its opposite. Nothing is deleted: no design, unit, change or account.
-- A unit whose log is full takes no more changes. Its mark can still be withdrawn.
+- A unit whose log is full takes no more changes. It's never ready, since a new short couldn't be logged. Marking it gets 409 `log_full`, or shows its short if it has one.
 - Units of different designs are compared on the pins whose full names both have. The other pins are listed apart, though paths through them count.
 - Names are compared exactly, so `gnd` isn't `GND`. Designs' names and units' serials are unique.

@@ -77,8 +77,8 @@ These hold for any design and any log. They're about the functions that work out
 - **The log.** A unit has just the tracks, wires and cables that were built in or put in, and haven't been taken out since. Only one route adds to a log. It hands over one entry to be saved: the change as it was sent, for its own unit, with the next number.
 - **Groups.** Tracing follows all that's in place, and nothing else. Every pin is listed once, in one group, and two pins share a group exactly when a path joins them. No group is empty or has a pin that doesn't exist.
 - **Faults.** A group is reported as an accidental join exactly when it has two pins that aren't in one net. It comes once, with all of its pins and just those of its links that join such pins. A net is reported as broken exactly when two of its pins aren't joined. It comes once, with the pieces that it's really in.
-- **Marking.** The check on supplies passes exactly when no two different ones are connected. On any route, a mark is only handed over to be saved if its unit was read in the same transaction and passed that check, and it has that unit's id, log length and revision. A refusal is only made from a real short in the unit that was asked about.
-- **Staying ready.** A mark counts exactly when its log length and revision are still the unit's. A unit whose mark counts has no two supplies connected, whatever has been done to it or its design since. That proof (src/proofs/ready.stet) assumes the database's rules below, and that the queries return the right rows.
+- **Marking.** The check on supplies passes exactly when no two different ones are connected. On any route, a mark is only handed over to be saved if its unit was read in the same transaction and passed that check, and it has that unit's id, log length and revision. A short that's shown is a real one, in the unit that was asked about.
+- **Staying ready.** A mark counts exactly when its log length and revision are still the unit's, and the log has room for another change. A unit whose mark counts has no two supplies connected, whatever has been done to it or its design since. That proof (src/proofs/ready.stet) assumes the database's rules below, and that the queries return the right rows.
 - **Comparing.** Two units' pins are matched exactly when their names are the same. The pairs are exactly those that are joined in one unit and not in the other. A page repeats none and skips none, and a cursor reads back as the pair that it was made from.
 
 ### Checked at run time

@@ -50,6 +50,8 @@ fn mark_ready(caller: SignedIn<Text>, edit tx: Tx, id: Int) -> http.Response {
     return refuse(unit.layout, short)
   }
 
+  // If the unit's next change couldn't be logged, nothing would end its mark.
+  unit.check_log_has_room()
   save_mark(caller, edit tx, Clearance { unit, circuit })
   http.json(200, json.encode(units.find(edit tx, id)))
 }

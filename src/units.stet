@@ -70,14 +70,16 @@ pub Summary is Json
 pub Summary is Searchable
 
 pub fn Stored.summary(self) -> Summary {
-  // A mark counts for just as long as neither the log nor the design has changed.
-  claim result.ready
-    == (@marked_change_count == @change_count and @marked_revision == @design_revision)
+  // Until the log is full, a mark counts for just as long as the log and the design are unchanged.
+  claim if @change_count < max_changes {
+    result.ready == (@marked_change_count == @change_count and @marked_revision == @design_revision)
+  }
 
   // Whatever is done next to a ready unit can be logged, so no short can hide behind its mark.
   claim if result.ready { @change_count < max_changes }
 
-  ready = @marked_change_count == @change_count and @marked_revision == @design_revision
+  is_current = @marked_change_count == @change_count and @marked_revision == @design_revision
+  ready = is_current and @change_count < max_changes
   Summary {
     id: @id,
     serial: @serial,
@@ -166,6 +168,14 @@ pub fn Unit.circuit(self) -> Circuit { @wiring.circuit(@layout) }
 
 // ## The log
 
+pub fn Unit.check_log_has_room(self) {
+  claim succeeds == (@wiring.change_count < max_changes)
+
+  if @wiring.change_count >= max_changes {
+    fail error.conflict("this unit's log is full, at {max_changes} changes", code: "log_full")
+  }
+}
+
 fn read_log(edit tx: Tx, id: Int) -> List<Change> {
   rows = tx.all<json.AsText<Change>>(
     "select details from {access.changes()} where unit_id = {id} order by number"
@@ -189,10 +199,7 @@ fn log_change(caller: SignedIn<Text>, edit tx: Tx, id: Int, change: Change) -> C
   claim if succeeds { save_entry.calls.size == 1 }
 
   var unit = load(edit tx, id)
-  if unit.wiring.change_count >= max_changes {
-    fail error.conflict("a unit's log holds {max_changes} changes", code: "log_full")
-  }
-
+  unit.check_log_has_room()
   unit.wiring.apply(unit.layout, change) catch Mistake(mistake) { fail mistake.error() }
   number = unit.wiring.change_count
   author_id = access.account_id(caller)
