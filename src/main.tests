@@ -2,6 +2,7 @@
 import error
 import json
 import keys { FakeKeys }
+import sql
 import tasks
 import server/access_test { Customer }
 import server/db { Schema }
@@ -62,6 +63,26 @@ test "only the admin hands out tokens, and a new token ends the last one" {
     expect dana.post("/accounts/2/token", "").status() == 403
     expect admin().post("/accounts/2/token", "").status() == 201
     expect dana.get("/designs").status() == 401
+  })
+}
+
+test "the first admin's token is a setting, so a request can't replace it" {
+  with_server(() => {
+    refused = admin().post("/accounts/1/token", "")
+    expect refused.status() == 409 and refused.text_at("code") == "token_is_setting"
+    expect admin().get("/designs").status() == 200
+  })
+}
+
+test "a token that an earlier version stored for the first admin stops working" {
+  old_tokens: [Sql] = [
+    "update account set token_hash = sha256('the token of the first admin')",
+    "insert into account (name, role, token_hash) values ('ada', 'admin', sha256('the token of the second admin'))",
+  ]
+
+  test_db.run(main, database.Migrations.steps[..14], inserts: old_tokens, () => {
+    expect with_token("ada", "the token of the second admin").get("/designs").status() == 200
+    expect with_token("first", "the token of the first admin").get("/designs").status() == 401
   })
 }
 
