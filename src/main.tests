@@ -86,6 +86,48 @@ test "a token that an earlier version stored for the first admin stops working" 
   })
 }
 
+type AccountId = Int where 1 <= it <= 3
+type Renewal = by_request(AccountId) | by_setting
+
+test "an account's newest token is the only one that works, however it was renewed" (
+  renewals: [Renewal; 6],
+) {
+  set_time_limit(5m)
+  with_server(() => {
+    // Each account's tokens, with its newest last.
+    var held: List<List<TestClient>> = [
+      [admin()],
+      [add_account("ada", :admin)],
+      [add_account("tom", :technician)],
+    ]
+    for round, renewal in renewals {
+      match renewal {
+        :by_request(id) => {
+          reply = held[1][held[1].size - 1].post("/accounts/{id}/token", "")
+          if reply.status() == 201 {
+            held[id - 1].push(with_token("token {round}", reply.text_at("token")))
+          } else {
+            expect id == 1 and reply.status() == 409
+          }
+        }
+        :by_setting => {
+          token = "the admin's token since round {round}"
+          kill()
+          Keys.put("ADMIN_TOKEN", token.bytes)
+          start([])
+          held[0].push(with_token("token {round}", token))
+        }
+      }
+
+      for tokens in held {
+        for at, holder in tokens {
+          expect holder.get("/designs").status() == if at == tokens.size - 1 { 200 } else { 401 }
+        }
+      }
+    }
+  })
+}
+
 // ## Designs
 
 test "a designer enters a design, and a technician can't" {
