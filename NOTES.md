@@ -14,6 +14,7 @@
 4. Every accidental join and every missing one is reported, and a unit that's wired as intended has none.
 5. A pair of pins is listed for two units exactly when a meter would beep on one unit and not on the other.
 6. A logged change is never lost, altered or applied twice, and affects only its own unit.
+7. Only an account's newest token works.
 
 ## Other rules that a user would notice
 - A change to a ready unit is accepted, even if it makes a short, since the log records what was really done. Any change ends the mark, and undoing the change doesn't bring it back.

@@ -43,7 +43,7 @@ Each takes a bearer token, apart from `GET /healthz`. The roles are `technician`
 
 | Route | Role | What it does |
 |-|-|-|
-| `POST /accounts`, `POST /accounts/:id/token` | admin | Adds an account, or replaces its token |
+| `POST /accounts`, `POST /accounts/:id/token` | admin | Adds an account, or replaces its token. To replace account 1's, change `ADMIN_TOKEN` and restart |
 | `POST /designs` | designer | Enters a design's `name`, `hardware` and `intent` |
 | `PUT /designs/:id/intent` | designer | Replaces its `nets` and `supplies` |
 | `GET /designs`, `GET /designs/:id` | any | Reads designs |
@@ -96,4 +96,4 @@ Much of this is tested by doing the same things to the server and to a plain mod
 - that a revision goes up only when the nets or supplies differ, and withdrawing a mark
 - that a path is always found for joined pins, and is a shortest one
 - arranging the answers into replies: naming the pins and nets, saying which unit a pair is joined in, and cutting a page to its `limit` with the right `next`
-- who may use each route, and the largest sizes (test/largest.py, which needs `psql`)
+- who may use each route, that a replaced token stops working, and the largest sizes (test/largest.py, which needs `psql`)

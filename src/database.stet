@@ -97,5 +97,15 @@ pub Migrations is db.Schema {
     // A mark that ran ahead of its unit would start to count later, for wiring that nobody checked.
     db_rules.on_insert("new_mark_is_current", "ready_mark", mark_is_current),
     db_rules.on_update("renewed_mark_is_current", "ready_mark", mark_is_current),
+
+    // The first admin's token is ADMIN_TOKEN. A stored one would outlast a change of that.
+    db.step(
+      "first_admin_has_no_stored_token",
+      """
+        update account set token_hash = null where id = 1;
+        alter table account add constraint first_admin_has_no_stored_token
+          check (id <> 1 or token_hash is null)
+        """,
+    ),
   ]
 }
