@@ -469,6 +469,32 @@ test "revising a design ends its units' marks" {
   })
 }
 
+test "the same nets and supplies in another order don't end a mark, but a small change does" {
+  with_server(() => {
+    (tom, unit) = (set_up(), add_unit("P1"))
+    (data_net, ground_net) =
+      (`{"name":"SDA","pins":["main:SDA","sensor:SDA"]}`, `{"name":"GND","pins":["main:GND"]}`)
+    (usb, rail) = (`{"name":"USB","pins":["main:5V"]}`, `{"name":"3V3","pins":["main:3V3"]}`)
+    first = "\{\"nets\":[{data_net},{ground_net}],\"supplies\":[{usb},{rail}]}"
+    expect admin().put("/designs/1/intent", first).int_at("revision") == 2
+    expect tom.put("{unit}/ready", "").status() == 200
+
+    (before, after, revision) = each<(Text, Text, Int)>(
+      ("{data_net},{ground_net}", "{ground_net},{data_net}", 2),
+      ("{usb},{rail}", "{rail},{usb}", 2),
+      (`"main:SDA","sensor:SDA"`, `"sensor:SDA","main:SDA"`, 2),
+      (`"SDA"`, `"data"`, 3),
+      (`"USB"`, `"5V"`, 3),
+      (`,"sensor:SDA"`, "", 3),
+      (`"main:5V"`, `"main:5V","main:TP"`, 3),
+    )
+    second = first.replace(before, after)
+    expect admin().put("/designs/1/intent", second).int_at("revision") == revision
+    expect is_ready(unit) == (revision == 2)
+    expect tom.get("/designs/1").json_at("intent") == if revision == 2 { first } else { second }
+  })
+}
+
 test "a mark that races with a new short never stands" {
   with_server(() => {
     (tom, unit) = (set_up(), add_unit("P1"))
