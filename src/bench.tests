@@ -1,6 +1,7 @@
 // A slow, plain model of designs and units, written from the spec. It calls none of the server's
 // code.
 import json { Json }
+import random
 
 // ## Designs
 
@@ -121,7 +122,22 @@ fn Blueprint.intent(self) -> SentIntent {
   SentIntent { nets: @gather(pin => @net_of(pin)), supplies: @gather(pin => @supply_of(pin)) }
 }
 
-pub fn Blueprint.intent_body(self) -> Text { json.encode(@intent()) }
+pub fn Blueprint.has_intent_of(self, other: Blueprint) -> Bool {
+  @pins().all(pin => @net_of(pin) == other.net_of(pin) and @supply_of(pin) == other.supply_of(pin))
+}
+
+// `seed` chooses the order of the nets, the supplies and their pins, none of which means anything.
+pub fn Blueprint.intent_body(self, seed: u8) -> Text {
+  var intent = @intent(), rng = random.new(seed)
+  shuffle(edit intent.nets, edit rng)
+  shuffle(edit intent.supplies, edit rng)
+  json.encode(intent)
+}
+
+fn shuffle(edit groups: List<SentPins>, edit rng: random.Rng) {
+  rng.shuffle(edit groups)
+  for edit group in groups { rng.shuffle(edit group.pins) }
+}
 
 fn Blueprint.board(self, board: Int) -> SentBoard {
   SentBoard {

@@ -673,10 +673,10 @@ test "units agree with a plain model through every kind of change" {
       :work(2, :unwire(2)),
 
       // Going back to the first supplies doesn't bring back the marks that were made under them.
-      :resend(0),
-      :revise(0, clashing),
+      :resend(0, 1),
+      :revise(0, clashing, 2),
       :mark(0),
-      :revise(0, bench.sample.purpose),
+      :revise(0, bench.sample.purpose, 3),
       :mark(0),
       :withdraw(2),
       :withdraw(2),

@@ -7,13 +7,14 @@ import ./bench { Bench, Blueprint, Metal, Pin, Purpose, Work }
 pub type Which = Int where 0 <= it < 3
 
 pub type Limit = Int where 1 <= it <= 50
+pub type Seed = u8
 
 pub type Action =
   | work(Which, Work)
   | mark(Which)
   | withdraw(Which)
-  | revise(Which, Purpose)  // This and the next are done to that unit's design.
-  | resend(Which)
+  | revise(Which, Purpose, Seed)  // This and the next are done to that unit's design.
+  | resend(Which, Seed)
   | probe(Which, Pin)
   | compare(Which, Which, Limit)
   | crash
@@ -43,8 +44,8 @@ pub fn Workshop.perform(edit self, action: Action) {
     :work(which, work) => @work(which, work)
     :mark(which) => @mark(which)
     :withdraw(which) => @withdraw(which)
-    :revise(which, purpose) => @revise(which / 2, purpose)
-    :resend(which) => @revise(which / 2, @units[which].model.design.purpose)
+    :revise(which, purpose, seed) => @revise(which / 2, purpose, seed)
+    :resend(which, seed) => @revise(which / 2, @units[which].model.design.purpose, seed)
     :probe(which, pin) => @probe(which, bench.pin_name(pin))
     :compare(which, other, limit) => @compare(which, other, limit)
     :crash => {
@@ -84,11 +85,14 @@ fn Workshop.work(edit self, which: Which, work: Work) {
   @mark(which)
 }
 
-fn Workshop.revise(edit self, design: Int, take purpose: Purpose) {
+fn Workshop.revise(edit self, design: Int, take purpose: Purpose, seed: Seed) {
   before = @units[2 * design].model.design
   after = Blueprint { ..before, purpose }
-  is_new = after.intent_body() != before.intent_body()
-  expect @client.put("/designs/{design + 1}/intent", after.intent_body()).status() == 200
+  is_new = not after.has_intent_of(before)
+  path = "/designs/{design + 1}"
+  revision = @client.get(path).int_at("revision") + if is_new { 1 } else { 0 }
+  reply = @client.put("{path}/intent", after.intent_body(seed))
+  expect reply.status() == 200 and reply.int_at("revision") == revision
   for which in 0..3 {
     if which / 2 != design { continue }
     @units[which].model.design = after
