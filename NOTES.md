@@ -18,7 +18,7 @@
 
 ## Other rules that a user would notice
 - A change to a ready unit is accepted, even if it makes a short, since the log records what was really done. Any change ends the mark, and undoing the change doesn't bring it back.
-- Changing a design's nets or supplies ends the marks of all its units. Sending the same ones again doesn't.
+- Changing a design's nets or supplies ends the marks of all its units. Sending the same ones again, in any order, changes nothing, so they read back in their old order.
 - A refusal shows one short. If there are others, the next try shows the next.
 - Only tracks, wires and cables conduct. Components don't, and a net says what should be joined without joining anything. To cut one branch of a track, enter its junction as a pin.
 - A supply's own pins may be joined or apart. A net may hold two supplies' pins, but a unit that's wired that way can't be marked ready.

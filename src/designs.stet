@@ -40,14 +40,20 @@ fn show_design(_: SignedIn<Text>, edit tx: Tx, id: Int) -> Design { find(edit tx
 
 pub fn find(edit tx: Tx, id: Int) -> Design { error.found(tx.find<Design>(access.designs(), id)) }
 
-fn refuse_mistakes(hardware: Hardware, intent: Intent) {
-  _ = Plan.of(intent, Layout.of(hardware)) catch Mistake(mistake) { fail mistake.error() }
+fn checked_plan(hardware: Hardware, intent: Intent) -> Plan {
+  Plan.of(intent, Layout.of(hardware)) catch Mistake(mistake) { fail mistake.error() }
+}
+
+fn Design.plan(self) -> Plan {
+  Plan.of(@intent.value, Layout.of(@hardware.value)) catch Mistake(_) {
+    panic("designs are checked before they're saved")
+  }
 }
 
 data NewDesign is Json { name: Name, hardware: Hardware, intent: Intent }
 
 fn add_design(designer: Designer, edit tx: Tx, new: NewDesign) -> Created<Summary> {
-  refuse_mistakes(new.hardware, new.intent)
+  _ = checked_plan(new.hardware, new.intent)
   added = tx.execute_one<Summary>("""
     insert into {access.designs_to_edit(designer)} (name, hardware, intent)
     values ({new.name}, {json.AsText(new.hardware)}, {json.AsText(new.intent)})
@@ -58,8 +64,13 @@ fn add_design(designer: Designer, edit tx: Tx, new: NewDesign) -> Created<Summar
 
 fn replace_intent(designer: Designer, edit tx: Tx, id: Int, intent: Intent) -> Summary {
   design = find(edit tx, id)
-  refuse_mistakes(design.hardware.value, intent)
-  revision = if intent == design.intent.value { design.revision } else { design.revision + 1 }
+
+  // Plans are compared, since the order in which things are listed means nothing.
+  if checked_plan(design.hardware.value, intent) == design.plan() {
+    return Summary { id: design.id, name: design.name, revision: design.revision }
+  }
+
+  revision = design.revision + 1
   tx.must_change("""
     update {access.designs_to_edit(designer)}
     set intent = {json.AsText(intent)}, revision = {revision} where id = {id}
