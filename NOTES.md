@@ -2,10 +2,14 @@
 
 ## Open questions
 - **Is 2,000 changes enough for a unit?** The spec sets no limit, but every request replays the log. At the limit a unit can't be changed or be ready again, and has to be entered afresh under a new serial. Lifting it would take a saved copy of each unit's wiring.
-- **Is ground a power supply?** Only if the designer lists it as one. A design that does has a short from a rail to ground refused too.
-- **Should other faults keep a unit from being ready?** The spec names only joined supplies, and prototypes are often rewired on purpose. So other accidental joins and missing ones are reported, and don't stop the mark.
+- **Is ground a power supply?** Only if the designer lists it as one. In a design that doesn't, a unit with 5 V wired to ground can be marked ready.
+- **Should other faults keep a unit from being ready?** The spec names only joined supplies, and prototypes are often rewired on purpose. So other accidental joins and missing ones are reported, and don't stop the mark, even if a whole board is unplugged.
 - **What is meant for a pin that's in no net?** It's taken to be meant to join nothing, so any join to it is accidental.
 - **May a design change once units are built?** Its nets and supplies may. Its boards and first cables may not, since they say what was built. A new board revision is a new design.
+- **How is a wrongly entered board or unit put right?** It can't be. A design with a mistyped track, or a unit entered under the wrong design, stays as it is and keeps its name or serial. The alternative is a way to retire one and free its name.
+- **What if two designers edit the same nets?** The later request replaces all of the earlier one's, with no warning, so it can drop a supply that was just added. Old revisions aren't kept. The alternative is to make each request name the revision that it's based on.
+- **What if a unit changes between two pages of a comparison?** Each page shows the units as they are then, so the pages together can miss a pair or have a stale one. The alternative is to refuse the old `next`.
+- **May two accounts have one name?** They may, and a name may be just spaces. A log and a mark show only the name, so such authors can't be told apart.
 
 ## Rules that must always hold
 1. Every pin belongs to exactly one connected group in each unit.
@@ -27,4 +31,4 @@
 - A wrong log entry is put right by logging its opposite. Nothing is deleted: no design, unit, change or account.
 - A unit whose log is full takes no more changes. It's never ready, since a new short couldn't be logged. Marking it gets 409 `log_full`, or shows its short if it has one.
 - Units of different designs are compared on the pins whose full names both have. The other pins are listed apart, though paths through them count.
-- Names are compared exactly, so `gnd` isn't `GND`. Designs' names and units' serials are unique.
+- Names are compared exactly, so `gnd` isn't `GND`. Designs' names and units' serials are unique, but cables' names needn't be.

@@ -55,9 +55,9 @@ Each takes a bearer token, apart from `GET /healthz`. The roles are `technician`
 | `GET /units/:id/differences/:other_id` | any | Lists the pin pairs on which a meter beeps in just one of the units |
 | `PUT /units/:id/ready`, `DELETE /units/:id/ready` | any | Marks it ready, or withdraws the mark |
 
-A reply with `items` is a page. It takes `limit`, and if it has a `next`, pass that as `after`. To retry a change safely, send an `Idempotency-Key` header.
+A reply with `items` is a page. It takes `limit`, and if it has a `next`, pass that as `after`. To retry a change safely, send an `Idempotency-Key` header, which is remembered for a day.
 
-Outside its board, a pin, a track or a connector is named `board:name`. A *net* is a group of pins that should be joined, and a *supply* lists the pins that it comes out of. A cable's `conductors` are pairs of positions, from 1, in its `from` and `to` connectors.
+Outside its board, a pin, a track or a connector is named `board:name`. In a URL, write a name's `+` as `%2B`. A *net* is a group of pins that should be joined, and a *supply* lists the pins that it comes out of. A cable's `conductors` are pairs of positions, from 1, in its `from` and `to` connectors.
 
 | A change's `kind` | Its other fields |
 |-|-|
@@ -71,15 +71,15 @@ A design may have 10,000 pins and 20,000 tracks in 8 MiB, a cable 500 conductors
 
 ## What's proved, and what's tested
 ### Proved
-These hold for any design and any log. They're about the functions that work out the answers, so they stop where a row is read or written, and where an answer is turned into a reply.
+These hold for any design and any log. They're about the functions that work out the answers. They don't cover reading or writing a row, what a report's route hands to those functions, or turning an answer into a reply.
 - **Reading a design.** A design that's accepted has every pin, track and cable that was entered, with the right ends, and no others. Each pin gets the net and the supply that list it.
 - **Changes.** A change can be applied exactly when it's possible, and it puts in and takes out what it says and nothing else. So a cut removes only its own track, and doesn't separate two pins that another path joins.
 - **The log.** A unit has just the tracks, wires and cables that were built in or put in, and haven't been taken out since. Only one route adds to a log. It hands over one entry to be saved: the change as it was sent, for its own unit, with the next number.
 - **Groups.** Tracing follows all that's in place, and nothing else. Every pin is listed once, in one group, and two pins share a group exactly when a path joins them. No group is empty or has a pin that doesn't exist.
 - **Faults.** A group is reported as an accidental join exactly when it has two pins that aren't in one net. It comes once, with all of its pins and just those of its links that join such pins. A net is reported as broken exactly when two of its pins aren't joined. It comes once, with the pieces that it's really in.
-- **Marking.** The check on supplies passes exactly when no two different ones are connected. On any route, a mark is only handed over to be saved if its unit was read in the same transaction and passed that check, and it has that unit's id, log length and revision. A short that's shown is a real one, in the unit that was asked about.
-- **Staying ready.** A mark counts exactly when its log length and revision are still the unit's, and the log has room for another change. A unit whose mark counts has no two supplies connected, whatever has been done to it or its design since. That proof (src/proofs/ready.stet) assumes the database's rules below, and that the queries return the right rows.
-- **Comparing.** Two units' pins are matched exactly when their names are the same. The pairs are exactly those that are joined in one unit and not in the other. A page repeats none and skips none, and a cursor reads back as the pair that it was made from.
+- **Marking.** The check on supplies passes exactly when no two different ones are connected. A mark is only handed over to be saved if its unit was read in the same transaction and passed that check, and it has that unit's id, log length and revision. No other route can write to the marks, apart from the one that withdraws them. A short that's shown is a real one, in the unit that was asked about.
+- **Staying ready.** A mark counts exactly when its log length and revision are still the unit's, and the log has room for another change. A unit whose mark counts has no two supplies connected, whatever has been logged for it or changed in its design since. That proof (src/proofs/ready.stet) assumes the database's rules below, and that the queries return the right rows.
+- **Comparing.** Two units' pins are matched exactly when their names are the same. The pairs are exactly those that are joined in one unit and not in the other. While neither unit changes, a page repeats none and skips none. A cursor reads back as the pair that it was made from.
 
 ### Checked at run time
 - On every call: a path that's shown is made of the unit's own links, and leads from the one pin to the other.
@@ -88,12 +88,14 @@ These hold for any design and any log. They're about the functions that work out
   - to alter a design's hardware, or to move a unit to another design
   - to change nets or supplies without raising the revision, or to lower a revision
   - to save a mark whose log length or revision isn't its unit's
+  - to store a token for account 1
 
 ### Only tested
 Much of this is tested by doing the same things to the server and to a plain model (src/bench.tests and src/workshop.tests), on generated two-board designs and on a fixed tour of every kind of change.
 - that a valid design is accepted and a faulty one refused, and that a saved log can always be replayed
 - that each SQL statement reads and writes the right rows, including through crashes, retries and calls at the same time
-- that a revision goes up only when the nets or supplies differ, and withdrawing a mark
+- that a revision goes up exactly when the nets or supplies differ, and that withdrawing a mark removes it and saves none
+- that the routes for groups, continuity, faults and differences trace the units that were asked for, and that faults are judged by the design's nets
 - that a path is always found for joined pins, and is a shortest one
 - arranging the answers into replies: naming the pins and nets, saying which unit a pair is joined in, and cutting a page to its `limit` with the right `next`
 - who may use each route, that a replaced token stops working, and the largest sizes (test/largest.py, which needs `psql`)
