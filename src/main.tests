@@ -11,6 +11,7 @@ import server/test_db
 import ./bench { Blueprint, Purpose, Work }
 import ./samples
 import ./workshop { Action, Which, Workshop }
+import ./intent
 
 with scenarios
 
@@ -174,6 +175,97 @@ test "a designer revises a design's nets and supplies" {
     expect dana.put("{path}/intent", body).int_at("revision") == 2
     expect dana.put("{path}/intent", body).int_at("revision") == 2
     expect tom.get(path).json_at("intent") == body
+  })
+}
+
+// The body of an edit. `intent` is a JSON object with its nets and supplies.
+fn based_on(revision: Int, intent: Str) -> Text { "\{\"revision\":{revision},{intent[1..]}" }
+
+const ground_supply: Str = `,{"name":"GND","pins":["main:GND"]}`
+
+// Enters the sample design without its GND supply, and returns its intent as a designer reads it.
+fn enter_without_ground() -> Text {
+  entered = json.encode(json.decode<json.Tree>(samples.design_json)).replace(ground_supply, "")
+  expect admin().post("/designs", entered).status() == 201
+  expect admin().get("/designs/1").int_at("intent.supplies.size") == 2
+  admin().get("/designs/1").json_at("intent")
+}
+
+fn with_ground(intent: Str) -> Text { "{intent.trim_suffix("]}")}{ground_supply}]}" }
+fn with_test_point(intent: Str) -> Text { intent.replace(`"main:SDA"`, `"main:SDA","main:TP"`) }
+
+test "an edit that doesn't say what it was based on replaces nothing" {
+  with_server(() => {
+    read = enter_without_ground()
+    expect admin().put("/designs/1/intent", with_test_point(read)).status() == 400
+    expect admin().get("/designs/1").json_at("intent") == read
+  })
+}
+
+test "an edit of an earlier copy doesn't drop a supply that was added since" {
+  with_server(() => {
+    read = enter_without_ground()
+    (wired, unchanged) = (add_unit("P1"), add_unit("P2"))
+    _ = admin().post("{wired}/changes", wire("main:5V", "main:GND"))
+    added = admin().put("/designs/1/intent", based_on(1, with_ground(read)))
+    expect added.status() == 200 and added.int_at("revision") == 2
+    expect admin().put("{unchanged}/ready", "").status() == 200
+
+    // The revision may be an earlier one, or one that the design hasn't reached.
+    stale = admin().put("/designs/1/intent", based_on(each(1, 3), with_test_point(read)))
+    expect stale.status() == 409 and stale.text_at("code") == "stale_revision"
+    expect stale.json_at("revision") == "2"
+    expect admin().get("/designs/1").json_at("intent") == with_ground(read) and is_ready(unchanged)
+    refused = admin().put("{wired}/ready", "")
+    expect refused.status() == 409 and refused.text_at("code") == "supplies_connected"
+    expect refused.json_at("supplies") == `["5V","GND"]`
+  })
+}
+
+test "a faulty edit is refused and a repeated one is harmless, before either is found stale" {
+  with_server(() => {
+    grounded = with_ground(enter_without_ground())
+    unit = add_unit("P1")
+    expect admin().put("/designs/1/intent", based_on(1, grounded)).int_at("revision") == 2
+    expect admin().put("{unit}/ready", "").status() == 200
+
+    var reordered = json.decode<intent.Intent>(grounded)
+    reordered.nets.reverse()
+    again = json.encode(reordered)
+    for revision in [1, 2, 3] {
+      repeated = admin().put("/designs/1/intent", based_on(revision, again))
+      expect repeated.status() == 200 and repeated.int_at("revision") == 2
+    }
+
+    expect admin().put("/designs/1/intent", again).status() == 400
+    for revision in ["0", "-1", "1.5", `"2"`, "null"] {
+      body = based_on(1, again).replace(`"revision":1`, "\"revision\":{revision}")
+      expect admin().put("/designs/1/intent", body).status() == 400
+    }
+
+    faulty = admin().put("/designs/1/intent", based_on(1, again.replace("main:SDA", "main:NOPE")))
+    expect faulty.status() == 400 and faulty.text_at("name") == "main:NOPE"
+    expect admin().get("/designs/1").json_at("intent") == grounded and is_ready(unit)
+  })
+}
+
+test "of ten edits at once to one revision, one is made and the others are told" {
+  set_time_limit(5m)
+  with_server(() => {
+    grounded = with_ground(enter_without_ground())
+    expect admin().put("/designs/1/intent", based_on(1, grounded)).int_at("revision") == 2
+    edits = List.filled_by(10, i => grounded.replace(`"SDA"`, "\"data {i}\""))
+    replies = simulate(only: [], () => {
+      tasks.map_index(10, i => admin().put("/designs/1/intent", based_on(2, edits[i])))
+    })
+
+    winner = replies.find_where(reply => reply.status() == 200) else panic("no edit was made")
+    for at, reply in replies {
+      expect reply.int_at("revision") == 3
+      expect at == winner or (reply.status() == 409 and reply.text_at("code") == "stale_revision")
+    }
+
+    expect admin().get("/designs/1").json_at("intent") == edits[winner]
   })
 }
 
