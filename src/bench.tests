@@ -127,11 +127,15 @@ pub fn Blueprint.has_intent_of(self, other: Blueprint) -> Bool {
 }
 
 // `seed` chooses the order of the nets, the supplies and their pins, none of which means anything.
-pub fn Blueprint.intent_body(self, seed: u8) -> Text {
+pub fn Blueprint.edit_body(self, revision: Int, seed: u8) -> Text {
   var intent = @intent(), rng = random.new(seed)
   shuffle(edit intent.nets, edit rng)
   shuffle(edit intent.supplies, edit rng)
-  json.encode(intent)
+  json.object()
+    .int("revision", revision)
+    .put("nets", intent.nets)
+    .put("supplies", intent.supplies)
+    .finish()
 }
 
 fn shuffle(edit groups: List<SentPins>, edit rng: random.Rng) {

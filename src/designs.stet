@@ -5,11 +5,12 @@ import sql { Row }
 import server/db { Page, Tx }
 import server/http { Created, SignedIn }
 import server/owned
+import server/row
 import server/row_ids { Id }
 import server/verbs { Verbs }
 import ./access { Designer, Designs }
 import ./hardware { Hardware, Layout, Name }
-import ./intent { Intent, Plan }
+import ./intent { Intent, NamedPins, Plan }
 import ./mistakes { Mistake }
 
 pub fn add_routes(edit router: http.Router<Text>) {
@@ -62,18 +63,30 @@ fn add_design(designer: Designer, edit tx: Tx, new: NewDesign) -> Created<Summar
   Created(added else fail error.conflict("another design has this name", code: "name_taken"))
 }
 
-fn replace_intent(designer: Designer, edit tx: Tx, id: Int, intent: Intent) -> Summary {
+type Revision = Int where it >= 1
+
+// `revision` is that of the nets and supplies which these are meant to replace.
+pub data Edit is Json { revision: Revision, nets: List<NamedPins>, supplies: List<NamedPins> }
+
+fn Edit.intent(self) -> Intent { Intent { nets: @nets, supplies: @supplies } }
+
+fn replace_intent(designer: Designer, edit tx: Tx, id: Int, sent: Edit) -> Summary {
+  claim before save_edit(_, _, saved_id, saved) { saved_id == id and saved == sent }
+
   design = find(edit tx, id)
 
   // Plans are compared, since the order in which things are listed means nothing.
-  if checked_plan(design.hardware.value, intent) == design.plan() {
+  if checked_plan(design.hardware.value, sent.intent()) == design.plan() {
     return Summary { id: design.id, name: design.name, revision: design.revision }
   }
 
-  revision = design.revision + 1
-  tx.must_change("""
+  save_edit(designer, edit tx, id, sent)
+}
+
+fn save_edit(designer: Designer, edit tx: Tx, id: Int, sent: Edit) -> Summary {
+  row.required(tx.execute_one<Summary>("""
     update {access.designs_to_edit(designer)}
-    set intent = {json.AsText(intent)}, revision = {revision} where id = {id}
-    """)
-  Summary { id: design.id, name: design.name, revision }
+    set intent = {json.AsText(sent.intent())}, revision = revision + 1 where id = {id}
+    returning id, name, revision
+    """))
 }

@@ -29,6 +29,16 @@ claim before ready.save_mark(_, _, clearance) inside db.change {
 // No other route adds to a log.
 claim never uses access.changes_to_add except [units.log_change]
 
+// Whatever the route, an edit is only saved if it names the revision that its design was found to
+// have in the same transaction.
+claim never uses access.designs_to_edit except [designs.add_design, designs.save_edit]
+
+claim before designs.save_edit(_, _, id, sent) inside db.change {
+  any designs.find(_, found_id) returned design {
+    found_id == id and design.revision == sent.revision
+  }
+}
+
 fn add_routes(edit router: http.Router<Text>) {
   accounts.add_routes(edit router)
 

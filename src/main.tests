@@ -168,13 +168,14 @@ test "a designer revises a design's nets and supplies" {
   with_server(() => {
     path = "/designs/{admin().post("/designs", samples.design_json).int_at("id")}"
     (dana, tom) = (add_account("dana", :designer), add_account("tom", :technician))
-    body = `{"nets":[{"name":"probe","pins":["main:TP","main:5V"]}],"supplies":[]}`
+    revised = `{"nets":[{"name":"probe","pins":["main:TP","main:5V"]}],"supplies":[]}`
+    body = based_on(1, revised)
     expect tom.put("{path}/intent", body).status() == 403
     expect dana.put("{path}/intent", body.replace("TP", "TQ")).text_at("name") == "main:TQ"
-    expect dana.put("{path}/intent", `{"nets":[]}`).status() == 400
+    expect dana.put("{path}/intent", based_on(1, `{"nets":[]}`)).status() == 400
     expect dana.put("{path}/intent", body).int_at("revision") == 2
     expect dana.put("{path}/intent", body).int_at("revision") == 2
-    expect tom.get(path).json_at("intent") == body
+    expect tom.get(path).json_at("intent") == revised
   })
 }
 
@@ -553,10 +554,10 @@ test "revising a design ends its units' marks" {
   with_server(() => {
     (tom, unit) = (set_up(), add_unit("P1"))
     expect tom.put("{unit}/ready", "").status() == 200
-    _ = admin().put("/designs/1/intent", admin().get("/designs/1").json_at("intent"))
+    _ = admin().put("/designs/1/intent", based_on(1, admin().get("/designs/1").json_at("intent")))
     expect is_ready(unit)
 
-    expect admin().put("/designs/1/intent", clashing_intent).status() == 200
+    expect admin().put("/designs/1/intent", based_on(1, clashing_intent)).status() == 200
     expect not is_ready(unit) and tom.put("{unit}/ready", "").status() == 409
   })
 }
@@ -568,7 +569,7 @@ test "the same nets and supplies in another order don't end a mark, but a small 
       (`{"name":"SDA","pins":["main:SDA","sensor:SDA"]}`, `{"name":"GND","pins":["main:GND"]}`)
     (usb, rail) = (`{"name":"USB","pins":["main:5V"]}`, `{"name":"3V3","pins":["main:3V3"]}`)
     first = "\{\"nets\":[{data_net},{ground_net}],\"supplies\":[{usb},{rail}]}"
-    expect admin().put("/designs/1/intent", first).int_at("revision") == 2
+    expect admin().put("/designs/1/intent", based_on(1, first)).int_at("revision") == 2
     expect tom.put("{unit}/ready", "").status() == 200
 
     (before, after, revision) = each<(Text, Text, Int)>(
@@ -581,7 +582,7 @@ test "the same nets and supplies in another order don't end a mark, but a small 
       (`"main:5V"`, `"main:5V","main:TP"`, 3),
     )
     second = first.replace(before, after)
-    expect admin().put("/designs/1/intent", second).int_at("revision") == revision
+    expect admin().put("/designs/1/intent", based_on(2, second)).int_at("revision") == revision
     expect is_ready(unit) == (revision == 2)
     expect tom.get("/designs/1").json_at("intent") == if revision == 2 { first } else { second }
   })
@@ -593,7 +594,7 @@ test "a mark that races with a new short never stands" {
     short = if each(true, false) {
       tom.new_request("POST", "{unit}/changes", wire("main:3V3", "main:5V"))
     } else {
-      admin().new_request("PUT", "/designs/1/intent", clashing_intent)
+      admin().new_request("PUT", "/designs/1/intent", based_on(1, clashing_intent))
     }
 
     statuses = simulate(only: [], () => {
@@ -623,7 +624,7 @@ test "the database refuses to change what a mark stands for" {
   with_server(() => {
     (_, _) = (set_up(), add_unit("P1"))
     _ = admin().post("/designs", bench.sample.body("Bench"))
-    expect admin().put("/designs/1/intent", clashing_intent).int_at("revision") == 2
+    expect admin().put("/designs/1/intent", based_on(1, clashing_intent)).int_at("revision") == 2
     with db.Pool = db.new_pool(), db.Db = test_db.of_scene() {
       expect db.execute("update unit set design_id = 2") fails error.Error { status: 500, .. }
       expect db.execute("update design set revision = 1") fails error.Error { status: 500, .. }
@@ -647,7 +648,7 @@ test "the database only takes a mark for a unit as it is now" {
     (tom, unit) = (set_up(), add_unit("P1"))
     if each(true, false) { expect tom.put("{unit}/ready", "").status() == 200 }
     _ = tom.post("{unit}/changes", cut("main:data"))
-    _ = admin().put("/designs/1/intent", `{"nets":[],"supplies":[]}`)
+    _ = admin().put("/designs/1/intent", based_on(1, `{"nets":[],"supplies":[]}`))
     with db.Pool = db.new_pool(), db.Db = test_db.of_scene() {
       for (change_count, revision) in [(0, 2), (2, 2), (1, 1), (1, 3)] {
         expect write_mark(change_count, revision) fails error.Error { status: 500, .. }
@@ -772,6 +773,14 @@ test "units agree with a plain model through every kind of change" {
       :mark(0),
       :withdraw(2),
       :withdraw(2),
+
+      // Nor does it bring back their revision, so an edit that names that is still stale.
+      :revise_from(0, 1, clashing, 4),
+      :revise_from(0, 4, clashing, 5),
+      :revise_from(0, 0, clashing, 6),
+      :revise_from(0, 2, none, 7),
+      :revise_from(2, 3, clashing, 8),
+      :revise_from(0, 3, clashing, 9),
     ],
   )
 }
@@ -782,7 +791,8 @@ fn set_up_team(name: Str) -> Customer {
   (designer, technician) =
     (add_account("{name} d", :designer), add_account("{name} t", :technician))
   id = designer.post("/designs", samples.design_json.replace("Logger", name)).int_at("id")
-  _ = designer.put("/designs/{id}/intent", designer.get("/designs/{id}").json_at("intent"))
+  read = designer.get("/designs/{id}").json_at("intent")
+  _ = designer.put("/designs/{id}/intent", based_on(1, read))
   unit = add_unit(name, id)
   for track in ["main:data", "main:power"] { _ = technician.post("{unit}/changes", cut(track)) }
   _ = technician.get(

@@ -8,20 +8,22 @@ pub type Which = Int where 0 <= it < 3
 
 pub type Limit = Int where 1 <= it <= 50
 pub type Seed = u8
+pub type Revision = Int where 0 <= it <= 4
 
 pub type Action =
   | work(Which, Work)
   | mark(Which)
   | withdraw(Which)
-  | revise(Which, Purpose, Seed)  // This and the next are done to that unit's design.
+  | revise(Which, Purpose, Seed)  // This and the next two are done to that unit's design.
   | resend(Which, Seed)
+  | revise_from(Which, Revision, Purpose?, Seed)  // It names that revision, right or wrong.
   | probe(Which, Pin)
   | compare(Which, Which, Limit)
   | crash
 
 type Unit { path: Text, serial: Text, model: Bench, is_ready: Bool = false, log: List<Text> = [] }
 
-pub type Workshop { client: TestClient, units: List<Unit> }
+pub type Workshop { client: TestClient, units: List<Unit>, revisions: [Int; 2] = [1, 1] }
 
 pub fn Workshop.new(take client: TestClient, designs: [Blueprint; 2]) -> Workshop {
   for at, design in designs {
@@ -44,8 +46,9 @@ pub fn Workshop.perform(edit self, action: Action) {
     :work(which, work) => @work(which, work)
     :mark(which) => @mark(which)
     :withdraw(which) => @withdraw(which)
-    :revise(which, purpose, seed) => @revise(which / 2, purpose, seed)
-    :resend(which, seed) => @revise(which / 2, @units[which].model.design.purpose, seed)
+    :revise(which, purpose, seed) => @revise(which / 2, @revisions[which / 2], purpose, seed)
+    :resend(which, seed) => @revise(which / 2, @revisions[which / 2], none, seed)
+    :revise_from(which, named, purpose, seed) => @revise(which / 2, named, purpose, seed)
     :probe(which, pin) => @probe(which, bench.pin_name(pin))
     :compare(which, other, limit) => @compare(which, other, limit)
     :crash => {
@@ -85,14 +88,29 @@ fn Workshop.work(edit self, which: Which, work: Work) {
   @mark(which)
 }
 
-fn Workshop.revise(edit self, design: Int, take purpose: Purpose, seed: Seed) {
+// With no `purpose`, it sends the design's present one.
+fn Workshop.revise(edit self, design: Int, named: Int, take purpose: Purpose?, seed: Seed) {
   before = @units[2 * design].model.design
-  after = Blueprint { ..before, purpose }
+  after = Blueprint { ..before, purpose: purpose else before.purpose }
   is_new = not after.has_intent_of(before)
   path = "/designs/{design + 1}"
-  revision = @client.get(path).int_at("revision") + if is_new { 1 } else { 0 }
-  reply = @client.put("{path}/intent", after.intent_body(seed))
-  expect reply.status() == 200 and reply.int_at("revision") == revision
+  shown = @client.get(path).body
+  reply = @client.put("{path}/intent", after.edit_body(named, seed))
+  if named < 1 {
+    expect reply.status() == 400 and @client.get(path).body == shown
+    return
+  }
+
+  if is_new and named != @revisions[design] {
+    expect @client.get(path).body == shown
+    expect reply.status() == 409 and reply.text_at("code") == "stale_revision"
+    expect reply.int_at("revision") == @revisions[design]
+    return
+  }
+
+  if is_new { @revisions[design] += 1 }
+  expect reply.status() == 200 and reply.int_at("revision") == @revisions[design]
+  expect @client.get(path).int_at("revision") == @revisions[design]
   for which in 0..3 {
     if which / 2 != design { continue }
     @units[which].model.design = after
