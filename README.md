@@ -45,7 +45,7 @@ Each takes a bearer token, apart from `GET /healthz`. The roles are `technician`
 |-|-|-|
 | `POST /accounts`, `POST /accounts/:id/token` | admin | Adds an account, or replaces its token. To replace account 1's, change `ADMIN_TOKEN` and restart |
 | `POST /designs` | designer | Enters a design's `name`, `hardware` and `intent` |
-| `PUT /designs/:id/intent` | designer | Replaces its `nets` and `supplies` |
+| `PUT /designs/:id/intent` | designer | Replaces its `nets` and `supplies`, given the `revision` that the edit was based on |
 | `GET /designs`, `GET /designs/:id` | any | Reads designs |
 | `POST /units`, `GET /units`, `GET /units/:id` | any | Adds a unit, or reads units and whether they're `ready` |
 | `POST /units/:id/changes`, `GET /units/:id/changes` | any | Adds to its log, or reads the log |
@@ -56,6 +56,8 @@ Each takes a bearer token, apart from `GET /healthz`. The roles are `technician`
 | `PUT /units/:id/ready`, `DELETE /units/:id/ready` | any | Marks it ready, or withdraws the mark |
 
 A reply with `items` is a page. It takes `limit`, and if it has a `next`, pass that as `after`. To retry a change safely, send an `Idempotency-Key` header, which is remembered for a day.
+
+An edit that's faulty, or has no `revision` of at least 1, gets 400. One with the design's present nets and supplies, in any order, gets 200 and changes nothing, whichever revision it names. Any other has to name the present revision, or it gets 409 `stale_revision` with the present `revision`. Then read the design again, and make the edit on that.
 
 Outside its board, a pin, a track or a connector is named `board:name`. In a URL, write a name's `+` as `%2B`. A *net* is a group of pins that should be joined, and a *supply* lists the pins that it comes out of. A cable's `conductors` are pairs of positions, from 1, in its `from` and `to` connectors.
 
@@ -73,6 +75,7 @@ A design may have 10,000 pins and 20,000 tracks in 8 MiB, a cable 500 conductors
 ### Proved
 These hold for any design and any log. They're about the functions that work out the answers. They don't cover reading or writing a row, what a report's route hands to those functions, or turning an answer into a reply.
 - **Reading a design.** A design that's accepted has every pin, track and cable that was entered, with the right ends, and no others. Each pin gets the net and the supply that list it.
+- **Editing a design.** An edit is only handed over to be saved if it names the revision that its design was found to have, in the same transaction. It's the edit that was sent, for the design that was asked for. Nothing else can write to designs, apart from the route that enters one.
 - **Changes.** A change can be applied exactly when it's possible, and it puts in and takes out what it says and nothing else. So a cut removes only its own track, and doesn't separate two pins that another path joins.
 - **The log.** A unit has just the tracks, wires and cables that were built in or put in, and haven't been taken out since. Only one route adds to a log. It hands over one entry to be saved: the change as it was sent, for its own unit, with the next number.
 - **Groups.** Tracing follows all that's in place, and nothing else. Every pin is listed once, in one group, and two pins share a group exactly when a path joins them. No group is empty or has a pin that doesn't exist.
@@ -94,7 +97,8 @@ These hold for any design and any log. They're about the functions that work out
 Much of this is tested by doing the same things to the server and to a plain model (src/bench.tests and src/workshop.tests), on generated two-board designs and on a fixed tour of every kind of change.
 - that a valid design is accepted and a faulty one refused, and that a saved log can always be replayed
 - that each SQL statement reads and writes the right rows, including through crashes, retries and calls at the same time
-- that a revision goes up exactly when the nets or supplies differ, and that withdrawing a mark removes it and saves none
+- that an edit of the present revision is made, and raises it exactly when the nets or supplies differ, and that entering a design alters no other
+- that withdrawing a mark removes it and saves none
 - that the routes for groups, continuity, faults and differences trace the units that were asked for, and that faults are judged by the design's nets
 - that a path is always found for joined pins, and is a shortest one
 - arranging the answers into replies: naming the pins and nets, saying which unit a pair is joined in, and cutting a page to its `limit` with the right `next`

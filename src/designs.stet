@@ -80,6 +80,7 @@ fn replace_intent(designer: Designer, edit tx: Tx, id: Int, sent: Edit) -> Summa
     return Summary { id: design.id, name: design.name, revision: design.revision }
   }
 
+  if sent.revision != design.revision { fail mistakes.stale_revision(design.revision) }
   save_edit(designer, edit tx, id, sent)
 }
 

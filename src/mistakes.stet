@@ -29,11 +29,22 @@ pub fn Mistake.error(self) -> error.Error {
   error.with_sentence(refusal, @kind.message, [("name", @name)])
 }
 
-// Makes the response to any failure. It's the library's, with the name added for a Mistake.
+pub fn stale_revision(present: Int) -> error.Error {
+  message: Literal = "this edit isn't based on the design's present revision"
+  refusal = error.conflict("{message}", code: "stale_revision")
+  error.with_sentence(refusal, message, [("revision", "{present}")])
+}
+
+// Makes the response to any failure. It's the library's, with the name or the revision added for
+// those above.
 pub fn respond(request: http.Request, failure: error.Error) -> http.Response {
   (message, values) = failure.sentence() else return http.json_errors(request, failure)
-  (_, name) =
-    values.first_where(((key, _)) => key == "name") else return http.json_errors(request, failure)
-  body = json.object().text("error", message).text("code", failure.client_code()).text("name", name)
-  http.json(failure.status, body.finish())
+  body = json.object().text("error", message).text("code", failure.client_code())
+  detailed = match values {
+    [("name", name)] => body.text("name", name)
+    [("revision", revision)] => body.raw("revision", revision)
+    else => return http.json_errors(request, failure)
+  }
+
+  http.json(failure.status, detailed.finish())
 }

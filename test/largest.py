@@ -105,7 +105,10 @@ def check_routes():
     assert call("PUT", "/units/3/ready")["ready"]
 
     each_pin = [{"name": name(n), "pins": [full(n)]} for n in range(PINS)]
-    call("PUT", "/designs/1/intent", {"nets": each_pin, "supplies": each_pin})
+    edit = {"revision": 1, "nets": each_pin, "supplies": each_pin}
+    assert call("PUT", "/designs/1/intent", edit)["revision"] == 2
+    assert call("PUT", "/designs/1/intent", edit)["revision"] == 2
+    assert call("PUT", "/designs/1/intent", {**edit, "supplies": []}, 409)["revision"] == 2
     assert len(call("PUT", "/units/1/ready", status=409)["path"]) == 1
 
 
