@@ -6,7 +6,7 @@ import sql
 import tasks
 import server/access_test { Customer }
 import server/db { Schema }
-import server/scenarios { TestClient, anonymous, as_user, kill, start }
+import server/scenarios { Reply, TestClient, anonymous, as_user, kill, start }
 import server/test_db
 import ./bench { Blueprint, Purpose, Work }
 import ./samples
@@ -704,6 +704,69 @@ test "units of two designs are compared on the pins that both have" {
     expect found.json_at("items.1") == `{"from":"main:3V3","to":"sensor:VDD","joined_in":"P1"}`
     expect found.json_at("pins_only_in_first") == `["main:TP"]`
     expect found.json_at("pins_only_in_second") == `["main:LED","main:EN"]`
+  })
+}
+
+// The pairs on a page of a comparison, each as "from to joined_in".
+fn pairs_on(page: Reply) -> List<Text> {
+  items = json.parse(page.body).at("items").items()
+  items.map(item => "{item.at("from").text()} {item.at("to").text()} {item.at("joined_in").text()}")
+}
+
+// Adds P1, P2 and P3, with a wire on P1. Returns the `next` after two pairs of P1 against P2.
+fn begin_comparison() -> Text {
+  for serial in ["P1", "P2", "P3"] { _ = add_unit(serial) }
+  _ = admin().post("/units/1/changes", wire("main:TP", "main:SDA"))
+  page = admin().get("/units/1/differences/2?limit=2")
+  expect pairs_on(page) == ["main:SDA main:TP P1", "main:TP main:J1.2 P1"]
+  page.text_at("next")
+}
+
+test "a comparison can't go on once a unit has been rewired, and has to start again" {
+  with_server(() => {
+    (tom, next) = (set_up(), begin_comparison())
+    _ = tom.post("/units/1/changes", `{"kind":"remove_wire","wire":1}`)
+    _ = tom.post("/units/1/changes", wire("main:5V", "main:3V3"))
+    stale = tom.get("/units/1/differences/2?after={next}")
+    expect stale.status() == 409 and stale.text_at("code") == "unit_changed"
+    expect pairs_on(tom.get("/units/1/differences/2"))
+      == ["main:5V main:3V3 P1", "main:5V main:J1.1 P1", "main:5V sensor:VDD P1"]
+  })
+}
+
+test "only a change to one of its two units spoils a comparison, even if it's undone" {
+  with_server(() => {
+    (tom, next) = (set_up(), begin_comparison())
+    mend = `{"kind":"mend_track","track":"main:data"}`
+    renamed = tom.get("/designs/1").json_at("intent").replace(`"SDA"`, `"data"`)
+    expect tom.put("/units/1/ready", "").status() == 200
+    expect tom.post("/units/3/changes", cut("main:data")).status() == 201
+    expect admin().put("/designs/1/intent", based_on(1, renamed)).int_at("revision") == 2
+    expect tom.post("/units/2/changes", mend).status() == 409
+    kill()
+    start([])
+    last = tom.get("/units/1/differences/2?limit=5&after={next}")
+    expect pairs_on(last) == ["main:TP sensor:SDA P1"] and not last.contains("next")
+
+    changed = each(2, 1)
+    expect tom.post("/units/{changed}/changes", cut("main:data")).status() == 201
+    expect tom.post("/units/{changed}/changes", mend).status() == 201
+    stale = tom.get("/units/1/differences/2?after={next}")
+    expect stale.status() == 409 and stale.text_at("code") == "unit_changed"
+  })
+}
+
+test "a page's `next` is only for the same two units in the same order, changed or not" {
+  with_server(() => {
+    (tom, next) = (set_up(), begin_comparison())
+    if each(false, true) {
+      for id in 1..=3 { _ = tom.post("/units/{id}/changes", cut("main:data")) }
+    }
+
+    for (id, other_id) in [(2, 1), (1, 3), (3, 2), (1, 1)] {
+      refused = tom.get("/units/{id}/differences/{other_id}?after={next}")
+      expect refused.status() == 400 and refused.text_at("field") == "after"
+    }
   })
 }
 
