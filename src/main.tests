@@ -770,6 +770,27 @@ test "a page's `next` is only for the same two units in the same order, changed 
   })
 }
 
+test "a page that races with a change is wholly from before it or after it" {
+  set_time_limit(5m)
+  with_server(() => {
+    (tom, _) = (set_up(), begin_comparison())
+    requests = [
+      tom.new_request("GET", "/units/1/differences/2?limit=2", ""),
+      tom.new_request("POST", "/units/{each(1, 2)}/changes", cut("main:power")),
+    ]
+    replies = simulate(only: [], () => tasks.map_index(2, i => requests[i].send()))
+    expect replies[1].status() == 201
+
+    // The cut adds two pairs ahead of the wire's, so the first page shows whether it was seen.
+    rest = tom.get("/units/1/differences/2?after={replies[0].text_at("next")}")
+    if pairs_on(replies[0]) == ["main:SDA main:TP P1", "main:TP main:J1.2 P1"] {
+      expect rest.status() == 409
+    } else {
+      expect pairs_on(replies[0]) + pairs_on(rest) == pairs_on(tom.get("/units/1/differences/2"))
+    }
+  })
+}
+
 // ## Against a plain model
 
 fn expect_as_modeled(designs: [Blueprint; 2], actions: [Action]) {
@@ -790,6 +811,21 @@ test "units agree with a plain model, whatever is done to them" (
     :work(which, work),
     action,
   ]))
+}
+
+// The three units start out differently, so that their comparisons have pages to leave unread.
+test "a comparison's pages are all of one moment, whatever is done between them" (
+  rounds: [(Which, Which, Action, Which, Work); 4],
+) {
+  set_time_limit(5m)
+  rewiring: List<Action> = [:work(0, :wire(0, 3)), :work(1, :unplug(1))]
+  actions = rounds.flat_map(((which, other, action, changed, work)) => [
+    Action.compare(which, other, 1),
+    action,
+    :work(changed, work),
+  ])
+
+  expect_as_modeled([bench.sample, bench.sample], rewiring + actions)
 }
 
 // This doesn't leave any kind of change or action to chance.

@@ -23,7 +23,15 @@ pub type Action =
 
 type Unit { path: Text, serial: Text, model: Bench, is_ready: Bool = false, log: List<Text> = [] }
 
-pub type Workshop { client: TestClient, units: List<Unit>, revisions: [Int; 2] = [1, 1] }
+// A comparison that was left partway. `logged` and `rest` are as of when its last page was read.
+type Bookmark { which: Which, other: Which, next: Text, logged: (Int, Int), rest: List<SeenPair> }
+
+pub type Workshop {
+  client: TestClient,
+  units: List<Unit>,
+  revisions: [Int; 2] = [1, 1],
+  bookmarks: List<Bookmark> = [],
+}
 
 pub fn Workshop.new(take client: TestClient, designs: [Blueprint; 2]) -> Workshop {
   for at, design in designs {
@@ -58,16 +66,19 @@ pub fn Workshop.perform(edit self, action: Action) {
   }
 
   @expect_summaries()
+  for bookmark in @bookmarks { @read_on(bookmark) }
 }
 
 // Checks all that can be read of each unit.
-pub fn Workshop.inspect(self) {
+pub fn Workshop.inspect(edit self) {
   for which in 0..3 {
     @expect_log(which)
     @expect_reports(which)
     @probe(which, bench.pin_name(3 * which))
     @compare(which, (which + 1) % 3, limit: 3 + 2 * which)
   }
+
+  for bookmark in @bookmarks { @try_on_other_units(bookmark) }
 }
 
 // ## Changes
@@ -280,9 +291,18 @@ fn pins_only_in(unit: Unit, other: Unit) -> Text {
   json.encode(unit.model.design.pins().filter(pin => not other.model.design.pins().has(pin)))
 }
 
-fn Workshop.compare(self, which: Which, other: Which, limit: Int) {
+fn Workshop.differences(self, which: Which, other: Which) -> Text {
+  "{@units[which].path}/differences/{@units[other].path.trim_prefix("/units/")}"
+}
+
+fn Workshop.logged(self, which: Which, other: Which) -> (Int, Int) {
+  (@units[which].log.size, @units[other].log.size)
+}
+
+// Reads every page, and keeps a bookmark after the first.
+fn Workshop.compare(edit self, which: Which, other: Which, limit: Int) {
   (first, second) = (@units[which], @units[other])
-  route = "{first.path}/differences/{second.path.trim_prefix("/units/")}?limit={limit}"
+  route = "{@differences(which, other)}?limit={limit}"
   expected = telling_pairs(first, second)
   var count = 0, after = ""
   loop {
@@ -295,5 +315,31 @@ fn Workshop.compare(self, which: Which, other: Which, limit: Int) {
     expect page.contains(`"next"`) == (count < expected.size)
     if count == expected.size { return }
     after = page.text_at("next")
+    if count == limit {
+      logged = @logged(which, other)
+      @bookmarks.push(Bookmark { which, other, next: after, logged, rest: expected[count..] })
+    }
+  }
+}
+
+// Whatever has been done since, the reader gets the rest of what they began, or is told.
+fn Workshop.read_on(self, bookmark: Bookmark) {
+  Bookmark { which, other, next, logged, rest } = bookmark
+  page = @client.get("{@differences(which, other)}?after={next}")
+  if page.status() == 200 {
+    expect page.json_at("items") == json.encode(rest) and not page.contains(`"next"`)
+  } else {
+    expect page.status() == 409 and page.text_at("code") == "unit_changed"
+  }
+
+  expect (page.status() == 200) == (@logged(which, other) == logged)
+}
+
+fn Workshop.try_on_other_units(self, bookmark: Bookmark) {
+  for which in 0..3 {
+    for other in 0..3 {
+      if which == bookmark.which and other == bookmark.other { continue }
+      expect @client.get("{@differences(which, other)}?after={bookmark.next}").status() == 400
+    }
   }
 }
