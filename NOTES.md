@@ -7,7 +7,6 @@
 - **What is meant for a pin that's in no net?** It's taken to be meant to join nothing, so any join to it is accidental.
 - **May a design change once units are built?** Its nets and supplies may. Its boards and first cables may not, since they say what was built. A new board revision is a new design.
 - **How is a wrongly entered board or unit put right?** It can't be. A design with a mistyped track, or a unit entered under the wrong design, stays as it is and keeps its name or serial. The alternative is a way to retire one and free its name.
-- **What if a unit changes between two pages of a comparison?** Each page shows the units as they are then, so the pages together can miss a pair or have a stale one. The alternative is to refuse the old `next`.
 - **May two accounts have one name?** They may, and a name may be just spaces. A log and a mark show only the name, so such authors can't be told apart.
 
 ## Rules that must always hold
@@ -19,6 +18,7 @@
 6. A logged change is never lost, altered or applied twice, and affects only its own unit.
 7. Only an account's newest token works.
 8. An edit never replaces nets or supplies unless it names their revision, even when edits arrive at once.
+9. The pages of one comparison, read to the end, are exactly the pairs that told the two units apart at one moment.
 
 ## Other rules that a user would notice
 - A change to a ready unit is accepted, even if it makes a short, since the log records what was really done. Any change ends the mark, and undoing the change doesn't bring it back.

@@ -57,6 +57,8 @@ Each takes a bearer token, apart from `GET /healthz`. The roles are `technician`
 
 A reply with `items` is a page. It takes `limit`, and if it has a `next`, pass that as `after`. To retry a change safely, send an `Idempotency-Key` header, which is remembered for a day.
 
+A comparison's `next` is for the same two units in the same order, and gets 400 with any others. Once either unit has logged a change, even one that was undone, it gets 409 `unit_changed`, so start again from the first page. Nothing else spoils it, and `limit` may differ between pages.
+
 An edit that's faulty, or has no `revision` of at least 1, gets 400. One with the design's present nets and supplies, in any order, gets 200 and changes nothing, whichever revision it names. Any other has to name the present revision, or it gets 409 `stale_revision` with the present `revision`. Then read the design again, and make the edit on that.
 
 Outside its board, a pin, a track or a connector is named `board:name`. In a URL, write a name's `+` as `%2B`. A *net* is a group of pins that should be joined, and a *supply* lists the pins that it comes out of. A cable's `conductors` are pairs of positions, from 1, in its `from` and `to` connectors.
@@ -82,7 +84,7 @@ These hold for any design and any log. They're about the functions that work out
 - **Faults.** A group is reported as an accidental join exactly when it has two pins that aren't in one net. It comes once, with all of its pins and just those of its links that join such pins. A net is reported as broken exactly when two of its pins aren't joined. It comes once, with the pieces that it's really in.
 - **Marking.** The check on supplies passes exactly when no two different ones are connected. A mark is only handed over to be saved if its unit was read in the same transaction and passed that check, and it has that unit's id, log length and revision. No other route can write to the marks, apart from the one that withdraws them. A short that's shown is a real one, in the unit that was asked about.
 - **Staying ready.** A mark counts exactly when its log length and revision are still the unit's, and the log has room for another change. A unit whose mark counts has no two supplies connected, whatever has been logged for it or changed in its design since. That proof (src/proofs/ready.stet) assumes the database's rules below, and that the queries return the right rows.
-- **Comparing.** Two units' pins are matched exactly when their names are the same. The pairs are exactly those that are joined in one unit and not in the other. While neither unit changes, a page repeats none and skips none. A cursor reads back as the pair that it was made from.
+- **Comparing.** Two units' pins are matched exactly when their names are the same. The pairs are exactly those that are joined in one unit and not in the other. While neither unit changes, a page repeats none and skips none. A cursor is taken exactly when it was made for the same two units, in the same order, with logs of the lengths that they have now. The page then starts after the pair that it was made from.
 
 ### Checked at run time
 - On every call: a path that's shown is made of the unit's own links, and leads from the one pin to the other.
@@ -102,4 +104,5 @@ Much of this is tested by doing the same things to the server and to a plain mod
 - that the routes for groups, continuity, faults and differences trace the units that were asked for, and that faults are judged by the design's nets
 - that a path is always found for joined pins, and is a shortest one
 - arranging the answers into replies: naming the pins and nets, saying which unit a pair is joined in, and cutting a page to its `limit` with the right `next`
+- that a page reads both units at one moment, and whether a cursor that isn't taken gets 400 or 409
 - who may use each route, that a replaced token stops working, and the largest sizes (test/largest.py, which needs `psql`)

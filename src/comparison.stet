@@ -6,7 +6,7 @@ import server/http { SignedIn }
 import server/verbs { Verbs }
 import ./hardware { Layout }
 import ./meter { Pair, SharedPin }
-import ./units
+import ./units { Unit }
 
 pub fn add_routes(edit router: http.Router<Text>) {
   router.query("GET /units/:id/differences/:other_id", compare)
@@ -27,11 +27,28 @@ data Differences is Json {
 }
 
 fn compare(_: SignedIn<Text>, edit tx: Tx, id: Int, other_id: Int, paging: Paging) -> Differences {
+  // The caller's cursor is checked against these two units, with their logs as they've been read.
+  claim before page_start(sent, subject, _) {
+    sent == paging.after and subject.ids == (id, other_id) and any units.load returned one {
+      any units.load returned other {
+        (one.id, other.id) == (id, other_id)
+          and subject.change_counts == (one.wiring.change_count, other.wiring.change_count)
+      }
+    }
+  }
+
+  // The page starts where that check says, and its own cursor is for the same subject.
+  claim before meter.telling_pairs(_, _, _, start, _) {
+    any page_start returned checked { checked == start }
+  }
+
+  claim before cursor_at(subject, _) { page_start(subject: subject) returned _ }
+
   (first, second) = (units.load(edit tx, id), units.load(edit tx, other_id))
-  (first_circuit, second_circuit) = (first.circuit(), second.circuit())
   shared = shared_pins(first.layout, second.layout)
-  after =
-    error.check_field("after", read_cursor(paging.after, shared.size), "isn't a page's `next`")
+  subject = Subject.of(first, second)
+  after = page_start(paging.after, subject, shared.size)
+  (first_circuit, second_circuit) = (first.circuit(), second.circuit())
 
   // One more pair is asked for, to learn whether there's another page.
   found = meter.telling_pairs(first_circuit, second_circuit, shared, after, paging.limit + 1)
@@ -46,7 +63,11 @@ fn compare(_: SignedIn<Text>, edit tx: Tx, id: Int, other_id: Int, paging: Pagin
 
   Differences {
     items,
-    next: if found.size > paging.limit { cursor_at(found[paging.limit - 1]) } else { none },
+    next: if found.size > paging.limit {
+      cursor_at(subject, found[paging.limit - 1])
+    } else {
+      none
+    },
     pins_only_in_first: unshared_pins(first.layout, second.layout),
     pins_only_in_second: unshared_pins(second.layout, first.layout),
   }
@@ -86,17 +107,69 @@ fn unshared_pins(layout: Layout, other: Layout) -> List<Text> {
   layout.pin_names.filter(name => not other.pin_numbers.has(name))
 }
 
-// A design's pins never change, so a pair's positions stay good from one page to the next.
-fn cursor_at(pair: Pair) -> Text { "{pair.a}-{pair.b}" }
+// ## Cursors
 
-fn read_cursor(cursor: Str?, pin_count: Size) -> Pair? {
-  (first, second) = (cursor else return Pair { a: 0, b: 0 }).cut('-')
-  (a, b) = (try first.to_int(), try (try second).to_int())
-  if 0 <= a < b < pin_count { Pair { a, b } } else { none }
+// What's being compared. A log only grows and a design's pins never change, so the same subject
+// always has the same pairs, at the same positions.
+pub data Subject { ids: (Int, Int), change_counts: (Int, Int) }
+
+fn Subject.of(first: Unit, second: Unit) -> Subject {
+  Subject {
+    ids: (first.id, second.id),
+    change_counts: (first.wiring.change_count, second.wiring.change_count),
+  }
 }
 
-// The next page starts just where the last one ended.
-pub proof fn cursor_reads_back(pair: Pair, pin_count: Size) {
+data Cursor { subject: Subject, last: Pair }
+
+// Returns the pair that the page comes after.
+fn page_start(after: Str?, subject: Subject, pin_count: Size) -> Pair {
+  text = after else return Pair { a: 0, b: 0 }
+  cursor =
+    error.check_field("after", read_cursor(text, subject.ids, pin_count), "isn't a page's `next`")
+  if cursor.subject != subject {
+    fail error.conflict("a unit has changed since that page, so start again", code: "unit_changed")
+  }
+
+  cursor.last
+}
+
+fn cursor_at(subject: Subject, last: Pair) -> Text {
+  "{two_numbers(subject.ids)}_{two_numbers(subject.change_counts)}_{two_numbers((last.a, last.b))}"
+}
+
+fn two_numbers(numbers: (Int, Int)) -> Text { "{numbers.0}.{numbers.1}" }
+
+// Returns none unless it's a cursor for the units with these ids, in this order.
+fn read_cursor(text: Str, ids: (Int, Int), pin_count: Size) -> Cursor? {
+  (first, rest) = text.cut('_')
+  (second, third) = (try rest).cut('_')
+  if read_two_numbers(first) != ids { return none }
+  subject = Subject { ids, change_counts: try read_two_numbers(second) }
+  (a, b) = try read_two_numbers(try third)
+  if 0 <= a < b < pin_count { Cursor { subject, last: Pair { a, b } } } else { none }
+}
+
+fn read_two_numbers(text: Str) -> (Int, Int)? {
+  (first, second) = text.cut('.')
+  (try first.to_int(), try (try second).to_int())
+}
+
+// A page's `next` works for just the subject that it was made for, and then the next page starts
+// just where that one ended.
+pub proof fn cursor_reads_back(then: Subject, now: Subject, pair: Pair, pin_count: Size) {
   require pair.a < pair.b < pin_count
-  claim read_cursor(cursor_at(pair), pin_count) == pair
+  claim read_cursor(cursor_at(then, pair), then.ids, pin_count)
+    == Cursor { subject: then, last: pair }
+  claim (page_start(cursor_at(then, pair), now, pin_count) returns start and start == pair)
+    == (now == then)
+
+  numbers_read_back(then.ids)
+  numbers_read_back(then.change_counts)
+  numbers_read_back((pair.a, pair.b))
+}
+
+proof fn numbers_read_back(numbers: (Int, Int)) {
+  claim read_two_numbers(two_numbers(numbers)) == numbers
+  claim not two_numbers(numbers).has('_')
 }

@@ -681,8 +681,15 @@ test "a meter tells two units apart by their connections, and not by their logs"
     expect tom.get("{second}/differences/1").text_at("items.0.joined_in") == "P1"
     expect tom.get("{first}/differences/1").int_at("items.size") == 0
     expect tom.get("{first}/differences/3").status() == 404
-    for cursor in ["x", "1", "2-1", "-1-2", "0-11", "0-9223372036854775807"] {
+    for cursor in ["x", "1", "2-1", "-1-2", "0-11", "0-9223372036854775807", "0-4", "1.2_2.1"] {
       expect tom.get("{first}/differences/2?after={cursor}").status() == 400
+    }
+
+    // These are for the right units, and only their pairs are wrong.
+    subject = page.text_at("next").cut_last('_').0
+    expect tom.get("{first}/differences/2?after={subject}_0.10").status() == 200
+    for pair in ["x", "1", "2.1", "1.1", "-1.2", "0.11", "0.9223372036854775807", "0.4_0.4"] {
+      expect tom.get("{first}/differences/2?after={subject}_{pair}").status() == 400
     }
   })
 }

@@ -101,8 +101,12 @@ def check_routes():
     for track in [4_999, 4_999 + PINS - 1]:
         call("POST", "/units/3/changes", {"kind": "cut_track", "track": full(track)}, 201)
     page = call("GET", "/units/1/differences/3?limit=10000")
-    assert len(page["items"]) == 10_000 and page["next"] == "1-9999"
+    assert len(page["items"]) == 10_000 and page["next"] == "1.3_2000.2_1.9999"
+    following = f"/units/1/differences/3?limit=10000&after={page['next']}"
+    assert call("GET", following)["items"][0] == {"from": full(2), "to": full(5_000), "joined_in": "P1"}
     assert call("PUT", "/units/3/ready")["ready"]
+    call("POST", "/units/3/changes", {"kind": "mend_track", "track": full(4_999)}, 201)
+    assert call("GET", following, status=409)["code"] == "unit_changed"
 
     each_pin = [{"name": name(n), "pins": [full(n)]} for n in range(PINS)]
     edit = {"revision": 1, "nets": each_pin, "supplies": each_pin}
