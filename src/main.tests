@@ -29,9 +29,12 @@ fn with_token(name: Str, token: Str) -> TestClient {
 
 fn admin() -> TestClient { with_token("admin", admin_token) }
 
+fn request_account(name: Str, role: Role = :technician) -> Reply {
+  admin().post("/accounts", json.object().text("name", name).text("role", role.name).finish())
+}
+
 fn add_account(name: Str, role: Role) -> TestClient {
-  body = json.object().text("name", name).text("role", role.name).finish()
-  id = admin().post("/accounts", body).int_at("id")
+  id = request_account(name, role).int_at("id")
   with_token(name, admin().post("/accounts/{id}/token", "").text_at("token"))
 }
 
@@ -126,6 +129,80 @@ test "an account's newest token is the only one that works, however it was renew
         }
       }
     }
+  })
+}
+
+fn is_name_taken(reply: Reply) -> Bool {
+  reply.status() == 409 and reply.text_at("code") == "name_taken"
+}
+
+test "a new account can't have exactly the name of another" {
+  with_server(() => {
+    expect request_account("Tom").status() == 201
+    for role in Role.all { expect is_name_taken(request_account("Tom", role)) }
+    expect is_name_taken(request_account("admin"))
+    for name in ["tom", "Tom Lee"] { expect request_account(name).status() == 201 }
+  })
+}
+
+test "a new account's name has 1 to 100 printable characters, with no space at either end" {
+  with_server(() => {
+    for name in [
+      " Tom",
+      "Tom ",
+      "Tom\u{a0}",
+      "   ",
+      "Tom\nLee",
+      "T\u{202e}mo",
+      "",
+      "é".repeat(101),
+    ] {
+      refused = request_account(name)
+      expect refused.status() == 400 and refused.text_at("field") == "name"
+    }
+
+    for name in ["T", "é".repeat(100), "𠮷".repeat(100)] {
+      expect request_account(name).status() == 201
+    }
+  })
+}
+
+test "of ten requests at once for one name, one gets it" {
+  set_time_limit(5m)
+  with_server(() => {
+    replies = simulate(only: [], () => tasks.map_index(10, _ => request_account("Ann")))
+    expect replies.count(reply => reply.status() == 201) == 1
+    expect replies.count(reply => is_name_taken(reply)) == 9
+  })
+}
+
+test "accounts from an earlier version keep their names and tokens, and those names stay taken" {
+  old_accounts: [Sql] = [
+    """
+      insert into account (name, role, token_hash) values
+        ('Tom', 'technician', sha256('the token of old account 2')),
+        ('Tom', 'designer', sha256('the token of old account 3')),
+        ('   ', 'technician', sha256('the token of old account 4')),
+        ('admin', 'admin', sha256('the token of old account 5'))
+      """,
+    `insert into design (name, hardware, intent) values ('Empty', '{"boards":[]}', '{"nets":[],"supplies":[]}')`,
+    "insert into unit (serial, design_id) values ('P1', 1)",
+    """
+      insert into change (unit_id, number, details, author_id)
+      select 1, id - 1, jsonb_build_object('kind', 'remove_wire', 'wire', 1), id
+      from account where id > 1
+      """,
+  ]
+
+  test_db.run(main, database.Migrations.steps[..15], inserts: old_accounts, () => {
+    for at, name in ["Tom", "Tom", "   ", "admin"] {
+      id = at + 2
+      log = with_token("account {id}", "the token of old account {id}").get("/units/1/changes")
+      expect log.status() == 200 and log.text_at("items.{at}.author") == name
+      expect admin().post("/accounts/{id}/token", "").status() == 201
+    }
+
+    expect is_name_taken(request_account("Tom")) and is_name_taken(request_account("admin"))
   })
 }
 
