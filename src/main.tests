@@ -6,7 +6,7 @@ import sql
 import tasks
 import server/access_test { Customer }
 import server/db { Schema }
-import server/scenarios { Reply, TestClient, anonymous, as_user, kill, start }
+import server/scenarios { Reply, TestClient, anonymous, as_user, becomes_true, kill, start }
 import server/test_db
 import ./bench { Blueprint, Purpose, Work }
 import ./samples
@@ -203,6 +203,82 @@ test "accounts from an earlier version keep their names and tokens, and those na
     }
 
     expect is_name_taken(request_account("Tom")) and is_name_taken(request_account("admin"))
+  })
+}
+
+// Names are made of few pieces, so that they often clash.
+table Piece    | text: Str  | is_space: Bool | is_printable: Bool {
+  empty        | ""         | false          | true
+  capital      | "T"        | false          | true
+  small        | "t"        | false          | true
+  first_admins | "admin"    | false          | true
+  space        | " "        | true           | true
+  wide_space   | "\u{3000}" | true           | true
+  escape       | "\u{1b}"   | false          | false
+}
+
+fn spelled(pieces: [Piece]) -> Text { pieces.map(piece => piece.text).join("") }
+
+fn is_fit_name(pieces: [Piece]) -> Bool {
+  seen = pieces.filter(piece => piece != :empty)
+  not seen.is_empty()
+    and seen.all(piece => piece.is_printable)
+    and not (seen[0].is_space or seen[seen.size - 1].is_space)
+}
+
+// Each round's requests are sent at once, for its own names and for one that an old account has.
+test "every new account's name is fit to read and its own, whatever names were there before" (
+  old_names: [[Piece; 2]; 4],
+  rounds: [[[Piece; 3]; 3]; 4],
+) {
+  set_time_limit(5m)
+  test_db.run(main, database.Migrations.steps[..15], autostart: false, () => {
+    var names: List<Text> = ["admin"] + old_names.map(pieces => spelled(pieces))
+    with db.Pool = db.new_pool(), db.Db = test_db.of_scene() {
+      for name in names[1..] {
+        _ = db.execute("insert into account (name, role) values ({name}, 'technician')")
+      }
+    }
+
+    start([])
+    expect becomes_true(1m, () => anonymous().get("/healthz").end is :status(200))
+    for at, round in rounds {
+      asked: List<List<Piece>> = round.map(pieces => copy pieces[..]) + [copy old_names[at][..]]
+      replies = tasks.map(asked + asked, pieces => request_account(spelled(pieces)))
+      for i, pieces in asked + asked {
+        if not is_fit_name(pieces) {
+          expect replies[i].status() == 400
+        } else if replies[i].status() == 201 {
+          expect not names.has(spelled(pieces))
+          names.push(spelled(pieces))
+        } else {
+          expect is_name_taken(replies[i])
+        }
+      }
+
+      expect asked.all(pieces => not is_fit_name(pieces) or names.has(spelled(pieces)))
+    }
+
+    stored =
+      test_db.rows("select name from account").map(row => copy row[0] else panic("it's not null"))
+    expect stored.sorted() == names.sorted()
+  })
+}
+
+test "the database refuses a second account with one name" {
+  with_server(() => {
+    _ = request_account("Tom")
+    with db.Pool = db.new_pool(), db.Db = test_db.of_scene() {
+      expect db.execute(
+        "insert into account (name, role) values ('Tom', 'admin')"
+      ) fails error.Error { cause: :duplicate(_), .. }
+      expect db.execute("update account set name = 'Tom' where id = 1") fails error.Error {
+        cause: :duplicate(_),
+        ..,
+      }
+
+      expect db.execute("insert into account (name, role) values ('tom', 'admin')") == 1
+    }
   })
 }
 
