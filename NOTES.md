@@ -7,7 +7,6 @@
 - **What is meant for a pin that's in no net?** It's taken to be meant to join nothing, so any join to it is accidental.
 - **May a design change once units are built?** Its nets and supplies may. Its boards and first cables may not, since they say what was built. A new board revision is a new design.
 - **How is a wrongly entered board or unit put right?** It can't be. A design with a mistyped track, or a unit entered under the wrong design, stays as it is and keeps its name or serial. The alternative is a way to retire one and free its name.
-- **May two accounts have one name?** They may, and a name may be just spaces. A log and a mark show only the name, so such authors can't be told apart.
 
 ## Rules that must always hold
 1. Every pin belongs to exactly one connected group in each unit.
@@ -19,6 +18,7 @@
 7. Only an account's newest token works.
 8. An edit never replaces nets or supplies unless it names their revision, even when edits arrive at once.
 9. The pages of one comparison, read to the end, are exactly the pairs that told the two units apart at one moment.
+10. No new account gets a name that another has, even when requests arrive at once.
 
 ## Other rules that a user would notice
 - A change to a ready unit is accepted, even if it makes a short, since the log records what was really done. Any change ends the mark, and undoing the change doesn't bring it back.
@@ -32,3 +32,4 @@
 - A unit whose log is full takes no more changes. It's never ready, since a new short couldn't be logged. Marking it gets 409 `log_full`, or shows its short if it has one.
 - Units of different designs are compared on the pins whose full names both have. The other pins are listed apart, though paths through them count.
 - Names are compared exactly, so `gnd` isn't `GND`. Designs' names and units' serials are unique, but cables' names needn't be.
+- Accounts from before names were checked keep their names and tokens, even if those names are shared or blank.

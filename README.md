@@ -61,6 +61,8 @@ A comparison's `next` is for the same two units in the same order, and gets 400 
 
 An edit that's faulty, or has no `revision` of at least 1, gets 400. One with the design's present nets and supplies, in any order, gets 200 and changes nothing, whichever revision it names. Any other has to name the present revision, or it gets 409 `stale_revision` with the present `revision`. Then read the design again, and make the edit on that.
 
+A new account's name has 1 to 100 printable characters, with no space at either end. One that another account has gets 409 `name_taken`.
+
 Outside its board, a pin, a track or a connector is named `board:name`. In a URL, write a name's `+` as `%2B`. A *net* is a group of pins that should be joined, and a *supply* lists the pins that it comes out of. A cable's `conductors` are pairs of positions, from 1, in its `from` and `to` connectors.
 
 | A change's `kind` | Its other fields |
@@ -93,7 +95,7 @@ These hold for any design and any log. They're about the functions that work out
   - to alter a design's hardware, or to move a unit to another design
   - to change nets or supplies without raising the revision, or to lower a revision
   - to save a mark whose log length or revision isn't its unit's
-  - to store a token for account 1
+  - to store a token for account 1, or to give a new account a name that another has
 
 ### Only tested
 Much of this is tested by doing the same things to the server and to a plain model (src/bench.tests and src/workshop.tests), on generated two-board designs and on a fixed tour of every kind of change.
@@ -105,4 +107,5 @@ Much of this is tested by doing the same things to the server and to a plain mod
 - that a path is always found for joined pins, and is a shortest one
 - arranging the answers into replies: naming the pins and nets, saying which unit a pair is joined in, and cutting a page to its `limit` with the right `next`
 - that a page reads both units at one moment, and whether a cursor that isn't taken gets 400 or 409
+- which names a new account may have, and that older accounts keep theirs
 - who may use each route, that a replaced token stops working, and the largest sizes (test/largest.py, which needs `psql`)

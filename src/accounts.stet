@@ -5,9 +5,9 @@ import sql { Row }
 import server/auth
 import server/db { Tx }
 import server/http { Created, Staff }
-import server/row
 import server/verbs { Verbs }
 import ./access { Role }
+import ./hardware { is_printable_and_trimmed }
 
 pub fn add_routes(edit router: http.Router<Text>) {
   router.change("POST /accounts", add_account)
@@ -16,16 +16,19 @@ pub fn add_routes(edit router: http.Router<Text>) {
   router.change("POST /accounts/:id/token", replace_token, key: :ignored)
 }
 
-type Name = Text where 1 <= it.char_count() <= 100
+type Name = Text
+  where 1 <= it.char_count() <= 100 and is_printable_and_trimmed(it),
+    "must have 1 to 100 printable characters, with no space at either end"
 
 data NewAccount is Json { name: Name, role: Role }
 data Added is Json, Row { id: Int }
 
 fn add_account(admin: Staff<Text>, edit tx: Tx, new: NewAccount) -> Created<Added> {
-  Created(row.required(tx.execute_one<Added>("""
+  added = tx.execute_one<Added>("""
     insert into {access.accounts_for_admin(admin)} (name, role) values ({new.name}, {new.role})
-    returning *
-    """)))
+    on conflict (name) where not is_old_namesake do nothing returning id
+    """)
+  Created(added else fail error.conflict("another account has this name", code: "name_taken"))
 }
 
 // The account's last token stops working. `must_change` fails with 404 if no row matches.

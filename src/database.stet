@@ -107,5 +107,18 @@ pub Migrations is db.Schema {
           check (id <> 1 or token_hash is null)
         """,
     ),
+
+    // Accounts that already share a name keep it. The first of them stays in the index, so the name
+    // is still taken.
+    db.step(
+      "account_names_are_unique",
+      """
+        alter table account add column is_old_namesake boolean not null default false;
+        update account set is_old_namesake = true
+          where exists (
+            select 1 from account earlier where earlier.name = account.name and earlier.id < account.id);
+        create unique index account_names_are_unique on account (name) where not is_old_namesake
+        """,
+    ),
   ]
 }

@@ -12,11 +12,11 @@ pub const max_conductors = 500
 
 // ## What a designer enters
 
-fn is_name(text: Str) -> Bool {
-  1 <= text.size <= 64
-    and unicode.trim(text) == text
-    and not text.chars.any(char => char.is_unsafe_to_print())
+pub fn is_printable_and_trimmed(text: Str) -> Bool {
+  unicode.trim(text) == text and not text.chars.any(char => char.is_unsafe_to_print())
 }
+
+fn is_name(text: Str) -> Bool { 1 <= text.size <= 64 and is_printable_and_trimmed(text) }
 
 pub type Name = Text
   where is_name(it), "must have 1 to 64 bytes of printable text, with no space at either end"
