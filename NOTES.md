@@ -1,12 +1,7 @@
 # Notes
 
 ## Open questions
-- **Is 2,000 changes enough for a unit?** The spec sets no limit, but every request replays the log. At the limit a unit can't be changed or be ready again, and has to be entered afresh under a new serial. Lifting it would take a saved copy of each unit's wiring.
-- **Is ground a power supply?** Only if the designer lists it as one. In a design that doesn't, a unit with 5 V wired to ground can be marked ready.
-- **Should other faults keep a unit from being ready?** The spec names only joined supplies, and prototypes are often rewired on purpose. So other accidental joins and missing ones are reported, and don't stop the mark, even if a whole board is unplugged.
-- **What is meant for a pin that's in no net?** It's taken to be meant to join nothing, so any join to it is accidental.
-- **May a design change once units are built?** Its nets and supplies may. Its boards and first cables may not, since they say what was built. A new board revision is a new design.
-- **How is a wrongly entered board or unit put right?** It can't be. A design with a mistyped track, or a unit entered under the wrong design, stays as it is and keeps its name or serial. The alternative is a way to retire one and free its name.
+- **Should a name that only looks like another be refused?** Names are compared exactly, and "printable" means what it does for a design's names: no control characters, line breaks or marks that change the direction of text. So an admin can still add "Tom" with a zero-width space or a Cyrillic "о" in it, or a name that's just a zero-width space. Refusing all invisible characters would also refuse some Persian names, and emoji.
 
 ## Rules that must always hold
 1. Every pin belongs to exactly one connected group in each unit.
@@ -23,13 +18,18 @@
 ## Other rules that a user would notice
 - A change to a ready unit is accepted, even if it makes a short, since the log records what was really done. Any change ends the mark, and undoing the change doesn't bring it back.
 - Changing a design's nets or supplies ends the marks of all its units. Sending the same ones again, in any order, changes nothing, so they read back in their old order.
+- A design's boards and first cables never change, since they say what was built. A new board revision is a new design.
+- A wrongly entered design or unit stays as it is, and keeps its name or serial.
+- Ground is a power supply only if the design lists it as one.
+- No fault but joined supplies blocks the mark. Other accidental joins and missing ones are only reported, even if a whole board is unplugged.
+- A pin that's in no net is meant to join nothing, so any join to it is accidental.
 - A refusal shows one short. If there are others, the next try shows the next.
 - Only tracks, wires and cables conduct. Components don't, and a net says what should be joined without joining anything. To cut one branch of a track, enter its junction as a pin.
 - A supply's own pins may be joined or apart. A net may hold two supplies' pins, but a unit that's wired that way can't be marked ready.
 - A pin is in at most one net, one supply and one position of one connector. A board, a connector, a net and a supply each need a pin, and a cable can't list a conductor twice.
 - A connector holds one cable. Swapping one in removes any that's in either of its connectors, at both ends.
 - A wrong log entry is put right by logging its opposite. Nothing is deleted: no design, unit, change or account.
-- A unit whose log is full takes no more changes. It's never ready, since a new short couldn't be logged. Marking it gets 409 `log_full`, or shows its short if it has one.
+- A unit's log is full at 2,000 changes, and takes no more. A full unit is never ready, since a new short couldn't be logged. Marking it gets 409 `log_full`, or shows its short if it has one.
 - Units of different designs are compared on the pins whose full names both have. The other pins are listed apart, though paths through them count.
 - Names are compared exactly, so `gnd` isn't `GND`. Designs' names and units' serials are unique, but cables' names needn't be.
 - Accounts from before names were checked keep their names and tokens, even if those names are shared or blank.

@@ -65,6 +65,8 @@ A new account's name has 1 to 100 printable characters, with no space at either 
 
 Outside its board, a pin, a track or a connector is named `board:name`. In a URL, write a name's `+` as `%2B`. A *net* is a group of pins that should be joined, and a *supply* lists the pins that it comes out of. A cable's `conductors` are pairs of positions, from 1, in its `from` and `to` connectors.
 
+**List ground as a supply,** as the example does. It only counts as one if it's listed, so otherwise a unit with 5 V wired to ground can be marked ready.
+
 | A change's `kind` | Its other fields |
 |-|-|
 | `cut_track`, `mend_track` | `track` |
