@@ -88,7 +88,7 @@ These hold for any design and any log. They're about the functions that work out
 - **Faults.** A group is reported as an accidental join exactly when it has two pins that aren't in one net. It comes once, with all of its pins and just those of its links that join such pins. A net is reported as broken exactly when two of its pins aren't joined. It comes once, with the pieces that it's really in.
 - **Marking.** The check on supplies passes exactly when no two different ones are connected. A mark is only handed over to be saved if its unit was read in the same transaction and passed that check, and it has that unit's id, log length and revision. No other route can write to the marks, apart from the one that withdraws them. A short that's shown is a real one, in the unit that was asked about.
 - **Staying ready.** A mark counts exactly when its log length and revision are still the unit's, and the log has room for another change. A unit whose mark counts has no two supplies connected, whatever has been logged for it or changed in its design since. That proof (src/proofs/ready.stet) assumes the database's rules below, and that the queries return the right rows.
-- **Comparing.** Two units' pins are matched exactly when their names are the same. The pairs are exactly those that are joined in one unit and not in the other. While neither unit changes, a page repeats none and skips none. A cursor is taken exactly when it was made for the same two units, in the same order, with logs of the lengths that they have now. The page then starts after the pair that it was made from.
+- **Comparing.** Two units' pins are matched exactly when their names are the same. The pairs are exactly those that are joined in one unit and not in the other. While neither unit changes, a page repeats none and skips none. A cursor that a page handed out is taken exactly when it was made for the same two units, in the same order, with logs of the lengths that they have now. The page then starts after the pair that it was made from.
 
 ### Checked at run time
 - On every call: a path that's shown is made of the unit's own links, and leads from the one pin to the other.
