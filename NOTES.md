@@ -1,7 +1,7 @@
 # Notes
 
 ## Open questions
-- **Should a name that only looks like another be refused?** Names are compared exactly, and "printable" means what it does for a design's names: no control characters, line breaks or marks that change the direction of text. So an admin can still add "Tom" with a zero-width space or a Cyrillic "о" in it, or a name that's just a zero-width space. Refusing all invisible characters would also refuse some Persian names, and emoji.
+- **Should a rework whose steps contradict each other be refused when it's entered?** One that cuts a track twice can never be applied, but the log has no 400 for that. So it's entered, keeps its name for good, and applying it gets a 409.
 
 ## Rules that must always hold
 1. Every pin belongs to exactly one connected group in each unit.
@@ -14,12 +14,16 @@
 8. An edit never replaces nets or supplies unless it names their revision, even when edits arrive at once.
 9. The pages of one comparison, read to the end, are exactly the pairs that told the two units apart at one moment.
 10. No new account gets a name that another has, even when requests arrive at once.
+11. A rework is logged whole, with no other entry among its steps, or not at all, even through crashes and requests at once.
+12. A preview changes nothing, and shows exactly what applying at that moment would give.
+13. A rework that has just been applied is `in_place`.
+14. A rework is never edited or deleted, and alters no nets or supplies.
 
 ## Other rules that a user would notice
 - A change to a ready unit is accepted, even if it makes a short, since the log records what was really done. Any change ends the mark, and undoing the change doesn't bring it back.
 - Changing a design's nets or supplies ends the marks of all its units. Sending the same ones again, in any order, changes nothing, so they read back in their old order.
 - A design's boards and first cables never change, since they say what was built. A new board revision is a new design.
-- A wrongly entered design or unit stays as it is, and keeps its name or serial.
+- A wrongly entered design, unit or rework stays as it is, and keeps its name or serial.
 - Ground is a power supply only if the design lists it as one.
 - No fault but joined supplies blocks the mark. Other accidental joins and missing ones are only reported, even if a whole board is unplugged.
 - A pin that's in no net is meant to join nothing, so any join to it is accidental.
@@ -28,8 +32,15 @@
 - A supply's own pins may be joined or apart. A net may hold two supplies' pins, but a unit that's wired that way can't be marked ready.
 - A pin is in at most one net, one supply and one position of one connector. A board, a connector, a net and a supply each need a pin, and a cable can't list a conductor twice.
 - A connector holds one cable. Swapping one in removes any that's in either of its connectors, at both ends.
-- A wrong log entry is put right by logging its opposite. Nothing is deleted: no design, unit, change or account.
+- A wrong log entry is put right by logging its opposite. Nothing is deleted: no design, unit, change, rework or account.
 - A unit's log is full at 2,000 changes, and takes no more. A full unit is never ready, since a new short couldn't be logged. Marking it gets 409 `log_full`, or shows its short if it has one.
 - Units of different designs are compared on the pins whose full names both have. The other pins are listed apart, though paths through them count.
 - Names are compared exactly, so `gnd` isn't `GND`. Designs' names and units' serials are unique, but cables' names needn't be.
 - Accounts from before names were checked keep their names and tokens, even if those names are shared or blank.
+- Account names that only look alike are allowed, such as "Tom" with a zero-width space or a Cyrillic "о" in it. "Printable" means what it does for a design's names: no control characters, line breaks or marks that change the direction of text.
+- Where several of a rework's steps name one track, pair of pins or connector, the last says how it's left. If a later step takes out a cable that an earlier one put in, that cable's other connector is left empty.
+- A rework that only puts back what it takes out is already `in_place` wherever it could be applied, so it's never logged.
+- A pair of pins has an added wire if it has one or more, either way round. A track or a cable between them doesn't count.
+- A cable is the same whichever end is its `from`, and in whatever order its conductors are listed, so long as its name and the pins that it links are.
+- A rework that was only ever done by hand is `not_applied` once it's no longer in place, and not `undone`.
+- A faulty step gets its 400 even if the rework's name is taken too.
