@@ -112,3 +112,14 @@ pub fn marks() -> sql.Rows<Marks> { Marks.rows().read_only() }
 
 // package.stet lets only ready.stet call this.
 pub fn marks_to_edit(_: SignedIn<Text>) -> sql.Writable<Marks, sql.Everyone> { Marks.rows() }
+
+pub type Reworks {}
+Reworks is tables.Shared { name = "rework" }
+
+pub Reworks is row_ids.Table {
+  Key = Int
+  fn column() -> row_ids.Column { Reworks.whole().ids_in("id") }
+}
+
+pub fn reworks() -> sql.Rows<Reworks> { Reworks.rows().read_only() }
+pub fn reworks_to_add(_: Designer) -> sql.Writable<Reworks, sql.Everyone> { Reworks.rows() }

@@ -120,5 +120,19 @@ pub Migrations is db.Schema {
         create unique index account_names_are_unique on account (name) where not is_old_namesake
         """,
     ),
+    db.step(
+      "create_rework",
+      """
+        create table rework (
+          id bigserial primary key,
+          design_id bigint not null references design,
+          name text not null,
+          reason text not null,
+          changes jsonb not null,
+          unique (design_id, name))
+        """,
+    ),
+    db_rules.on_update("rework_is_final", "rework", "false"),
+    db_rules.on_delete("rework_is_kept", "rework", "false"),
   ]
 }

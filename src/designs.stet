@@ -45,8 +45,12 @@ fn checked_plan(hardware: Hardware, intent: Intent) -> Plan {
   Plan.of(intent, Layout.of(hardware)) catch Mistake(mistake) { fail mistake.error() }
 }
 
+pub fn Design.layout(self) -> Layout {
+  Layout.of(@hardware.value) catch Mistake(_) { panic("designs are checked before they're saved") }
+}
+
 fn Design.plan(self) -> Plan {
-  Plan.of(@intent.value, Layout.of(@hardware.value)) catch Mistake(_) {
+  Plan.of(@intent.value, @layout()) catch Mistake(_) {
     panic("designs are checked before they're saved")
   }
 }

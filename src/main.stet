@@ -16,6 +16,7 @@ import ./designs
 import ./mistakes
 import ./ready
 import ./reports
+import ./reworks
 import ./units
 
 // Whatever the route, a mark is only saved for a unit that was read in the same transaction, and
@@ -49,6 +50,7 @@ fn add_routes(edit router: http.Router<Text>) {
     reports.add_routes(edit heavy)
     ready.add_routes(edit heavy)
     comparison.add_routes(edit heavy)
+    reworks.add_routes(edit heavy)
   })
 
   router.health("/healthz", () => true)

@@ -897,12 +897,11 @@ test "a comparison can't go on once a unit has been rewired, and has to start ag
 test "only a change to one of its two units spoils a comparison, even if it's undone" {
   with_server(() => {
     (tom, next) = (set_up(), begin_comparison())
-    mend = `{"kind":"mend_track","track":"main:data"}`
     renamed = tom.get("/designs/1").json_at("intent").replace(`"SDA"`, `"data"`)
     expect tom.put("/units/1/ready", "").status() == 200
     expect tom.post("/units/3/changes", cut("main:data")).status() == 201
     expect admin().put("/designs/1/intent", based_on(1, renamed)).int_at("revision") == 2
-    expect tom.post("/units/2/changes", mend).status() == 409
+    expect tom.post("/units/2/changes", mend("main:data")).status() == 409
     kill()
     start([])
     last = tom.get("/units/1/differences/2?limit=5&after={next}")
@@ -910,7 +909,7 @@ test "only a change to one of its two units spoils a comparison, even if it's un
 
     changed = each(2, 1)
     expect tom.post("/units/{changed}/changes", cut("main:data")).status() == 201
-    expect tom.post("/units/{changed}/changes", mend).status() == 201
+    expect tom.post("/units/{changed}/changes", mend("main:data")).status() == 201
     stale = tom.get("/units/1/differences/2?after={next}")
     expect stale.status() == 409 and stale.text_at("code") == "unit_changed"
   })
@@ -947,6 +946,147 @@ test "a page that races with a change is wholly from before it or after it" {
       expect rest.status() == 409
     } else {
       expect pairs_on(replies[0]) + pairs_on(rest) == pairs_on(tom.get("/units/1/differences/2"))
+    }
+  })
+}
+
+// ## Entering reworks
+
+fn unwire(from: Str, to: Str) -> Text { wire(from, to).replace("add_wire", "remove_wire") }
+fn mend(track: Str) -> Text { cut(track).replace("cut_track", "mend_track") }
+
+fn unplug(connector: Str) -> Text {
+  json.object().text("kind", "remove_cable").text("connector", connector).finish()
+}
+
+fn plug(name: Str, from: Str, to: Str, conductors: Str) -> Text {
+  cable = json.object().text("kind", "swap_cable").text("name", name)
+  cable.text("from", from).text("to", to).raw("conductors", conductors).finish()
+}
+
+fn rework_body(name: Str, steps: [Text], reason: Str = "It browns out.") -> Text {
+  named = json.object().text("name", name).text("reason", reason)
+  named.raw("changes", "[{steps.join(",")}]").finish()
+}
+
+fn request_rework(name: Str, steps: [Text], reason: Str = "It browns out.") -> Reply {
+  admin().post("/designs/1/reworks", rework_body(name, steps, reason))
+}
+
+fn add_rework(name: Str, steps: [Text]) -> Int { request_rework(name, steps).int_at("id") }
+
+fn sensor_on_5v() -> List<Text> { [cut("main:power"), wire("main:5V", "sensor:VDD")] }
+
+fn every_kind_of_step() -> List<Text> {
+  sensor_on_5v() + [
+    unwire("sensor:VDD", "main:5V"),
+    mend("main:power"),
+    unplug("main:J1"),
+    plug("spare", "sensor:J1", "main:J1", "[[3,1],[1,2]]"),
+  ]
+}
+
+fn add_second_design() {
+  expect admin().post("/designs", samples.design_json.replace("Logger", "B")).int_at("id") == 2
+}
+
+test "a designer enters a rework, under a name that's unique within its design" {
+  with_server(() => {
+    (tom, dana) = (set_up(), add_account("dana", :designer))
+    add_second_design()
+    body = rework_body("Sensor on 5V", sensor_on_5v())
+    expect tom.post("/designs/1/reworks", body).status() == 403
+    added = dana.post("/designs/1/reworks", body)
+    expect added.status() == 201 and added.int_at("id") == 1
+    expect is_name_taken(dana.post("/designs/1/reworks", body))
+    expect dana.post("/designs/2/reworks", body).status() == 201
+    expect dana.post("/designs/3/reworks", body).status() == 404
+  })
+}
+
+test "a rework reads back as it was sent, with every kind of step" {
+  with_server(() => {
+    tom = set_up()
+    steps = every_kind_of_step()
+    reason = " It's \"noisy\".\nSee the scope. "
+    id = request_rework("Everything", steps, reason).int_at("id")
+    sent = rework_body("Everything", steps, reason)
+    expect tom.get("/reworks/{id}").body == "\{\"id\":{id},\"design_id\":1,{sent[1..]}"
+    expect tom.get("/reworks/9").status() == 404
+  })
+}
+
+test "a design's reworks are listed a page at a time, oldest first" {
+  with_server(() => {
+    tom = set_up()
+    add_second_design()
+    for name in ["C", "A", "B"] { _ = add_rework(name, sensor_on_5v()) }
+    first = tom.get("/designs/1/reworks?limit=2")
+    last = tom.get("/designs/1/reworks?limit=2&after={first.text_at("next")}")
+    expect first.text_at("items.0.name") == "C" and first.text_at("items.1.name") == "A"
+    expect last.body == `{"items":[{"id":3,"name":"B","reason":"It browns out."}]}`
+    expect tom.get("/designs/2/reworks").body == `{"items":[]}`
+    expect tom.get("/designs/3/reworks").status() == 404
+  })
+}
+
+test "a rework has a design's kind of name, 1 to 1,000 characters of reason and 1 to 100 steps" {
+  with_server(() => {
+    (_, steps) = (set_up(), sensor_on_5v())
+    for name in ["", " A", "A\nB", "x".repeat(65)] {
+      expect request_rework(name, steps).status() == 400
+    }
+
+    for reason in ["", "x".repeat(1_001), "a\0"] {
+      expect request_rework("A", steps, reason).status() == 400
+    }
+
+    for count in [0, 101] {
+      expect request_rework("A", List.filled(count, steps[1])).status() == 400
+    }
+
+    for step in [`{"kind":"remove_wire","wire":1}`, `{"kind":"drill"}`, `{"kind":"cut_track"}`] {
+      expect request_rework("A", [step]).status() == 400
+    }
+
+    expect request_rework("A", List.filled(100, steps[1]), "𠮷".repeat(1_000)).status() == 201
+  })
+}
+
+test "a rework's first faulty step gets the log's 400, with its number" {
+  with_server(() => {
+    (tom, unit) = (set_up(), add_unit("P1"))
+    faulty: List<(Text, Text)> = [
+      (wire("main:NOPE", "main:5V"), "unknown_pin"),
+      (unwire("main:5V", "main:NOPE"), "unknown_pin"),
+      (wire("main:5V", "main:5V"), "same_ends"),
+      (unwire("main:5V", "main:5V"), "same_ends"),
+      (cut("main:NOPE"), "unknown_track"),
+      (mend("main:NOPE"), "unknown_track"),
+      (unplug("main:NOPE"), "unknown_connector"),
+      (plug("spare", "main:J1", "main:NOPE", "[]"), "unknown_connector"),
+      (plug("spare", "main:J1", "main:J1", "[]"), "same_ends"),
+      (plug("spare", "main:J1", "sensor:J1", "[[1,4]]"), "unknown_position"),
+      (plug("spare", "main:J1", "sensor:J1", "[[1,1],[1,1]]"), "conductor_used_twice"),
+    ]
+    for (step, code) in faulty {
+      // The first step is impossible on a new unit, but not on every unit.
+      refused = request_rework("A", [mend("main:data"), step, cut("main:nothing")])
+      expect refused.status() == 400 and refused.text_at("code") == code
+      in_log = tom.post("{unit}/changes", step.replace("remove_wire", "add_wire"))
+      expect refused.body == in_log.body.replace("}", `,"step":2}`)
+    }
+
+    expect tom.get("/designs/1/reworks").int_at("items.size") == 0
+  })
+}
+
+test "the database refuses to edit or delete a rework" {
+  with_server(() => {
+    (_, _) = (set_up(), add_rework("Sensor on 5V", sensor_on_5v()))
+    with db.Pool = db.new_pool(), db.Db = test_db.of_scene() {
+      expect db.execute("update rework set reason = 'None'") fails error.Error { status: 500, .. }
+      expect db.execute("delete from rework") fails error.Error { status: 500, .. }
     }
   })
 }
@@ -1063,11 +1203,15 @@ fn set_up_team(name: Str) -> Customer {
     "{differences}?after={technician.get("{differences}?limit=1").text_at("next")}"
   )
   _ = technician.put("{unit}/ready", "")
+  reworks = "/designs/{id}/reworks"
+  _ = designer.post(reworks, rework_body("{name} 1", every_kind_of_step()))
+  _ = designer.post(reworks, rework_body("{name} 2", [wire("main:TP", "main:SDA")]))
+  _ = technician.get("{reworks}?after={technician.get("{reworks}?limit=1").text_at("next")}")
   Customer {
     people: [designer, technician],
     staff: [admin()],
     staff_only: ["/accounts/*"],
-    never_changes: [([technician], "select * from design")],
+    never_changes: [([technician], "select * from design"), ([technician], "select * from rework")],
   }
 }
 
@@ -1077,7 +1221,7 @@ test "no route lets a technician change a design, or anyone but the admin manage
   access_test.run(
     with_server,
     set_up_team,
-    [:shared("/designs/*"), :shared("/units/*")],
+    [:shared("/designs/*"), :shared("/units/*"), :shared("/reworks/*")],
     read_rows: test_db.rows,
   )
 }

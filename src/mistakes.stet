@@ -24,9 +24,17 @@ pub table Kind         | status: u16 | message: Literal {
 // `name` says which pin, track or other thing is at fault.
 pub data Mistake { kind: Kind, name: Text }
 
-pub fn Mistake.error(self) -> error.Error {
-  refusal = error.new(@kind.status, "{@kind.message}", code: "{@kind}")
-  error.with_sentence(refusal, @kind.message, [("name", @name)])
+pub fn Mistake.error(self) -> error.Error { @kind.error([("name", @name)]) }
+
+// A mistake in one of a rework's steps, which are numbered from 1.
+pub data FaultyStep { number: Int, mistake: Mistake }
+
+pub fn FaultyStep.error(self) -> error.Error {
+  @mistake.kind.error([("name", @mistake.name), ("step", "{@number}")])
+}
+
+fn Kind.error(self, details: [(Text, Text)]) -> error.Error {
+  error.with_sentence(error.new(@status, "{@message}", code: "{self}"), @message, details)
 }
 
 pub fn stale_revision(present: Int) -> error.Error {
@@ -35,13 +43,14 @@ pub fn stale_revision(present: Int) -> error.Error {
   error.with_sentence(refusal, message, [("revision", "{present}")])
 }
 
-// Makes the response to any failure. It's the library's, with the name or the revision added for
-// those above.
+// Makes the response to any failure. It's the library's, with the name, the step or the revision
+// added for those above.
 pub fn respond(request: http.Request, failure: error.Error) -> http.Response {
   (message, values) = failure.sentence() else return http.json_errors(request, failure)
   body = json.object().text("error", message).text("code", failure.client_code())
   detailed = match values {
     [("name", name)] => body.text("name", name)
+    [("name", name), ("step", step)] => body.text("name", name).raw("step", step)
     [("revision", revision)] => body.raw("revision", revision)
     else => return http.json_errors(request, failure)
   }

@@ -159,9 +159,14 @@ fn Wiring.mend_track(edit self, layout: Layout, name: Str) {
   @tracks[name] = layout.track(name)
 }
 
+pub fn Ends.pins(self, layout: Layout) -> (Size, Size) {
+  (from, to) = (layout.pin(@from), layout.pin(@to))
+  if from == to { fail Mistake { kind: :same_ends, name: @from } }
+  (from, to)
+}
+
 fn new_wire(layout: Layout, ends: Ends, number: Int) -> Link {
-  (from, to) = (layout.pin(ends.from), layout.pin(ends.to))
-  if from == to { fail Mistake { kind: :same_ends, name: ends.from } }
+  (from, to) = ends.pins(layout)
   Link { from, to, via: :wire(number) }
 }
 
