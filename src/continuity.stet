@@ -11,6 +11,9 @@ pub Via is Json
 // A link conducts both ways.
 pub data Link { from: Size, to: Size, via: Via }
 
+// Its two ends, with the lower first.
+pub fn Link.pins(self) -> (Size, Size) { (min(@from, @to), max(@from, @to)) }
+
 // ## What "joined" means
 
 pub spec fn is_linked(links: [Link], a: Int, b: Int) -> Bool {

@@ -60,6 +60,7 @@ pub Hardware is Json { is_saved = true }
 
 // A cable that fits its two connectors.
 pub type FittedCable {
+  pub readonly name: Text,
   pub readonly from: Text,
   pub readonly to: Text,
   pub readonly links: List<Link>,
@@ -67,6 +68,13 @@ pub type FittedCable {
   claim every link in @links { link.via is :cable(_) }
 
 pub fn FittedCable.is_in(self, connector: Str) -> Bool { @from == connector or @to == connector }
+
+// Neither the order of the conductors matters, nor which end of the cable is its `from`.
+pub fn FittedCable.is_like(self, other: FittedCable) -> Bool {
+  @name == other.name and @pin_pairs() == other.pin_pairs()
+}
+
+fn FittedCable.pin_pairs(self) -> Set<(Size, Size)> { Set.of(@links.map(link => link.pins())) }
 
 // Everything here goes by its full name. Pins are numbered in the order that they were entered.
 pub type Layout {
@@ -211,7 +219,7 @@ pub fn Layout.fit(self, cable: Cable) -> FittedCable {
     via: :cable(cable.name),
   })
 
-  FittedCable { from: cable.from, to: cable.to, links }
+  FittedCable { name: cable.name, from: cable.from, to: cable.to, links }
 }
 
 // ## What it means for a layout to be a design's

@@ -1091,6 +1091,49 @@ test "the database refuses to edit or delete a rework" {
   })
 }
 
+// ## Who has a rework
+
+fn statuses(rework: Int) -> List<Text> {
+  items = json.parse(admin().get("/reworks/{rework}/units").body).at("items").items()
+  items.map(item => copy item.at("status").text())
+}
+
+fn log_by_hand(unit: Str, changes: [Text]) {
+  for change in changes {
+    expect admin().post("{unit}/changes", change).status() == 201
+  }
+}
+
+test "a rework's units are those of its design, a page at a time, oldest first" {
+  with_server(() => {
+    (tom, id) = (set_up(), add_rework("Sensor on 5V", sensor_on_5v()))
+    add_second_design()
+    expect tom.get("/reworks/{id}/units").body == `{"items":[]}`
+    for (serial, design_id) in [("P4", 1), ("B1", 2), ("P2", 1), ("P3", 1), ("P1", 1)] {
+      _ = add_unit(serial, design_id)
+    }
+
+    expect statuses(id) == List.filled(4, "not_applied")
+    first = tom.get("/reworks/{id}/units?limit=3")
+    last = tom.get("/reworks/{id}/units?limit=3&after={first.text_at("next")}")
+    expect first.text_at("items.0.serial") == "P4" and first.int_at("items.1.id") == 3
+    expect last.body == `{"items":[{"id":5,"serial":"P1","status":"not_applied"}]}`
+    expect tom.get("/reworks/9/units").status() == 404
+  })
+}
+
+test "a rework is in place where all of it was logged by hand, or the unit was built so" {
+  with_server(() => {
+    (_, id) = (set_up(), add_rework("Sensor on 5V", sensor_on_5v()))
+    back = add_rework("Back to 3V3", [unwire("sensor:VDD", "main:5V"), mend("main:power")])
+    _ = add_unit("P1")
+    log_by_hand(add_unit("P2"), [cut("main:power")])
+    log_by_hand(add_unit("P3"), [wire("sensor:VDD", "main:5V"), cut("main:power")])
+    expect statuses(id) == ["not_applied", "not_applied", "in_place"]
+    expect statuses(back) == ["in_place", "not_applied", "not_applied"]
+  })
+}
+
 // ## Against a plain model
 
 fn expect_as_modeled(designs: [Blueprint; 2], actions: [Action]) {
@@ -1205,7 +1248,10 @@ fn set_up_team(name: Str) -> Customer {
   _ = technician.put("{unit}/ready", "")
   reworks = "/designs/{id}/reworks"
   _ = designer.post(reworks, rework_body("{name} 1", every_kind_of_step()))
-  _ = designer.post(reworks, rework_body("{name} 2", [wire("main:TP", "main:SDA")]))
+  rework =
+    designer.post(reworks, rework_body("{name} 2", [wire("main:TP", "main:SDA")])).int_at("id")
+  holders = "/reworks/{rework}/units"
+  _ = technician.get("{holders}?after={technician.get("{holders}?limit=1").text_at("next")}")
   _ = technician.get("{reworks}?after={technician.get("{reworks}?limit=1").text_at("next")}")
   Customer {
     people: [designer, technician],

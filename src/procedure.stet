@@ -1,8 +1,8 @@
 // A rework's steps, which are written once for all the units of a design.
 import json { Json }
-import ./hardware { Cable, Layout }
+import ./hardware { Cable, FittedCable, Layout }
 import ./mistakes { FaultyStep, Mistake }
-import ./wiring { AtConnector, AtTrack, Ends }
+import ./wiring { AtConnector, AtTrack, Ends, Wiring }
 
 pub const max_steps = 100
 
@@ -38,4 +38,66 @@ fn Step.check(self, layout: Layout) {
     :swap_cable(cable) => _ = layout.fit(cable)
     :remove_cable(at) => _ = layout.connector(at.connector)
   }
+}
+
+// ## Whether a unit has it
+
+fn Step.names_track(self, track: Str) -> Bool {
+  self is :cut_track(at) | :mend_track(at) and at.track == track
+}
+
+fn Step.names_pins(self, pins: Ends) -> Bool {
+  self is :add_wire(ends) | :remove_wire(ends)
+    and (ends == pins or (ends.from == pins.to and ends.to == pins.from))
+}
+
+fn Step.names_connector(self, connector: Str) -> Bool {
+  match self {
+    :swap_cable(cable) => cable.from == connector or cable.to == connector
+    :remove_cable(at) => at.connector == connector
+    :cut_track(_) | :mend_track(_) | :add_wire(_) | :remove_wire(_) => false
+  }
+}
+
+// Whether all that the steps name is as they would leave it, however it came to be so.
+pub fn is_in_place(steps: [Step], layout: Layout, wiring: Wiring) -> Bool {
+  for at, step in steps {
+    is_done = step.is_in_place(steps[at + 1..], layout, wiring) catch Mistake(_) {
+      panic("reworks are checked before they're saved")
+    }
+
+    if not is_done { return false }
+  }
+
+  true
+}
+
+// Whatever a `later` step names too is left for that one to judge.
+fn Step.is_in_place(self, later: [Step], layout: Layout, wiring: Wiring) -> Bool {
+  match self {
+    :cut_track(at) | :mend_track(at) => later.any(step => step.names_track(at.track))
+      or wiring.tracks.has(at.track) == (self is :mend_track(_))
+    :add_wire(ends) | :remove_wire(ends) => later.any(step => step.names_pins(ends))
+      or wiring.wires_between(layout, ends).is_empty() == (self is :remove_wire(_))
+    :remove_cable(at) => is_emptied(at.connector, later, wiring)
+    :swap_cable(cable) => if is_named(cable.from, later) or is_named(cable.to, later) {
+      // The later step takes this cable out again, at both ends.
+      is_emptied(cable.from, later, wiring) and is_emptied(cable.to, later, wiring)
+    } else {
+      fitted = layout.fit(cable)
+      holds_like(cable.from, fitted, wiring) and holds_like(cable.to, fitted, wiring)
+    }
+  }
+}
+
+fn is_named(connector: Str, steps: [Step]) -> Bool {
+  steps.any(step => step.names_connector(connector))
+}
+
+fn is_emptied(connector: Str, later: [Step], wiring: Wiring) -> Bool {
+  is_named(connector, later) or not wiring.is_plugged(connector)
+}
+
+fn holds_like(connector: Str, wanted: FittedCable, wiring: Wiring) -> Bool {
+  wiring.cables.any(cable => cable.is_in(connector) and cable.is_like(wanted))
 }

@@ -12,6 +12,7 @@ import ./designs
 import ./hardware { Name }
 import ./mistakes { FaultyStep }
 import ./procedure { Steps }
+import ./units
 
 pub fn add_routes(edit router: http.Router<Text>) {
   router.with(http.Options { max_body: 1 << 20 }, large => {
@@ -20,6 +21,7 @@ pub fn add_routes(edit router: http.Router<Text>) {
 
   router.query("GET /designs/:id/reworks", list_reworks)
   router.query("GET /reworks/:id", show_rework)
+  router.query("GET /reworks/:id/units", list_statuses)
 }
 
 // ## Entering and reading
@@ -64,3 +66,35 @@ fn list_reworks(
 fn show_rework(_: SignedIn<Text>, edit tx: Tx, id: Int) -> Rework { find(edit tx, id) }
 
 pub fn find(edit tx: Tx, id: Int) -> Rework { error.found(tx.find<Rework>(access.reworks(), id)) }
+
+// ## Who has it
+
+type Status = in_place | not_applied
+
+data Candidate is Row { id: Int, serial: Text }
+data UnitStatus is Json { id: Int, serial: Text, status: Status }
+
+fn list_statuses(
+  _: SignedIn<Text>,
+  edit tx: Tx,
+  id: Int,
+  paging: owned.Wanted<100>,
+) -> Page<UnitStatus> {
+  rework = find(edit tx, id)
+  layout = designs.find(edit tx, rework.design_id).layout()
+  candidates: sql.Rows<Candidate> = """
+    select unit.id, unit.serial from {access.units()} where unit.design_id = {rework.design_id}
+    """
+  page = tx.page<Candidate>(candidates, "id", paging.page())
+  items = page.items.map(unit => {
+    wiring = units.load_wiring(edit tx, unit.id, layout)
+    is_in_place = procedure.is_in_place(rework.changes.value, layout, wiring)
+    UnitStatus {
+      id: unit.id,
+      serial: unit.serial,
+      status: if is_in_place { :in_place } else { :not_applied },
+    }
+  })
+
+  Page { items, next: page.next }
+}

@@ -164,6 +164,13 @@ pub fn Unit.of(id: Int, serial: Str, design: Design, log: [Change]) -> Unit {
   Unit { id, serial, design_revision: design.revision, layout, plan, wiring }
 }
 
+// This is for many units of one design, which can share its layout.
+pub fn load_wiring(edit tx: Tx, id: Int, layout: Layout) -> Wiring {
+  Wiring.replay(layout, read_log(edit tx, id)) catch Mistake(_) {
+    panic("changes are checked before they're saved")
+  }
+}
+
 pub fn Unit.circuit(self) -> Circuit { @wiring.circuit(@layout) }
 
 // ## The log

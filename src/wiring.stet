@@ -73,9 +73,9 @@ pub spec fn Change.puts_in(self, layout: Layout, number: Int, piece: Piece) -> B
 // the change that added it.
 pub type Wiring {
   pub readonly change_count: Int = 0,
-  tracks: Map<Text, Link>,
-  wires: Map<Int, Link> = Map(),
-  cables: List<FittedCable>,
+  pub readonly tracks: Map<Text, Link>,
+  pub readonly wires: Map<Int, Link> = Map(),
+  pub readonly cables: List<FittedCable>,
 }
   claim every name, link in @tracks { link.via == :track(name) }
   claim every number, link in @wires { link.via == :wire(number) and number <= @change_count }
@@ -107,6 +107,18 @@ pub fn Wiring.as_built(layout: Layout) -> Wiring {
   claim every piece: Piece { result.holds(piece) == is_built_in(layout, piece) }
 
   Wiring { tracks: layout.tracks, cables: layout.cables }
+}
+
+// The numbers of the added wires that run between two pins, either way round.
+pub fn Wiring.wires_between(self, layout: Layout, ends: Ends) -> List<Int> {
+  (from, to) = ends.pins(layout)
+  @wires.filter_map((number, link) => {
+    if link.pins() == (min(from, to), max(from, to)) { number } else { none }
+  })
+}
+
+pub fn Wiring.is_plugged(self, connector: Str) -> Bool {
+  @cables.any(cable => cable.is_in(connector))
 }
 
 pub fn Wiring.apply(edit self, layout: Layout, change: Change) {
@@ -183,7 +195,7 @@ fn Wiring.swap_cable(edit self, take cable: FittedCable) {
 
 fn Wiring.remove_cable(edit self, layout: Layout, name: Str) {
   _ = layout.connector(name)
-  if not @cables.any(cable => cable.is_in(name)) { fail Mistake { kind: :no_cable, name } }
+  if not @is_plugged(name) { fail Mistake { kind: :no_cable, name } }
   @cables.retain(cable => not cable.is_in(name))
 }
 
