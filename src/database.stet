@@ -134,5 +134,9 @@ pub Migrations is db.Schema {
     ),
     db_rules.on_update("rework_is_final", "rework", "false"),
     db_rules.on_delete("rework_is_kept", "rework", "false"),
+    db.step(
+      "changes_name_their_rework",
+      "alter table change add column rework_id bigint references rework",
+    ),
   ]
 }

@@ -27,8 +27,9 @@ claim before ready.save_mark(_, _, clearance) inside db.change {
   any units.load returned unit { identical(unit, clearance.unit) }
 }
 
-// No other route adds to a log.
-claim never uses access.changes_to_add except [units.log_change]
+// No other routes add to a log.
+claim never uses access.changes_to_add except [units.log_change, units.save_rework]
+claim never uses units.save_rework except [reworks.apply]
 
 // Whatever the route, an edit is only saved if it names the revision that its design was found to
 // have in the same transaction.

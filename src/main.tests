@@ -660,13 +660,13 @@ test "a change ends its own unit's mark, and a repeated request doesn't bring it
   })
 }
 
-// Logs `count` changes for unit 1, which cut and mend one track in turn. They're written straight
+// Logs `count` changes for a unit, which cut and mend one track in turn. They're written straight
 // to the database, and the last is stored first.
-fn fill_log(count: Int) {
+fn fill_log(count: Int, unit_id: Int = 1) {
   with db.Pool = db.new_pool(), db.Db = test_db.of_scene() {
     _ = db.execute("""
       insert into change (unit_id, number, details, author_id)
-      select 1, number, jsonb_build_object('track', 'main:data',
+      select {unit_id}, number, jsonb_build_object('track', 'main:data',
         'kind', case when number % 2 = 1 then 'cut_track' else 'mend_track' end), 1
       from generate_series({count}::int, 1, -1) number
       """)
@@ -977,13 +977,12 @@ fn add_rework(name: Str, steps: [Text]) -> Int { request_rework(name, steps).int
 
 fn sensor_on_5v() -> List<Text> { [cut("main:power"), wire("main:5V", "sensor:VDD")] }
 
+fn back_to_3v3() -> List<Text> { [unwire("sensor:VDD", "main:5V"), mend("main:power")] }
+
 fn every_kind_of_step() -> List<Text> {
-  sensor_on_5v() + [
-    unwire("sensor:VDD", "main:5V"),
-    mend("main:power"),
-    unplug("main:J1"),
-    plug("spare", "sensor:J1", "main:J1", "[[3,1],[1,2]]"),
-  ]
+  sensor_on_5v()
+    + back_to_3v3()
+    + [unplug("main:J1"), plug("spare", "sensor:J1", "main:J1", "[[3,1],[1,2]]")]
 }
 
 fn add_second_design() {
@@ -1125,12 +1124,154 @@ test "a rework's units are those of its design, a page at a time, oldest first" 
 test "a rework is in place where all of it was logged by hand, or the unit was built so" {
   with_server(() => {
     (_, id) = (set_up(), add_rework("Sensor on 5V", sensor_on_5v()))
-    back = add_rework("Back to 3V3", [unwire("sensor:VDD", "main:5V"), mend("main:power")])
+    back = add_rework("Back to 3V3", back_to_3v3())
     _ = add_unit("P1")
     log_by_hand(add_unit("P2"), [cut("main:power")])
     log_by_hand(add_unit("P3"), [wire("sensor:VDD", "main:5V"), cut("main:power")])
     expect statuses(id) == ["not_applied", "not_applied", "in_place"]
     expect statuses(back) == ["in_place", "not_applied", "not_applied"]
+  })
+}
+
+// ## Applying a rework
+
+fn apply(unit: Str, rework: Int) -> Reply { admin().post("{unit}/reworks/{rework}", "") }
+
+fn expect_applied(unit: Str, rework: Int, first: Int, last: Int) {
+  reply = apply(unit, rework)
+  expect reply.status() == 201 and reply.int_at("first") == first and reply.int_at("last") == last
+}
+
+// Expects a 409 that leaves the unit as it was.
+fn expect_refused(unit: Str, rework: Int, code: Str, step: Int? = none) {
+  before = admin().get(unit).body
+  refused = apply(unit, rework)
+  expect refused.status() == 409 and refused.text_at("code") == code
+  expect json.parse(refused.body).at("step").opt_int() == step
+  expect admin().get(unit).body == before
+}
+
+test "a rework's steps are logged under the caller's name, and end the unit's mark" {
+  with_server(() => {
+    (tom, unit, id) = (set_up(), add_unit("P1"), add_rework("Sensor on 5V", sensor_on_5v()))
+    design = tom.get("/designs/1").body
+    expect tom.put("{unit}/ready", "").status() == 200
+    applied = tom.post("{unit}/reworks/{id}", "")
+    expect applied.status() == 201 and applied.body == `{"first":1,"last":2}`
+
+    log = tom.get("{unit}/changes")
+    expect log.int_at("items.size") == 2
+    for at, step in sensor_on_5v() {
+      expect log.json_at("items.{at}.change") == step and log.text_at("items.{at}.author") == "tom"
+      expect log.int_at("items.{at}.rework") == id
+    }
+
+    expect statuses(id) == ["in_place"] and not is_ready(unit)
+    expect tom.get("/designs/1").body == design
+  })
+}
+
+test "a rework spoils a comparison of its unit" {
+  with_server(() => {
+    (tom, next) = (set_up(), begin_comparison())
+    expect_applied("/units/2", add_rework("Sensor on 5V", sensor_on_5v()), 1, 2)
+    expect tom.get("/units/1/differences/2?after={next}").text_at("code") == "unit_changed"
+  })
+}
+
+test "a rework with an impossible step logs nothing, and can be finished by hand" {
+  with_server(() => {
+    (tom, unit, id) = (set_up(), add_unit("P3"), add_rework("Sensor on 5V", sensor_on_5v()))
+    log_by_hand(unit, [cut("main:power")])
+    expect tom.put("{unit}/ready", "").status() == 200
+    probe = add_rework("Probe", [wire("main:TP", "main:SDA"), cut("main:power")])
+    expect_refused(unit, probe, "already_cut", step: 2)
+    expect is_ready(unit) and tom.get(unit).int_at("change_count") == 1
+    expect statuses(id) == ["not_applied"]
+
+    log_by_hand(unit, [wire("sensor:VDD", "main:5V")])
+    expect statuses(id) == ["in_place"]
+    expect_refused(unit, id, "already_applied")
+  })
+}
+
+test "a rework can be undone, by hand or by another, and applied again" {
+  with_server(() => {
+    (tom, id) = (set_up(), add_rework("Sensor on 5V", sensor_on_5v()))
+    (p1, p2, p3, _) = (add_unit("P1"), add_unit("P2"), add_unit("P3"), add_unit("P4"))
+    for unit in [p1, p2] { expect_applied(unit, id, 1, 2) }
+    log_by_hand(p3, sensor_on_5v())
+
+    log_by_hand(p1, [`{"kind":"remove_wire","wire":2}`])
+    expect statuses(id)[0] == "undone"
+    expect_refused(p1, id, "already_cut", step: 1)
+    log_by_hand(p1, [mend("main:power")])
+    expect_applied(p1, id, 5, 6)
+    back = add_rework("Back to 3V3", back_to_3v3())
+    expect_applied(p1, back, 7, 8)
+    expect tom.get("{p1}/changes").json_at("items.6.change") == `{"kind":"remove_wire","wire":6}`
+    expect statuses(id) == ["undone", "in_place", "in_place", "not_applied"]
+    expect statuses(back) == ["in_place", "not_applied", "not_applied", "in_place"]
+  })
+}
+
+test "a step removes a wire only if just one runs between its pins" {
+  with_server(() => {
+    (_, unit, back) = (set_up(), add_unit("P3"), add_rework("Back to 3V3", back_to_3v3()))
+    log_by_hand(unit, [
+      cut("main:power"),
+      wire("sensor:VDD", "main:5V"),
+      wire("main:5V", "sensor:VDD"),
+    ])
+    expect_refused(unit, back, "ambiguous_wire", step: 1)
+    log_by_hand(unit, [`{"kind":"remove_wire","wire":2}`, `{"kind":"remove_wire","wire":3}`])
+    expect_refused(unit, back, "no_such_wire", step: 1)
+
+    // The wire may be one that an earlier step added.
+    expect_applied(
+      unit,
+      add_rework("Jumper", [wire("main:5V", "sensor:VDD")] + back_to_3v3()),
+      6,
+      8,
+    )
+    expect admin().get("{unit}/changes").int_at("items.6.change.wire") == 6
+  })
+}
+
+test "a rework is only applied to its own design's units, and only if every step fits the log" {
+  with_server(() => {
+    (tom, id) = (set_up(), add_rework("Sensor on 5V", sensor_on_5v()))
+    add_second_design()
+    (fuller, roomier, other) = (add_unit("P1"), add_unit("P2"), add_unit("B1", design_id: 2))
+    fill_log(1_999, unit_id: 1)
+    fill_log(1_998, unit_id: 2)
+    expect_refused(other, id, "wrong_design")
+    expect_refused(fuller, id, "log_full")
+    expect tom.get(fuller).int_at("change_count") == 1_999
+    expect_applied(roomier, id, 1_999, 2_000)
+
+    // Each of these has a later reason to be refused too.
+    expect apply(other, 9).status() == 404 and apply("/units/9", id).status() == 404
+    expect_refused(other, add_rework("Back to 3V3", back_to_3v3()), "wrong_design")
+    expect_refused(roomier, id, "already_applied")
+    expect_refused(fuller, add_rework("Twice", [cut("main:data"), cut("main:power")]), "log_full")
+  })
+}
+
+test "a log from before reworks reads as it did, and takes one" {
+  old_rows: [Sql] = [
+    """
+      insert into design (name, hardware, intent) values ('Old', jsonb_build_object('boards',
+        jsonb_build_array(jsonb_build_object('name', 'a', 'pins', array['1', '2']))),
+        jsonb_build_object('nets', '[]'::jsonb, 'supplies', '[]'::jsonb))
+      """,
+    "insert into unit (serial, design_id) values ('P1', 1)",
+    `insert into change (unit_id, number, details, author_id) values (1, 1, '{"kind":"add_wire","from":"a:1","to":"a:2"}', 1)`,
+  ]
+
+  test_db.run(main, database.Migrations.steps[..16], inserts: old_rows, () => {
+    expect not admin().get("/units/1/changes").contains("rework")
+    expect_applied("/units/1", add_rework("Unwire", [unwire("a:2", "a:1")]), 2, 2)
   })
 }
 
@@ -1250,6 +1391,7 @@ fn set_up_team(name: Str) -> Customer {
   _ = designer.post(reworks, rework_body("{name} 1", every_kind_of_step()))
   rework =
     designer.post(reworks, rework_body("{name} 2", [wire("main:TP", "main:SDA")])).int_at("id")
+  _ = technician.post("{unit}/reworks/{rework}", "")
   holders = "/reworks/{rework}/units"
   _ = technician.get("{holders}?after={technician.get("{holders}?limit=1").text_at("next")}")
   _ = technician.get("{reworks}?after={technician.get("{reworks}?limit=1").text_at("next")}")

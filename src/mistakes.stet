@@ -18,6 +18,8 @@ pub table Kind         | status: u16 | message: Literal {
   already_cut          | 409         | "this track is already cut"
   not_cut              | 409         | "this track isn't cut"
   no_such_wire         | 409         | "the unit has no wire with this number"
+  no_wire_between      | 409         | "no added wire runs from this pin to the other"
+  ambiguous_wire       | 409         | "several added wires run from this pin to the other"
   no_cable             | 409         | "no cable is plugged into this connector"
 }
 
@@ -34,7 +36,9 @@ pub fn FaultyStep.error(self) -> error.Error {
 }
 
 fn Kind.error(self, details: [(Text, Text)]) -> error.Error {
-  error.with_sentence(error.new(@status, "{@message}", code: "{self}"), @message, details)
+  // A wire that isn't there has one code, whether it was named by its number or by its pins.
+  code: Kind = if self is :no_wire_between { :no_such_wire } else { self }
+  error.with_sentence(error.new(@status, "{@message}", code: "{code}"), @message, details)
 }
 
 pub fn stale_revision(present: Int) -> error.Error {

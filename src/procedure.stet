@@ -2,7 +2,7 @@
 import json { Json }
 import ./hardware { Cable, FittedCable, Layout }
 import ./mistakes { FaultyStep, Mistake }
-import ./wiring { AtConnector, AtTrack, Ends, Wiring }
+import ./wiring { AtConnector, AtTrack, AtWire, Change, Ends, Wiring }
 
 pub const max_steps = 100
 
@@ -37,6 +37,42 @@ fn Step.check(self, layout: Layout) {
     :add_wire(ends) | :remove_wire(ends) => _ = ends.pins(layout)
     :swap_cable(cable) => _ = layout.fit(cable)
     :remove_cable(at) => _ = layout.connector(at.connector)
+  }
+}
+
+// ## Carrying it out
+
+// A change for each step, and the wiring that those leave.
+pub data Outcome { changes: List<Change>, wiring: Wiring }
+
+// Fails at the first step that's impossible after those before it.
+pub fn carry_out(steps: [Step], layout: Layout, before: Wiring) -> Outcome {
+  var changes = List<Change>(), wiring = copy before
+  for at, step in steps {
+    {
+      change = step.as_change(layout, wiring)
+      wiring.apply(layout, change)
+      changes.push(change)
+    } catch Mistake(mistake) {
+      fail FaultyStep { number: at + 1, mistake }
+    }
+  }
+
+  Outcome { changes, wiring }
+}
+
+fn Step.as_change(self, layout: Layout, wiring: Wiring) -> Change {
+  match self {
+    :cut_track(at) => :cut_track(at)
+    :mend_track(at) => :mend_track(at)
+    :add_wire(ends) => :add_wire(ends)
+    :remove_wire(ends) => match wiring.wires_between(layout, ends) {
+      [] => fail Mistake { kind: :no_wire_between, name: ends.from }
+      [wire] => :remove_wire(AtWire { wire })
+      else => fail Mistake { kind: :ambiguous_wire, name: ends.from }
+    }
+    :swap_cable(cable) => :swap_cable(cable)
+    :remove_cable(at) => :remove_cable(at)
   }
 }
 

@@ -11,8 +11,8 @@ import ./access { Designer, Reworks }
 import ./designs
 import ./hardware { Name }
 import ./mistakes { FaultyStep }
-import ./procedure { Steps }
-import ./units
+import ./procedure { Outcome, Steps }
+import ./units { Unit, max_changes }
 
 pub fn add_routes(edit router: http.Router<Text>) {
   router.with(http.Options { max_body: 1 << 20 }, large => {
@@ -22,6 +22,7 @@ pub fn add_routes(edit router: http.Router<Text>) {
   router.query("GET /designs/:id/reworks", list_reworks)
   router.query("GET /reworks/:id", show_rework)
   router.query("GET /reworks/:id/units", list_statuses)
+  router.change("POST /units/:id/reworks/:rework_id", apply)
 }
 
 // ## Entering and reading
@@ -67,11 +68,49 @@ fn show_rework(_: SignedIn<Text>, edit tx: Tx, id: Int) -> Rework { find(edit tx
 
 pub fn find(edit tx: Tx, id: Int) -> Rework { error.found(tx.find<Rework>(access.reworks(), id)) }
 
+// ## Applying
+
+// Returns what applying this to `unit` would do, or fails with the first reason to refuse it.
+pub fn Rework.try_on(self, unit: Unit) -> Outcome {
+  steps = @changes.value
+  if @design_id != unit.design_id {
+    fail error.conflict("this rework is for another design", code: "wrong_design")
+  }
+
+  if procedure.is_in_place(steps, unit.layout, unit.wiring) {
+    fail error.conflict("this rework is already in place", code: "already_applied")
+  }
+
+  if steps.size > max_changes - unit.wiring.change_count {
+    fail error.conflict(
+      "the steps would take this unit's log past {max_changes} changes",
+      code: "log_full",
+    )
+  }
+
+  procedure.carry_out(steps, unit.layout, unit.wiring) catch FaultyStep(step) { fail step.error() }
+}
+
+data Applied is Json { first: Int, last: Int }
+
+fn apply(caller: SignedIn<Text>, edit tx: Tx, id: Int, rework_id: Int) -> Created<Applied> {
+  (rework, unit) = (find(edit tx, rework_id), units.load(edit tx, id))
+  outcome = rework.try_on(unit)
+  units.save_rework(caller, edit tx, unit, rework_id, outcome.changes)
+  Created(Applied { first: unit.wiring.change_count + 1, last: outcome.wiring.change_count })
+}
+
 // ## Who has it
 
-type Status = in_place | not_applied
+type Status = in_place | undone | not_applied
 
-data Candidate is Row { id: Int, serial: Text }
+table status_of(is_in_place: Bool, was_applied: Bool) -> Status {
+  true  | _     => :in_place
+  false | true  => :undone
+  false | false => :not_applied
+}
+
+data Candidate is Row { id: Int, serial: Text, was_applied: Bool }
 data UnitStatus is Json { id: Int, serial: Text, status: Status }
 
 fn list_statuses(
@@ -83,7 +122,10 @@ fn list_statuses(
   rework = find(edit tx, id)
   layout = designs.find(edit tx, rework.design_id).layout()
   candidates: sql.Rows<Candidate> = """
-    select unit.id, unit.serial from {access.units()} where unit.design_id = {rework.design_id}
+    select unit.id, unit.serial, exists (
+      select 1 from {access.changes()} where change.unit_id = unit.id and change.rework_id = {id}
+    ) as was_applied
+    from {access.units()} where unit.design_id = {rework.design_id}
     """
   page = tx.page<Candidate>(candidates, "id", paging.page())
   items = page.items.map(unit => {
@@ -92,7 +134,7 @@ fn list_statuses(
     UnitStatus {
       id: unit.id,
       serial: unit.serial,
-      status: if is_in_place { :in_place } else { :not_applied },
+      status: status_of(is_in_place, unit.was_applied),
     }
   })
 

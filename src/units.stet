@@ -119,6 +119,7 @@ fn show_unit(_: SignedIn<Text>, edit tx: Tx, id: Int) -> Summary { find(edit tx,
 pub type Unit {
   pub readonly id: Int,
   pub readonly serial: Text,
+  pub readonly design_id: Int,
   pub readonly design_revision: Int,
   pub readonly layout: Layout,
   pub readonly plan: Plan,
@@ -161,7 +162,15 @@ pub fn Unit.of(id: Int, serial: Str, design: Design, log: [Change]) -> Unit {
   layout = Layout.of(design.hardware.value)
   plan = Plan.of(design.intent.value, layout)
   wiring = Wiring.replay(layout, log)
-  Unit { id, serial, design_revision: design.revision, layout, plan, wiring }
+  Unit {
+    id,
+    serial,
+    design_id: design.id.value,
+    design_revision: design.revision,
+    layout,
+    plan,
+    wiring,
+  }
 }
 
 // This is for many units of one design, which can share its layout.
@@ -190,7 +199,14 @@ fn read_log(edit tx: Tx, id: Int) -> List<Change> {
   rows.map(row => copy row.value)
 }
 
-data NewEntry is Row { unit_id: Int, number: Int, details: json.AsText<Change>, author_id: Int }
+data NewEntry is Row {
+  unit_id: Int,
+  number: Int,
+  details: json.AsText<Change>,
+  author_id: Int,
+  rework_id: Int? = none,
+}
+
 data Logged is Json { number: Int }
 
 fn log_change(caller: SignedIn<Text>, edit tx: Tx, id: Int, change: Change) -> Created<Logged> {
@@ -224,17 +240,38 @@ fn save_entry(caller: SignedIn<Text>, edit tx: Tx, entry: NewEntry) {
   tx.insert(access.changes_to_add(caller), entry)
 }
 
+// Adds a rework's changes to the end of a unit's log, in one statement.
+pub fn save_rework(
+  caller: SignedIn<Text>,
+  edit tx: Tx,
+  unit: Unit,
+  rework_id: Int,
+  changes: [Change],
+) {
+  entries = List.filled_by(changes.size, at => NewEntry {
+    unit_id: unit.id,
+    number: unit.wiring.change_count + at + 1,
+    details: json.AsText(changes[at]),
+    author_id: access.account_id(caller),
+    rework_id,
+  })
+
+  _ = tx.insert_all(access.changes_to_add(caller), entries)
+}
+
 data Entry is Json, Row {
   number: Int,
   change: json.AsText<Change>,
   author: Text,
   logged_at: Moment,
+  rework: Int?,
 }
 
 fn list_changes(_: SignedIn<Text>, edit tx: Tx, id: Int, paging: owned.Wanted<100>) -> Page<Entry> {
   _ = find(edit tx, id)
   entries: sql.Rows<Entry> = """
-    select change.number, change.details as change, author.name as author, change.logged_at
+    select change.number, change.details as change, author.name as author, change.logged_at,
+      change.rework_id as rework
     from {access.changes()} join {access.authors()} author on author.id = change.author_id
     where change.unit_id = {id}
     """
