@@ -11,8 +11,10 @@ pub Via is Json
 // A link conducts both ways.
 pub data Link { from: Size, to: Size, via: Via }
 
-// Its two ends, with the lower first.
-pub fn Link.pins(self) -> (Size, Size) { (min(@from, @to), max(@from, @to)) }
+// A pair of pins is the same either way round, so it's kept with the lower first.
+pub fn pair_of(a: Size, b: Size) -> (Size, Size) { (min(a, b), max(a, b)) }
+
+pub fn Link.pins(self) -> (Size, Size) { pair_of(@from, @to) }
 
 // ## What "joined" means
 

@@ -14,6 +14,7 @@ import ./comparison
 import ./database
 import ./designs
 import ./mistakes
+import ./preview
 import ./ready
 import ./reports
 import ./reworks
@@ -52,6 +53,7 @@ fn add_routes(edit router: http.Router<Text>) {
     ready.add_routes(edit heavy)
     comparison.add_routes(edit heavy)
     reworks.add_routes(edit heavy)
+    preview.add_routes(edit heavy)
   })
 
   router.health("/healthz", () => true)

@@ -1142,10 +1142,13 @@ fn expect_applied(unit: Str, rework: Int, first: Int, last: Int) {
   expect reply.status() == 201 and reply.int_at("first") == first and reply.int_at("last") == last
 }
 
-// Expects a 409 that leaves the unit as it was.
+fn preview_of(unit: Str, rework: Int) -> Reply { admin().get("{unit}/reworks/{rework}/preview") }
+
+// Expects a 409 that leaves the unit as it was, and the same from a preview.
 fn expect_refused(unit: Str, rework: Int, code: Str, step: Int? = none) {
   before = admin().get(unit).body
-  refused = apply(unit, rework)
+  (previewed, refused) = (preview_of(unit, rework), apply(unit, rework))
+  expect previewed.status() == 409 and previewed.body == refused.body
   expect refused.status() == 409 and refused.text_at("code") == code
   expect json.parse(refused.body).at("step").opt_int() == step
   expect admin().get(unit).body == before
@@ -1252,6 +1255,7 @@ test "a rework is only applied to its own design's units, and only if every step
 
     // Each of these has a later reason to be refused too.
     expect apply(other, 9).status() == 404 and apply("/units/9", id).status() == 404
+    expect preview_of(other, 9).status() == 404 and preview_of("/units/9", id).status() == 404
     expect_refused(other, add_rework("Back to 3V3", back_to_3v3()), "wrong_design")
     expect_refused(roomier, id, "already_applied")
     expect_refused(fuller, add_rework("Twice", [cut("main:data"), cut("main:power")]), "log_full")
@@ -1272,6 +1276,88 @@ test "a log from before reworks reads as it did, and takes one" {
   test_db.run(main, database.Migrations.steps[..16], inserts: old_rows, () => {
     expect not admin().get("/units/1/changes").contains("rework")
     expect_applied("/units/1", add_rework("Unwire", [unwire("a:2", "a:1")]), 2, 2)
+  })
+}
+
+// ## Previewing a rework
+
+// A preview's checks, each as "from to before after".
+fn checks_in(preview: Reply) -> List<Text> {
+  json.parse(preview.body).at("checks").items().map(item => {
+    pins = "{item.at("from").text()} {item.at("to").text()}"
+    "{pins} {item.at("before").bool()} {item.at("after").bool()}"
+  })
+}
+
+test "a preview shows the faults that a rework would leave and what to measure, and logs nothing" {
+  with_server(() => {
+    (tom, unit, id) = (set_up(), add_unit("P1"), add_rework("Sensor on 5V", sensor_on_5v()))
+    expect tom.put("{unit}/ready", "").status() == 200
+    shown = tom.get("{unit}/reworks/{id}/preview")
+    expect shown.status() == 200 and not shown.contains("short")
+    expect checks_in(shown) == ["main:5V sensor:VDD false true", "main:3V3 main:J1.1 true false"]
+    expect shown.json_at("faults.accidental_joins")
+      == `[{"nets":["3V3"],"pins_in_no_net":["main:5V"],"links":[{"from":"main:5V","to":"sensor:VDD","via":{"wire":2}}]}]`
+    expect shown.json_at("faults.missing_joins")
+      == `[{"net":"3V3","pieces":[["main:3V3"],["main:J1.1","sensor:VDD"]]}]`
+    expect is_ready(unit) and tom.get("{unit}/changes").int_at("items.size") == 0
+
+    expect_applied(unit, id, 1, 2)
+    expect tom.get("{unit}/faults").body == shown.json_at("faults")
+  })
+}
+
+test "a preview shows the short that marking would, and the rework is still accepted" {
+  with_server(() => {
+    (tom, unit, id) = (set_up(), add_unit("P2"), add_rework("Sensor on 5V", sensor_on_5v()))
+    log_by_hand(unit, [wire("main:3V3", "sensor:VDD")])
+    shown = preview_of(unit, id)
+    expect checks_in(shown) == ["main:5V sensor:VDD false true", "main:3V3 main:J1.1 true true"]
+    expect shown.json_at("short.supplies") == `["5V","3V3"]`
+    expect shown.json_at("short.path")
+      == `[{"from":"main:5V","to":"sensor:VDD","via":{"wire":3}},{"from":"sensor:VDD","to":"main:3V3","via":{"wire":1}}]`
+
+    expect_applied(unit, id, 2, 3)
+    refused = tom.put("{unit}/ready", "")
+    expect refused.status() == 409 and refused.json_at("path") == shown.json_at("short.path")
+    expect refused.json_at("supplies") == shown.json_at("short.supplies")
+    log = tom.get("{unit}/changes")
+    expect not log.json_at("items.0").contains("rework") and log.int_at("items.1.rework") == id
+  })
+}
+
+test "a swap's checks take in the cable that it displaces, and it's in place either way round" {
+  with_server(() => {
+    (_, unit, crossing) = (set_up(), add_unit("P4"), "[[1,1],[2,3],[3,2]]")
+    id = add_rework("Cross over", [plug("crossed", "main:J1", "sensor:J1", crossing)])
+    expect checks_in(preview_of(unit, id)) == [
+      "main:J1.1 sensor:VDD true true",
+      "main:J1.2 sensor:SDA true false",
+      "main:J1.2 sensor:GND false true",
+      "main:J1.3 sensor:SDA false true",
+      "main:J1.3 sensor:GND true false",
+    ]
+
+    expect_applied(unit, id, 1, 1)
+    log_by_hand(unit, [unplug("sensor:J1")])
+    expect statuses(id) == ["undone"]
+    log_by_hand(unit, [plug("crossed", "sensor:J1", "main:J1", crossing)])
+    expect statuses(id) == ["in_place"]
+  })
+}
+
+test "what one step puts in and a later one takes out is checked too" {
+  with_server(() => {
+    (_, unit) = (set_up(), add_unit("P1"))
+    expect checks_in(preview_of(unit, add_rework("Everything", every_kind_of_step()))) == [
+      "main:5V sensor:VDD false false",
+      "main:3V3 main:J1.1 true true",
+      "main:J1.1 sensor:VDD true false",
+      "main:J1.1 sensor:GND false true",
+      "main:J1.2 sensor:VDD false true",
+      "main:J1.2 sensor:SDA true false",
+      "main:J1.3 sensor:GND true false",
+    ]
   })
 }
 
@@ -1391,6 +1477,7 @@ fn set_up_team(name: Str) -> Customer {
   _ = designer.post(reworks, rework_body("{name} 1", every_kind_of_step()))
   rework =
     designer.post(reworks, rework_body("{name} 2", [wire("main:TP", "main:SDA")])).int_at("id")
+  _ = technician.get("{unit}/reworks/{rework}/preview")
   _ = technician.post("{unit}/reworks/{rework}", "")
   holders = "/reworks/{rework}/units"
   _ = technician.get("{holders}?after={technician.get("{holders}?limit=1").text_at("next")}")

@@ -1,5 +1,6 @@
 // A rework's steps, which are written once for all the units of a design.
 import json { Json }
+import ./continuity { pair_of }
 import ./hardware { Cable, FittedCable, Layout }
 import ./mistakes { FaultyStep, Mistake }
 import ./wiring { AtConnector, AtTrack, AtWire, Change, Ends, Wiring }
@@ -136,4 +137,34 @@ fn is_emptied(connector: Str, later: [Step], wiring: Wiring) -> Bool {
 
 fn holds_like(connector: Str, wanted: FittedCable, wiring: Wiring) -> Bool {
   wiring.cables.any(cable => cable.is_in(connector) and cable.is_like(wanted))
+}
+
+// ## What to measure
+
+// The ends of each track, wire and conductor that the steps put in or take out, in the design's
+// order. It's for steps that can be carried out on `before`.
+pub fn touched_pairs(steps: [Step], layout: Layout, before: Wiring) -> List<(Size, Size)> {
+  var pairs = steps.flat_map(step => step.named_pairs(layout)) catch Mistake(_) {
+    panic("reworks are checked before they're saved")
+  }
+
+  // Any other cable that comes out was put in by an earlier step.
+  for cable in before.cables {
+    if is_named(cable.from, steps) or is_named(cable.to, steps) {
+      pairs.append(cable.links.map(link => link.pins()))
+    }
+  }
+
+  pairs.sort()
+  pairs.dedup()
+  pairs
+}
+
+fn Step.named_pairs(self, layout: Layout) -> List<(Size, Size)> {
+  match self {
+    :cut_track(at) | :mend_track(at) => [layout.track(at.track).pins()]
+    :add_wire(ends) | :remove_wire(ends) => [pair_of(layout.pin(ends.from), layout.pin(ends.to))]
+    :swap_cable(cable) => layout.fit(cable).links.map(link => link.pins())
+    :remove_cable(_) => []
+  }
 }

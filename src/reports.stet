@@ -3,8 +3,10 @@ import json { Json }
 import server/db { Tx }
 import server/http { SignedIn }
 import server/verbs { Verbs }
+import ./continuity { Circuit }
 import ./faults
-import ./hardware { FullName }
+import ./hardware { FullName, Layout }
+import ./intent { Plan }
 import ./mistakes { Mistake }
 import ./units
 import ./views { Step }
@@ -36,23 +38,26 @@ fn probe(_: SignedIn<Text>, edit tx: Tx, id: Int, probes: Probes) -> Reading {
 }
 
 // `links` are those that lead from one of these nets to another, or to a pin that's in no net.
-data Accidental { nets: List<Text>, pins_in_no_net: List<Text>, links: List<Step> }
-data Missing { net: Text, pieces: List<List<Text>> }
-data Faults is Json { accidental_joins: List<Accidental>, missing_joins: List<Missing> }
+pub data Accidental { nets: List<Text>, pins_in_no_net: List<Text>, links: List<Step> }
+pub data Missing { net: Text, pieces: List<List<Text>> }
+pub data Faults is Json { accidental_joins: List<Accidental>, missing_joins: List<Missing> }
 
 fn list_faults(_: SignedIn<Text>, edit tx: Tx, id: Int) -> Faults {
   unit = units.load(edit tx, id)
-  circuit = unit.circuit()
-  net_of = unit.plan.net_of
+  faults_in(unit.circuit(), unit.layout, unit.plan)
+}
+
+pub fn faults_in(circuit: Circuit, layout: Layout, plan: Plan) -> Faults {
+  net_of = plan.net_of
   accidental_joins = faults.accidental_joins(circuit, net_of).map(join => Accidental {
     nets: Set.of(join.pins.filter_map(pin => copy net_of[pin])).keys(),
-    pins_in_no_net: views.pins(unit.layout, join.pins.filter(pin => net_of[pin] is none)),
-    links: views.steps(unit.layout, join.links),
+    pins_in_no_net: views.pins(layout, join.pins.filter(pin => net_of[pin] is none)),
+    links: views.steps(layout, join.links),
   })
 
   missing_joins = faults.missing_joins(circuit, net_of).map(join => Missing {
     net: join.net,
-    pieces: join.pieces.map(piece => views.pins(unit.layout, piece)),
+    pieces: join.pieces.map(piece => views.pins(layout, piece)),
   })
 
   Faults { accidental_joins, missing_joins }

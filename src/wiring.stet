@@ -2,7 +2,7 @@
 part proofs/wiring
 
 import json { Json }
-import ./continuity { Circuit, Link, is_route, joined }
+import ./continuity { Circuit, Link, is_route, joined, pair_of }
 import ./hardware { Cable, FittedCable, FullName, Layout }
 import ./mistakes { Mistake }
 
@@ -113,7 +113,7 @@ pub fn Wiring.as_built(layout: Layout) -> Wiring {
 pub fn Wiring.wires_between(self, layout: Layout, ends: Ends) -> List<Int> {
   (from, to) = ends.pins(layout)
   @wires.filter_map((number, link) => {
-    if link.pins() == (min(from, to), max(from, to)) { number } else { none }
+    if link.pins() == pair_of(from, to) { number } else { none }
   })
 }
 

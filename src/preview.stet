@@ -1,0 +1,43 @@
+// The route that shows what a rework would do to a unit, before anything is soldered.
+import json { Json }
+import server/db { Tx }
+import server/http { SignedIn }
+import server/verbs { Verbs }
+import ./procedure
+import ./reports { Faults }
+import ./reworks
+import ./supplies
+import ./units
+import ./views { Step }
+
+pub fn add_routes(edit router: http.Router<Text>) {
+  router.query("GET /units/:id/reworks/:rework_id/preview", show_preview)
+}
+
+data ShownShort { supplies: (Text, Text), path: List<Step> }
+
+// Whether a meter beeps between two pins before the whole rework, and after it.
+data MeterCheck { from: Text, to: Text, before: Bool, after: Bool }
+
+data Preview is Json { faults: Faults, short: ShownShort?, checks: List<MeterCheck> }
+
+fn show_preview(_: SignedIn<Text>, edit tx: Tx, id: Int, rework_id: Int) -> Preview {
+  (rework, unit) = (reworks.find(edit tx, rework_id), units.load(edit tx, id))
+  layout = unit.layout
+  outcome = rework.try_on(unit)
+  (before, after) = (unit.circuit(), outcome.wiring.circuit(layout))
+  pairs = procedure.touched_pairs(rework.changes.value, layout, unit.wiring)
+  Preview {
+    faults: reports.faults_in(after, layout, unit.plan),
+    short: supplies.find_short(after, unit.plan.supply_of).map(short => ShownShort {
+      supplies: short.supplies,
+      path: views.steps(layout, short.route),
+    }),
+    checks: pairs.map(((from, to)) => MeterCheck {
+      from: layout.pin_names[from],
+      to: layout.pin_names[to],
+      before: before.joins(from, to),
+      after: after.joins(from, to),
+    }),
+  }
+}
