@@ -1262,6 +1262,64 @@ test "a rework is only applied to its own design's units, and only if every step
   })
 }
 
+fn with_key(key: Str) -> TestClient { admin().with_header("idempotency-key", key) }
+
+test "of ten requests at once to apply a rework, one logs it, and repeating that logs no more" {
+  set_time_limit(5m)
+  with_server(() => {
+    (tom, unit, id) = (set_up(), add_unit("P1"), add_rework("Sensor on 5V", sensor_on_5v()))
+    route = "{unit}/reworks/{id}"
+    replies = simulate(only: [], () => tasks.map_index(10, i => with_key("k{i}").post(route, "")))
+    winner = replies.find_where(reply => reply.status() == 201) else panic("it wasn't applied")
+    for at, reply in replies {
+      expect at == winner or (reply.status() == 409 and reply.text_at("code") == "already_applied")
+    }
+
+    repeated = with_key("k{winner}").post(route, "")
+    expect repeated.status() == 201 and repeated.body == replies[winner].body
+    expect tom.get(unit).int_at("change_count") == 2
+  })
+}
+
+test "no entry comes between a rework's steps, whatever is logged at the same time" {
+  set_time_limit(5m)
+  with_server(() => {
+    (tom, unit) = (set_up(), add_unit("P1"))
+    reworks = [sensor_on_5v(), [cut("main:data"), wire("main:TP", "sensor:SDA"), unplug("main:J1")]]
+    ids = reworks.map(steps => add_rework("{steps.size} steps", steps))
+    replies = simulate(only: [], () => {
+      tasks.map_index(3, i => if i < 2 {
+        apply(unit, ids[i])
+      } else {
+        tom.post("{unit}/changes", cut("main:ground"))
+      })
+    })
+
+    log = tom.get("{unit}/changes")
+    expect replies.all(reply => reply.status() == 201) and log.int_at("items.size") == 6
+    for i, steps in reworks {
+      first = replies[i].int_at("first")
+      expect replies[i].int_at("last") == first + steps.size - 1
+      for at, step in steps {
+        entry = "items.{first - 1 + at}"
+        expect log.json_at("{entry}.change") == step and log.int_at("{entry}.rework") == ids[i]
+      }
+    }
+  })
+}
+
+test "whatever fails, a rework is logged whole or not at all, and a retry logs it once" {
+  set_time_limit(5m)
+  with_server(() => {
+    (tom, unit, id) = (set_up(), add_unit("P1"), add_rework("Sensor on 5V", sensor_on_5v()))
+    reply = simulate(() => with_key("k").post("{unit}/reworks/{id}", ""))
+    count = tom.get(unit).int_at("change_count")
+    expect count == 2 or (count == 0 and reply.end is not :status(201))
+    expect with_key("k").post("{unit}/reworks/{id}", "").body == `{"first":1,"last":2}`
+    expect tom.get(unit).int_at("change_count") == 2 and statuses(id) == ["in_place"]
+  })
+}
+
 test "a log from before reworks reads as it did, and takes one" {
   old_rows: [Sql] = [
     """
