@@ -261,3 +261,139 @@ pub fn Bench.distances(self, pin: Text) -> Map<Text, Int> {
 }
 
 pub fn Bench.beeps(self, a: Text, b: Text) -> Bool { @distances(a).has(b) }
+
+// ## Reworks
+
+// Steps wire only three pins, so that one often removes what another has added.
+pub type NearPin = Int where 3 <= it <= 5
+
+pub type Step =
+  | cut(Track)
+  | mend(Track)
+  | wire(NearPin, NearPin)
+  | unwire(NearPin, NearPin)
+  | plug(Cable)
+  | unplug(Connector)
+
+pub fn Step.body(self) -> Text {
+  match self {
+    :cut(track) => Work.cut(track).body()
+    :mend(track) => Work.mend(track).body()
+    :wire(a, b) => Work.wire(a, b).body()
+    :unwire(a, b) => Work.wire(a, b).body().replace("add_wire", "remove_wire")
+    :plug(cable) => Work.plug(cable).body()
+    :unplug(at) => Work.unplug(at).body()
+  }
+}
+
+pub fn Blueprint.takes(self, step: Step) -> Bool {
+  match step {
+    :cut(track) | :mend(track) => @track(track) is not none
+    :wire(a, b) | :unwire(a, b) => @can_join(pin_name(a), pin_name(b))
+    :plug(cable) => cable.from != cable.to
+    :unplug(_) => true
+  }
+}
+
+fn Metal.runs_between(self, a: Int, b: Int) -> Bool {
+  Set.of([@from, @to]) == Set.of([pin_name(a), pin_name(b)])
+}
+
+fn Bench.wires_between(self, a: Int, b: Int) -> List<Metal> {
+  @wires.filter(wire => wire.runs_between(a, b))
+}
+
+// Returns the code that a step is refused with, if it's impossible.
+pub fn Bench.obstacle(self, step: Step) -> Text? {
+  match step {
+    :cut(track) if @cut.has(track) => "already_cut"
+    :mend(track) if not @cut.has(track) => "not_cut"
+    :unwire(a, b) if @wires_between(a, b).size == 0 => "no_such_wire"
+    :unwire(a, b) if @wires_between(a, b).size > 1 => "ambiguous_wire"
+    :unplug(at) if @cable_in(at) is none => "no_cable"
+    else => none
+  }
+}
+
+// Leaves things as the step would, even if it's impossible because they already are.
+pub fn Bench.force(edit self, step: Step) {
+  match step {
+    :cut(track) => _ = @perform(:cut(track))
+    :mend(track) => _ = @perform(:mend(track))
+    :wire(a, b) => _ = @perform(:wire(a, b))
+    :plug(cable) => _ = @perform(:plug(cable))
+    :unplug(at) => _ = @perform(:unplug(at))
+    :unwire(a, b) => {
+      @wires.retain(wire => not wire.runs_between(a, b))
+      @done += 1
+    }
+  }
+}
+
+// The name of the cable in a connector, and the pins that it links.
+fn Bench.cable_in(self, at: Int) -> (Text, List<List<Int>>)? {
+  cable = try @cables.first_where(cable => cable.from == at or cable.to == at)
+  links = conductors(cable.shape)
+    .map(((near, far)) => { [pin_at(cable.from, near), pin_at(cable.to, far)].sorted() })
+
+  (copy cable.shape.name, links.sorted())
+}
+
+// Whether forcing every step would make no difference to anything that they name.
+pub fn Bench.has_in_place(self, steps: [Step]) -> Bool {
+  var left = copy self
+  for step in steps { left.force(step) }
+  steps.all(step => match step {
+    :cut(track) | :mend(track) => @cut.has(track) == left.cut.has(track)
+    :wire(a, b) | :unwire(a, b) =>
+      @wires_between(a, b).is_empty() == left.wires_between(a, b).is_empty()
+    :plug(cable) => [cable.from, cable.to].all(at => @cable_in(at) == left.cable_in(at))
+    :unplug(at) => @cable_in(at) == left.cable_in(at)
+  })
+}
+
+// The log's entries for a rework, the pairs to measure, and the unit afterwards.
+pub data Reworked { entries: List<Text>, pairs: List<(Text, Text)>, after: Bench }
+pub type Attempt = done(Reworked) | impossible(Text, Int)
+
+pub fn Bench.attempt(self, steps: [Step]) -> Attempt {
+  var after = copy self, entries = List<Text>(), touched = List<Metal>()
+  for at, step in steps {
+    if after.obstacle(step) is some(code) { return :impossible(code, at + 1) }
+    entries.push(after.entry_for(step))
+
+    // Two cables may have the same conductors, so the old ones are seen to come out first.
+    var between = copy after
+    if step is :plug(cable) {
+      between.pull(cable.from)
+      between.pull(cable.to)
+    }
+
+    touched.append(metal_in_just_one(after, between))
+    after.force(step)
+    touched.append(metal_in_just_one(between, after))
+  }
+
+  pins = @design.pins()
+  var pairs = List<(Text, Text)>()
+  for at, a in pins {
+    for b in pins[at + 1..] {
+      if touched.any(metal => Set.of([metal.from, metal.to]) == Set.of([a, b])) {
+        pairs.push((a, b))
+      }
+    }
+  }
+
+  :done(Reworked { entries, pairs, after })
+}
+
+fn Bench.entry_for(self, step: Step) -> Text {
+  :unwire(a, b) = step else return step.body()
+  :wire(number) = @wires_between(a, b)[0].via else panic("it's a wire")
+  json.object().text("kind", "remove_wire").int("wire", number).finish()
+}
+
+fn metal_in_just_one(one: Bench, other: Bench) -> List<Metal> {
+  (first, second) = (one.metal(), other.metal())
+  first.filter(metal => not second.has(metal)) + second.filter(metal => not first.has(metal))
+}

@@ -1,4 +1,4 @@
-import ./bench
+import ./bench { Bench, Blueprint }
 import ./samples
 import ./wiring { Change }
 
@@ -75,4 +75,61 @@ test "a cable that a later step displaces leaves its other connector empty" {
 test "the far end of a displaced cable isn't named, so it may hold anything" {
   swap = plug("x", "a:J0", "a:J1")
   expect is_in_place_after([swap, plug("z", "b:J0", "b:J1")], [swap])
+}
+
+// ## Against a plain model
+
+fn as_sent(steps: [bench.Step]) -> List<Step> { steps.map(step => json.decode<Step>(step.body())) }
+
+// Those of `steps` that can be done in turn.
+fn possible_steps(model: Bench, steps: [bench.Step]) -> List<bench.Step> {
+  var after = copy model, kept = List<bench.Step>()
+  for step in steps {
+    if after.obstacle(step) is not none { continue }
+    after.force(step)
+    kept.push(step)
+  }
+
+  kept
+}
+
+// Each round is a rework. After each, all of them are looked for in the unit.
+test "reworks agree with a plain model" (drawn: Blueprint, rounds: [[bench.Step; 5]; 8]) {
+  (design, is_weeded) = (each(drawn, bench.sample), each(true, false))
+  layout = Layout.of(samples.hardware_in(design.body("Bench")))
+  var wiring = Wiring.as_built(layout), model = Bench(design), entered = List<List<bench.Step>>()
+  for round in rounds {
+    if round.find_where(step => not design.takes(step)) is some(at) {
+      expect check(as_sent(round), layout) fails FaultyStep(faulty) and faulty.number == at + 1
+    }
+
+    sound = round.filter(step => design.takes(step))
+    steps = if is_weeded { possible_steps(model, sound) } else { sound }
+    sent = as_sent(steps)
+    check(sent, layout)
+    match model.attempt(steps) {
+      :impossible(code, number) => {
+        expect carry_out(sent, layout, wiring) fails FaultyStep(faulty)
+          and faulty.number == number
+          and faulty.error().client_code() == code
+      }
+      :done(expected) => {
+        pairs = touched_pairs(sent, layout, wiring)
+        expect pairs == expected.pairs.map(((a, b)) => (layout.pin(a), layout.pin(b)))
+        outcome = carry_out(sent, layout, wiring)
+        expect outcome.changes.map(change => json.encode(change)) == expected.entries
+        expect is_in_place(sent, layout, outcome.wiring)
+        wiring = outcome.wiring
+        model = expected.after
+      }
+    }
+
+    entered.push(steps)
+    for earlier in entered {
+      for count in 1..=earlier.size {
+        some_steps = earlier[..count]
+        expect is_in_place(as_sent(some_steps), layout, wiring) == model.has_in_place(some_steps)
+      }
+    }
+  }
 }
