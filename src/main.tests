@@ -1512,6 +1512,36 @@ test "units agree with a plain model through every kind of change" {
   )
 }
 
+test "units agree with a plain model through reworks of every kind of step" {
+  (crossed, forked) = (
+    bench.Cable { from: 1, to: 2, shape: :crossed },
+    bench.Cable { from: 3, to: 2, shape: :forked },
+  )
+  expect_as_modeled(
+    [bench.sample, bench.sample],
+    [
+      :work(1, :cut(1)),
+      :mark(0),
+      :compare(0, 1, 1),
+
+      // The first makes a short on both units. The second is impossible on unit 1.
+      :rework(0, [:wire(3, 4), :cut(0), :wire(5, 4)]),
+      :rework(0, [:unwire(4, 3), :cut(1), :mend(0)]),
+      :crash,
+      :rework(0, [:wire(4, 5), :unwire(4, 5), :plug(crossed)]),
+      :rework(0, [:unwire(4, 5), :plug(crossed), :plug(forked)]),
+      :revise(0, Purpose { ..bench.sample.purpose, supplies: [0, 0, 7, 1] }, 1),
+      :rework(0, [:unplug(2), :wire(3, 5), :plug(crossed)]),
+      :work(1, :unplug(1)),
+
+      // The first of these is in place as built, and the last wires a pin to itself.
+      :rework(2, [:cut(0), :mend(0), :unplug(0)]),
+      :rework(2, [:cut(0), :unplug(2), :unplug(1)]),
+      :rework(2, [:cut(0), :unplug(2), :wire(3, 3)]),
+    ],
+  )
+}
+
 // ## Roles
 
 fn set_up_team(name: Str) -> Customer {

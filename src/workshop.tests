@@ -1,7 +1,7 @@
 // Does the same work on a running server and on the plain model, and expects the two to agree.
 import json { Json }
-import server/scenarios { TestClient, kill, start }
-import ./bench { Bench, Blueprint, Metal, Pin, Purpose, Work }
+import server/scenarios { Reply, TestClient, kill, start }
+import ./bench { Bench, Blueprint, Metal, Pin, Purpose, Step, Work }
 
 // Units 0 and 1 are of the first design, and unit 2 is of the second.
 pub type Which = Int where 0 <= it < 3
@@ -17,11 +17,21 @@ pub type Action =
   | revise(Which, Purpose, Seed)  // This and the next two are done to that unit's design.
   | resend(Which, Seed)
   | revise_from(Which, Revision, Purpose?, Seed)  // It names that revision, right or wrong.
+  | rework(Which, [Step; 3])  // It's entered for that unit's design, and tried on every unit.
   | probe(Which, Pin)
   | compare(Which, Which, Limit)
   | crash
 
-type Unit { path: Text, serial: Text, model: Bench, is_ready: Bool = false, log: List<Text> = [] }
+type Unit {
+  path: Text,
+  serial: Text,
+  model: Bench,
+  is_ready: Bool = false,
+  log: List<Text> = [],
+  rework_of: Map<Int, Int> = Map(),  // By the entry's number.
+}
+
+type Rework { id: Int, design: Int, steps: List<Step> }
 
 // A comparison that was left partway. `logged` and `rest` are as of when its last page was read.
 type Bookmark { which: Which, other: Which, next: Text, logged: (Int, Int), rest: List<SeenPair> }
@@ -31,6 +41,7 @@ pub type Workshop {
   units: List<Unit>,
   revisions: [Int; 2] = [1, 1],
   bookmarks: List<Bookmark> = [],
+  reworks: List<Rework> = [],
 }
 
 pub fn Workshop.new(take client: TestClient, designs: [Blueprint; 2]) -> Workshop {
@@ -57,6 +68,7 @@ pub fn Workshop.perform(edit self, action: Action) {
     :revise(which, purpose, seed) => @revise(which / 2, @revisions[which / 2], purpose, seed)
     :resend(which, seed) => @revise(which / 2, @revisions[which / 2], none, seed)
     :revise_from(which, named, purpose, seed) => @revise(which / 2, named, purpose, seed)
+    :rework(which, steps) => @rework(which, steps)
     :probe(which, pin) => @probe(which, bench.pin_name(pin))
     :compare(which, other, limit) => @compare(which, other, limit)
     :crash => {
@@ -66,6 +78,7 @@ pub fn Workshop.perform(edit self, action: Action) {
   }
 
   @expect_summaries()
+  for rework in @reworks { @expect_statuses(rework) }
   for bookmark in @bookmarks { @read_on(bookmark) }
 }
 
@@ -131,12 +144,108 @@ fn Workshop.revise(edit self, design: Int, named: Int, take purpose: Purpose?, s
 }
 
 fn Workshop.expect_log(self, which: Which) {
-  Unit { path, log, .. } = @units[which]
+  Unit { path, log, rework_of, .. } = @units[which]
   listed = @client.get("{path}/changes")
   expect listed.int_at("items.size") == log.size
   for at, body in log {
     expect listed.int_at("items.{at}.number") == at + 1
     expect listed.json_at("items.{at}.change") == body
+    expect json.parse(listed.json_at("items.{at}")).at("rework").opt_int() == rework_of.get(at + 1)
+  }
+}
+
+// ## Reworks
+
+fn Workshop.rework(edit self, which: Which, steps: [Step]) {
+  design = which / 2
+  body = json.object()
+    .text("name", "R{@reworks.size}")
+    .text("reason", "To see.")
+    .raw("changes", "[{steps.map(step => step.body()).join(",")}]")
+  reply = @client.post("/designs/{design + 1}/reworks", body.finish())
+  if steps.find_where(step => not @units[which].model.design.takes(step)) is some(at) {
+    expect reply.status() == 400 and reply.int_at("step") == at + 1
+    return
+  }
+
+  rework = Rework { id: reply.int_at("id"), design, steps }
+  @reworks.push(rework)
+  for other in 0..3 { @apply(other, rework) }
+}
+
+data SeenCheck is Json { from: Text, to: Text, before: Bool, after: Bool }
+
+fn Workshop.apply(edit self, which: Which, rework: Rework) {
+  edit unit = @units[which]
+  route = "{unit.path}/reworks/{rework.id}"
+  (preview, reply) = (@client.get("{route}/preview"), @client.post(route, ""))
+  if rework.design != which / 2 { return expect_refusals(preview, reply, "wrong_design") }
+  if unit.model.has_in_place(rework.steps) {
+    return expect_refusals(preview, reply, "already_applied")
+  }
+
+  done = match unit.model.attempt(rework.steps) {
+    :done(done) => done
+    :impossible(code, step) => {
+      expect reply.int_at("step") == step
+      return expect_refusals(preview, reply, code)
+    }
+  }
+
+  checks = done.pairs.map(((from, to)) => SeenCheck {
+    from,
+    to,
+    before: unit.model.beeps(from, to),
+    after: done.after.beeps(from, to),
+  })
+
+  expect preview.json_at("checks") == json.encode(checks)
+  expect reply.status() == 201 and reply.int_at("first") == unit.log.size + 1
+  for entry in done.entries {
+    unit.log.push(entry)
+    unit.rework_of[unit.log.size] = rework.id
+  }
+
+  expect reply.int_at("last") == unit.log.size
+  unit.model = done.after
+  unit.is_ready = false
+  @expect_summaries()
+  @expect_reports(which)
+  @expect_as_previewed(which, preview)
+}
+
+fn expect_refusals(preview: Reply, reply: Reply, code: Str) {
+  expect reply.status() == 409 and reply.text_at("code") == code
+  expect preview.status() == 409 and preview.body == reply.body
+}
+
+fn Workshop.expect_as_previewed(edit self, which: Which, preview: Reply) {
+  @mark(which)
+  Unit { path, model, .. } = @units[which]
+  expect preview.json_at("faults") == @client.get("{path}/faults").body
+  expect preview.contains(`"short"`) == is_shorted(model)
+  if is_shorted(model) {
+    refused = @client.put("{path}/ready", "")
+    expect preview.json_at("short.supplies") == refused.json_at("supplies")
+    expect preview.json_at("short.path") == refused.json_at("path")
+  }
+}
+
+fn Workshop.expect_statuses(self, rework: Rework) {
+  listed = @client.get("/reworks/{rework.id}/units")
+  units = if rework.design == 0 { @units[..2] } else { @units[2..] }
+  expect listed.int_at("items.size") == units.size
+  for at, unit in units {
+    status = if unit.model.has_in_place(rework.steps) {
+      "in_place"
+    } else if unit.rework_of.values().has(rework.id) {
+      "undone"
+    } else {
+      "not_applied"
+    }
+
+    expect listed.text_at("items.{at}.serial") == unit.serial
+    expect listed.text_at("items.{at}.status") == status
   }
 }
 
