@@ -21,8 +21,12 @@ pub fn add_routes(edit router: http.Router<Text>) {
 
   router.query("GET /designs/:id/reworks", list_reworks)
   router.query("GET /reworks/:id", show_rework)
-  router.query("GET /reworks/:id/units", list_statuses)
   router.change("POST /units/:id/reworks/:rework_id", apply)
+
+  // A page replays up to 100 logs, which takes nearly the usual 30 s if all are the largest.
+  router.with(http.Options { time_limit: 2m }, slow => {
+    slow.query("GET /reworks/:id/units", list_statuses)
+  })
 }
 
 // ## Entering and reading

@@ -1,25 +1,26 @@
 #!/usr/bin/env python3
-"""Sends the largest design and the longest log through each route of the built server."""
+"""Sends the largest design, the longest log and the largest rework through each route of the built server."""
 import json
 import os
 import subprocess
+import sys
 import time
 import urllib.error
 import urllib.request
 from concurrent.futures import ThreadPoolExecutor
 
 TOKEN = "the admin's token for this script"
-PINS, TRACKS, CHANGES, CONDUCTORS = 10_000, 20_000, 2_000, 500
+PINS, TRACKS, CHANGES, CONDUCTORS, STEPS = 10_000, 20_000, 2_000, 500, 100
 CONNECTOR_SIZE = 23  # The smallest that takes 500 conductors, so the design has the most of those.
 
 
-def call(method, path, body=None, status=200):
-    data = None if body is None else json.dumps(body, separators=(",", ":")).encode()
+def call(method, path, body=None, status=200, padded_to=0):
+    data = None if body is None else json.dumps(body, separators=(",", ":")).encode().ljust(padded_to)
     headers = {"authorization": f"Bearer {TOKEN}", "content-type": "application/json"}
     request = urllib.request.Request(os.environ["URL"] + path, data, headers, method=method)
     began = time.monotonic()
     try:
-        reply = urllib.request.urlopen(request, timeout=60)
+        reply = urllib.request.urlopen(request, timeout=120)
     except urllib.error.HTTPError as refusal:
         reply = refusal
     text = reply.read()
@@ -116,6 +117,34 @@ def check_routes():
     assert len(call("PUT", "/units/1/ready", status=409)["path"]) == 1
 
 
+def check_reworks():
+    """Each step's cable displaces two of the design's, so there's the most to measure."""
+    steps = [{"kind": "swap_cable", **cable(4 * n + 1)} for n in range(STEPS)]
+    rework = {"name": name(0), "reason": "\U00020bb7" * 1_000, "changes": steps}
+    call("POST", "/designs/1/reworks", rework, 413, padded_to=2**20 + 1)
+    call("POST", "/designs/1/reworks", rework, 201, padded_to=2**20)
+    assert call("GET", "/reworks/1") == {"id": 1, "design_id": 1, **rework}
+    assert call("GET", "/designs/1/reworks")["items"][0]["reason"] == rework["reason"]
+
+    unit = call("POST", "/units", {"serial": "P4", "design_id": 1}, 201)["id"]
+    fill_log(unit, CHANGES - STEPS)
+    preview = call("GET", f"/units/{unit}/reworks/1/preview")
+    assert len(preview["checks"]) == 3 * STEPS * CONDUCTORS
+    applied = call("POST", f"/units/{unit}/reworks/1", status=201)
+    assert applied == {"first": CHANGES - STEPS + 1, "last": CHANGES}
+    assert call("GET", f"/units/{unit}/faults") == preview["faults"]
+    assert call("PUT", f"/units/{unit}/ready", status=409)["path"] == preview["short"]["path"]
+    assert call("POST", f"/units/{unit}/reworks/1", status=409)["code"] == "already_applied"
+
+    # This makes a whole page of units. Filling all their logs is left to slow/full_logs.sh.
+    added = [call("POST", "/units", {"serial": f"Q{n}", "design_id": 1}, 201)["id"] for n in range(97)]
+    if "--full-logs" in sys.argv:
+        for unit in added:
+            fill_log(unit, CHANGES)
+    statuses = [item["status"] for item in call("GET", "/reworks/1/units")["items"]]
+    assert statuses == ["not_applied"] * 2 + ["in_place"] + ["not_applied"] * 97
+
+
 def wait_until_serving(server):
     for _ in range(600):
         assert server.poll() is None, "the server stopped"
@@ -130,6 +159,7 @@ server = subprocess.Popen([os.environ["PROGRAM"]], env={**os.environ, "ADMIN_TOK
 try:
     wait_until_serving(server)
     check_routes()
+    check_reworks()
 finally:
     server.terminate()
     server.wait()
