@@ -5,7 +5,7 @@ import server/http { SignedIn }
 import server/verbs { Verbs }
 import ./procedure
 import ./reports { Faults }
-import ./reworks
+import ./reworks { Rework }
 import ./supplies
 import ./units
 import ./views { Step }
@@ -22,6 +22,28 @@ data MeterCheck { from: Text, to: Text, before: Bool, after: Bool }
 data Preview is Json { faults: Faults, short: ShownShort?, checks: List<MeterCheck> }
 
 fn show_preview(_: SignedIn<Text>, edit tx: Tx, id: Int, rework_id: Int) -> Preview {
+  // It tries this rework on this unit, as applying does.
+  claim before Rework.try_on(tried, on) {
+    on.id == id
+      and (any units.load returned unit { identical(unit, on) })
+      and any reworks.find(_, found_id) returned rework {
+        found_id == rework_id and rework == tried
+      }
+  }
+
+  // The faults and the short are those of the wiring that this leaves.
+  claim if succeeds {
+    any Rework.try_on(_, unit) returned outcome {
+      any reports.faults_in(circuit, layout, plan) returned faults {
+        outcome.wiring.has_just(circuit.links)
+          and identical(layout, unit.layout)
+          and plan == unit.plan
+          and result.faults == faults
+          and (result.short is none) == supplies.are_apart(circuit.links, plan.supply_of)
+      }
+    }
+  }
+
   (rework, unit) = (reworks.find(edit tx, rework_id), units.load(edit tx, id))
   layout = unit.layout
   outcome = rework.try_on(unit)

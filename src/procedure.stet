@@ -3,7 +3,7 @@ import json { Json }
 import ./continuity { pair_of }
 import ./hardware { Cable, FittedCable, Layout }
 import ./mistakes { FaultyStep, Mistake }
-import ./wiring { AtConnector, AtTrack, AtWire, Change, Ends, Wiring }
+import ./wiring { AtConnector, AtTrack, AtWire, Change, Ends, Wiring, follows_one_more }
 
 pub const max_steps = 100
 
@@ -46,13 +46,38 @@ fn Step.check(self, layout: Layout) {
 // A change for each step, and the wiring that those leave.
 pub data Outcome { changes: List<Change>, wiring: Wiring }
 
+// Whether `change` is `self` as a log has it. Which wire it removes depends on the unit.
+pub spec fn Step.is_logged_as(self, change: Change) -> Bool {
+  match self {
+    :cut_track(at) => change == :cut_track(at)
+    :mend_track(at) => change == :mend_track(at)
+    :add_wire(ends) => change == :add_wire(ends)
+    :remove_wire(_) => change is :remove_wire(_)
+    :swap_cable(cable) => change == :swap_cable(cable)
+    :remove_cable(at) => change == :remove_cable(at)
+  }
+}
+
+pub spec fn Outcome.is_of(self, steps: [Step], layout: Layout, before: Wiring) -> Bool {
+  @changes.size == steps.size
+    and (every at, step in steps { step.is_logged_as(@changes[at]) })
+    and @wiring.follows(before, layout, @changes)
+}
+
 // Fails at the first step that's impossible after those before it.
 pub fn carry_out(steps: [Step], layout: Layout, before: Wiring) -> Outcome {
+  claim if succeeds { result.is_of(steps, layout, before) }
+
   var changes = List<Change>(), wiring = copy before
   for at, step in steps {
+    invariant changes.size == at and wiring.follows(before, layout, changes)
+    invariant every done in 0..at { steps[done].is_logged_as(changes[done]) }
+
     {
       change = step.as_change(layout, wiring)
+      spec was = wiring
       wiring.apply(layout, change)
+      proof follows_one_more(before, was, wiring, layout, changes, change)
       changes.push(change)
     } catch Mistake(mistake) {
       fail FaultyStep { number: at + 1, mistake }

@@ -76,6 +76,11 @@ pub fn find(edit tx: Tx, id: Int) -> Rework { error.found(tx.find<Rework>(access
 
 // Returns what applying this to `unit` would do, or fails with the first reason to refuse it.
 pub fn Rework.try_on(self, unit: Unit) -> Outcome {
+  claim if succeeds { result.is_of(@changes.value, unit.layout, unit.wiring) }
+  claim if succeeds {
+    @design_id == unit.design_id and result.wiring.change_count <= max_changes
+  }
+
   steps = @changes.value
   if @design_id != unit.design_id {
     fail error.conflict("this rework is for another design", code: "wrong_design")
@@ -98,6 +103,20 @@ pub fn Rework.try_on(self, unit: Unit) -> Outcome {
 data Applied is Json { first: Int, last: Int }
 
 fn apply(caller: SignedIn<Text>, edit tx: Tx, id: Int, rework_id: Int) -> Created<Applied> {
+  // What's saved is what this rework would do to this unit, as both were just read.
+  claim before units.save_rework(_, _, saved_unit, saved_id, changes) {
+    saved_unit.id == id and saved_id == rework_id and any find(_, found_id) returned rework {
+      found_id == rework_id and any units.load returned unit {
+        identical(unit, saved_unit)
+          and any Rework.try_on(tried, on) returned outcome {
+            tried == rework and identical(on, unit) and outcome.changes == changes
+          }
+      }
+    }
+  }
+
+  claim if succeeds { units.save_rework.calls.size == 1 }
+
   (rework, unit) = (find(edit tx, rework_id), units.load(edit tx, id))
   outcome = rework.try_on(unit)
   units.save_rework(caller, edit tx, unit, rework_id, outcome.changes)

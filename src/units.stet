@@ -8,7 +8,7 @@ import server/http { Created, SignedIn }
 import server/owned
 import server/row_ids { Id, Searchable }
 import server/verbs { Verbs }
-import ./access { Units }
+import ./access { Changes, Units }
 import ./continuity { Circuit }
 import ./designs { Design }
 import ./hardware { Layout, Name }
@@ -127,7 +127,8 @@ pub type Unit {
 }
 
 pub spec fn Unit.is_of(self, design: Design, log: [Change]) -> Bool {
-  @design_revision == design.revision
+  @design_id == design.id.value
+    and @design_revision == design.revision
     and @layout.is_of(design.hardware.value)
     and @plan.is_of(design.intent.value, @layout)
     and @wiring.is_of(@layout, log)
@@ -219,6 +220,7 @@ fn log_change(caller: SignedIn<Text>, edit tx: Tx, id: Int, change: Change) -> C
     }
   }
 
+  claim before save_entry(_, _, entry) { entry.rework_id is none }
   claim if succeeds { save_entry.calls.size == 1 }
 
   var unit = load(edit tx, id)
@@ -248,6 +250,19 @@ pub fn save_rework(
   rework_id: Int,
   changes: [Change],
 ) {
+  claim before Tx.insert_all<Changes, sql.Everyone, NewEntry>(_, _, entries, _) {
+    entries.size == changes.size and every at, entry in entries {
+      entry.unit_id == unit.id
+        and entry.number == unit.wiring.change_count + at + 1
+        and entry.details.value == changes[at]
+        and entry.rework_id == rework_id
+    }
+  }
+
+  claim if succeeds {
+    Tx.insert_all<Changes, sql.Everyone, NewEntry>.calls.size == 1
+  }
+
   entries = List.filled_by(changes.size, at => NewEntry {
     unit_id: unit.id,
     number: unit.wiring.change_count + at + 1,

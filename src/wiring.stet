@@ -239,6 +239,30 @@ pub fn Wiring.replay(layout: Layout, log: [Change]) -> Wiring {
   wiring
 }
 
+// Whether this has just what `changes` would leave in `before`.
+pub spec fn Wiring.follows(self, before: Wiring, layout: Layout, changes: [Change]) -> Bool {
+  @change_count == before.change_count + changes.size and every piece: Piece {
+    @holds(piece)
+      == ((before.holds(piece) and is_left_in(changes, 0, piece)) or any at, change in changes {
+        change.puts_in(layout, before.change_count + at + 1, piece)
+          and is_left_in(changes, at + 1, piece)
+      })
+  }
+}
+
+// So a wiring that's worked out ahead of some changes is the one that the log has once they're
+// saved.
+pub proof fn follows_as_logged(
+  before: Wiring,
+  after: Wiring,
+  layout: Layout,
+  log: [Change],
+  changes: [Change],
+) {
+  require before.is_of(layout, log), after.follows(before, layout, changes)
+  claim after.is_of(layout, log + changes)
+}
+
 // ## What's traced
 
 pub spec fn Wiring.conducts(self, link: Link) -> Bool {
