@@ -71,6 +71,10 @@ pub fn FittedCable.is_in(self, connector: Str) -> Bool { @from == connector or @
 
 // Neither the order of the conductors matters, nor which end of the cable is its `from`.
 pub fn FittedCable.is_like(self, other: FittedCable) -> Bool {
+  claim if @name == other.name and every link: Link { @links.has(link) == other.links.has(link) } {
+    result
+  }
+
   @name == other.name and @pin_pairs() == other.pin_pairs()
 }
 

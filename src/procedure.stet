@@ -1,6 +1,8 @@
 // A rework's steps, which are written once for all the units of a design.
+part proofs/procedure
+
 import json { Json }
-import ./continuity { pair_of }
+import ./continuity { Link, pair_of }
 import ./hardware { Cable, FittedCable, Layout }
 import ./mistakes { FaultyStep, Mistake }
 import ./wiring { AtConnector, AtTrack, AtWire, Change, Ends, Wiring, follows_one_more }
@@ -67,24 +69,33 @@ pub spec fn Outcome.is_of(self, steps: [Step], layout: Layout, before: Wiring) -
 // Fails at the first step that's impossible after those before it.
 pub fn carry_out(steps: [Step], layout: Layout, before: Wiring) -> Outcome {
   claim if succeeds { result.is_of(steps, layout, before) }
+  claim if succeeds and is_in_place(steps, layout, result.wiring) returns is_found { is_found }
 
   var changes = List<Change>(), wiring = copy before
   for at, step in steps {
     invariant changes.size == at and wiring.follows(before, layout, changes)
     invariant every done in 0..at { steps[done].is_logged_as(changes[done]) }
+    invariant are_done(steps[..at], layout, wiring)
 
-    {
-      change = step.as_change(layout, wiring)
-      spec was = wiring
-      wiring.apply(layout, change)
-      proof follows_one_more(before, was, wiring, layout, changes, change)
-      changes.push(change)
-    } catch Mistake(mistake) {
+    spec was = wiring
+    change = step.perform(layout, edit wiring) catch Mistake(mistake) {
       fail FaultyStep { number: at + 1, mistake }
     }
+
+    proof follows_one_more(before, was, wiring, layout, changes, change)
+    proof one_more_is_done(steps[..at + 1], layout, was, wiring)
+    changes.push(change)
   }
 
   Outcome { changes, wiring }
+}
+
+fn Step.perform(self, layout: Layout, edit wiring: Wiring) -> Change {
+  claim if succeeds { @leads(layout, old wiring, wiring) }
+
+  change = @as_change(layout, wiring)
+  wiring.apply(layout, change)
+  change
 }
 
 fn Step.as_change(self, layout: Layout, wiring: Wiring) -> Change {
@@ -123,6 +134,8 @@ fn Step.names_connector(self, connector: Str) -> Bool {
 
 // Whether all that the steps name is as they would leave it, however it came to be so.
 pub fn is_in_place(steps: [Step], layout: Layout, wiring: Wiring) -> Bool {
+  claim if are_done(steps, layout, wiring) { result }
+
   for at, step in steps {
     is_done = step.is_in_place(steps[at + 1..], layout, wiring) catch Mistake(_) {
       panic("reworks are checked before they're saved")
@@ -136,6 +149,8 @@ pub fn is_in_place(steps: [Step], layout: Layout, wiring: Wiring) -> Bool {
 
 // Whatever a `later` step names too is left for that one to judge.
 fn Step.is_in_place(self, later: [Step], layout: Layout, wiring: Wiring) -> Bool {
+  claim if succeeds and @is_done(later, layout, wiring) { result }
+
   match self {
     :cut_track(at) | :mend_track(at) => later.any(step => step.names_track(at.track))
       or wiring.tracks.has(at.track) == (self is :mend_track(_))
