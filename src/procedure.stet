@@ -75,6 +75,8 @@ pub fn carry_out(steps: [Step], layout: Layout, before: Wiring) -> Outcome {
   for at, step in steps {
     invariant changes.size == at and wiring.follows(before, layout, changes)
     invariant every done in 0..at { steps[done].is_logged_as(changes[done]) }
+
+    // The steps so far would be in place, if they were a rework by themselves.
     invariant are_done(steps[..at], layout, wiring)
 
     spec was = wiring

@@ -85,15 +85,4 @@ proof fn one_more_is_done(steps: [Step], layout: Layout, was: Wiring, now: Wirin
   require are_done(steps[..steps.size - 1], layout, was),
     steps[steps.size - 1].leads(layout, was, now)
   claim are_done(steps, layout, now)
-
-  prove every at in 0..steps.size - 1 { steps[at].is_done(steps[at + 1..], layout, now) } by {
-    stays_done(steps[at], steps[at + 1..], layout, was, now)
-  }
-}
-
-proof fn stays_done(step: Step, later: [Step], layout: Layout, was: Wiring, now: Wiring) {
-  require later.size > 0
-  require step.is_done(later[..later.size - 1], layout, was),
-    later[later.size - 1].leads(layout, was, now)
-  claim step.is_done(later, layout, now)
 }
