@@ -81,6 +81,12 @@ pub fn Rework.try_on(self, unit: Unit) -> Outcome {
     @design_id == unit.design_id and result.wiring.change_count <= max_changes
   }
 
+  // Once it has been applied, it's in place.
+  claim if succeeds
+      and procedure.is_in_place(@changes.value, unit.layout, result.wiring) returns is_found {
+    is_found
+  }
+
   steps = @changes.value
   if @design_id != unit.design_id {
     fail error.conflict("this rework is for another design", code: "wrong_design")
