@@ -1,6 +1,6 @@
 # Prototype Wiring Record
 
-An HTTP service on Postgres that records how each prototype is wired. Designers enter boards, cables and the pins that should be joined. Technicians log each unit's cuts, added wires and swapped cables. The service traces continuity to find accidental joins and missing ones, lists the pin pairs that tell two units apart, and refuses to mark a unit ready while two power supplies are connected.
+An HTTP service on Postgres that records how each prototype is wired. Designers enter boards, cables and the pins that should be joined. Technicians log each unit's cuts, added wires and swapped cables. The service traces continuity to find accidental joins and missing ones, lists the pin pairs that tell two units apart, and refuses to mark a unit ready while two power supplies are connected. A fix that goes onto many units is entered once as a *rework*, which can be tried on each before any soldering.
 
 ## Running it
 Postgres 14 or later has to be installed. This builds the server, and runs it on a development database at http://127.0.0.1:8080:
@@ -38,6 +38,37 @@ Cut the track, and it's accepted. Then see how the unit differs from its design 
     api /accounts --json '{"name": "Tom", "role": "technician"}'
     api /accounts/2/token -X POST
 
+## A rework, from entry to status
+P1 was moved to 5 V by hand above. Enter that fix as a rework, and try it on P2:
+
+    api /designs/1/reworks --json '{"name": "Sensor on 5V", "reason": "It browns out on 3.3 V.", "changes": [
+      {"kind": "cut_track", "track": "main:power"},
+      {"kind": "add_wire", "from": "main:5V", "to": "sensor:VDD"}]}'
+    api /units/2/reworks/1/preview
+
+The preview changes nothing. It has the `faults` that P2 would have, and what a meter should read before and after. If two supplies would be connected, it would also have a `short`, with the `supplies` and `path` that marking shows.
+
+```json
+{"faults": {
+   "accidental_joins": [{"nets": ["3V3"], "pins_in_no_net": ["main:5V"],
+                         "links": [{"from": "main:5V", "to": "sensor:VDD", "via": {"wire": 2}}]}],
+   "missing_joins": [{"net": "3V3", "pieces": [["main:3V3"], ["main:J1.1", "sensor:VDD"]]}]},
+ "checks": [{"from": "main:5V", "to": "sensor:VDD", "before": false, "after": true},
+            {"from": "main:3V3", "to": "main:J1.1", "before": true, "after": false}]}
+```
+
+Once it's soldered, log it, which returns `{"first": 1, "last": 2}`. Then add a third unit, and see which have the fix:
+
+    api /units/2/reworks/1 -X POST
+    api /units --json '{"serial": "P3", "design_id": 1}'
+    api /reworks/1/units
+
+```json
+{"items": [{"id": 1, "serial": "P1", "status": "in_place"},
+           {"id": 2, "serial": "P2", "status": "in_place"},
+           {"id": 3, "serial": "P3", "status": "not_applied"}]}
+```
+
 ## Routes
 Each takes a bearer token, apart from `GET /healthz`. The roles are `technician`, `designer` and `admin`, and each may do all that those before it may.
 
@@ -54,6 +85,11 @@ Each takes a bearer token, apart from `GET /healthz`. The roles are `technician`
 | `GET /units/:id/faults` | any | Lists accidental joins with the links that make them, and broken nets with their pieces |
 | `GET /units/:id/differences/:other_id` | any | Lists the pin pairs on which a meter beeps in just one of the units |
 | `PUT /units/:id/ready`, `DELETE /units/:id/ready` | any | Marks it ready, or withdraws the mark |
+| `POST /designs/:id/reworks` | designer | Enters a rework's `name`, `reason` and `changes`. It's never edited or deleted |
+| `GET /designs/:id/reworks`, `GET /reworks/:id` | any | Reads reworks |
+| `GET /reworks/:id/units` | any | Lists its design's units, each with a `status` |
+| `GET /units/:id/reworks/:rework_id/preview` | any | Shows the `faults` and any `short` that applying it would leave, and the `checks` for a meter |
+| `POST /units/:id/reworks/:rework_id` | any | Logs all of its steps, and returns their `first` and `last` numbers |
 
 A reply with `items` is a page. It takes `limit`, and if it has a `next`, pass that as `after`. To retry a change safely, send an `Idempotency-Key` header, which is remembered for a day.
 
@@ -75,7 +111,18 @@ Outside its board, a pin, a track or a connector is named `board:name`. In a URL
 | `swap_cable` | `name`, `from`, `to` and `conductors`, as for a design's cable |
 | `remove_cable` | `connector`, at either of its ends |
 
-A design may have 10,000 pins and 20,000 tracks in 8 MiB, a cable 500 conductors, a name 64 bytes, and a unit 2,000 changes. At those sizes a report takes about half a second, and a comparison just over one.
+A rework's `changes` are 1 to 100 steps, written like those, except that `remove_wire` takes the wire's pins as `from` and `to`, either way round. The first step that's faulty whatever the unit gets the log's 400, with `step`, counted from 1. Its `name` is unique within its design, or gets 409 `name_taken`, and its `reason` has 1 to 1,000 characters.
+
+A rework is `in_place` if each track, pair of pins and connector that its steps name is as they would leave it, even if that was logged by hand or built so. Otherwise it's `undone` if it was ever applied to the unit, and `not_applied` if it wasn't. The entries that it logs are ordinary changes, and also show its id as `rework`. A preview's `checks` are the ends of each track, wire or conductor that any step puts in or takes out, including a displaced cable's.
+
+Applying and previewing are refused by the first of these that fits, and then nothing changes:
+1. 404 for an unknown unit or rework.
+2. 409 `wrong_design` for another design's rework.
+3. 409 `already_applied` if it's `in_place`.
+4. 409 `log_full` unless every step fits.
+5. The log's own 409, with `step`, for the first step that's impossible after those before it. A `remove_wire` gets `no_such_wire` if no added wire runs between its pins, and `ambiguous_wire` if several do.
+
+A design may have 10,000 pins and 20,000 tracks in 8 MiB, a cable 500 conductors, a name 64 bytes, a rework 1 MiB, and a unit 2,000 changes. At those sizes a report, a preview or applying a rework takes about half a second, and a comparison just over one. A rework's statuses take about a quarter of a second for each such unit on the page.
 
 ## What's proved, and what's tested
 ### Proved
@@ -83,7 +130,9 @@ These hold for any design and any log. They're about the functions that work out
 - **Reading a design.** A design that's accepted has every pin, track and cable that was entered, with the right ends, and no others. Each pin gets the net and the supply that list it.
 - **Editing a design.** An edit is only handed over to be saved if it names the revision that its design was found to have, in the same transaction. It's the edit that was sent, for the design that was asked for. Nothing else can write to designs, apart from the route that enters one.
 - **Changes.** A change can be applied exactly when it's possible, and it puts in and takes out what it says and nothing else. So a cut removes only its own track, and doesn't separate two pins that another path joins.
-- **The log.** A unit has just the tracks, wires and cables that were built in or put in, and haven't been taken out since. Only one route adds to a log. It hands over one entry to be saved: the change as it was sent, for its own unit, with the next number.
+- **The log.** A unit has just the tracks, wires and cables that were built in or put in, and haven't been taken out since. Only two routes add to a log. The one for changes hands over one entry to be saved: the change as it was sent, for its own unit, with the next number and no rework.
+- **Applying a rework.** The other route hands over all of a rework's entries in one call: one for each step, in order, with the unit's next numbers and the rework's id. It only does so if the rework is of the unit's design, and every step fits the log. In the wiring that's worked out for afterwards, the rework is `in_place`. That wiring has just the tracks, wires and conductors that the log has with those entries added.
+- **Previews.** A preview tries the rework on the unit by the same function as applying does. Its faults are looked for in the wiring that this leaves, and it has a `short` exactly when two supplies are connected there. The compiler checks that it saves nothing.
 - **Groups.** Tracing follows all that's in place, and nothing else. Every pin is listed once, in one group, and two pins share a group exactly when a path joins them. No group is empty or has a pin that doesn't exist.
 - **Faults.** A group is reported as an accidental join exactly when it has two pins that aren't in one net. It comes once, with all of its pins and just those of its links that join such pins. A net is reported as broken exactly when two of its pins aren't joined. It comes once, with the pieces that it's really in.
 - **Marking.** The check on supplies passes exactly when no two different ones are connected. A mark is only handed over to be saved if its unit was read in the same transaction and passed that check, and it has that unit's id, log length and revision. No other route can write to the marks, apart from the one that withdraws them. A short that's shown is a real one, in the unit that was asked about.
@@ -94,13 +143,14 @@ These hold for any design and any log. They're about the functions that work out
 - On every call: a path that's shown is made of the unit's own links, and leads from the one pin to the other.
 - At every commit, the database refuses:
   - to alter or delete a logged change, or to leave a gap in a log
+  - to alter or delete a rework
   - to alter a design's hardware, or to move a unit to another design
   - to change nets or supplies without raising the revision, or to lower a revision
   - to save a mark whose log length or revision isn't its unit's
   - to store a token for account 1, or to give a new account a name that another has
 
 ### Only tested
-Much of this is tested by doing the same things to the server and to a plain model (src/bench.tests and src/workshop.tests), on generated two-board designs and on a fixed tour of every kind of change.
+Much of this is tested by doing the same things to the server and to a plain model (src/bench.tests and src/workshop.tests), on generated two-board designs and on a fixed tour of every kind of change and step.
 - that a valid design is accepted and a faulty one refused, and that a saved log can always be replayed
 - that each SQL statement reads and writes the right rows, including through crashes, retries and calls at the same time
 - that an edit of the present revision is made, and raises it exactly when the nets or supplies differ, and that entering a design alters no other
@@ -109,5 +159,9 @@ Much of this is tested by doing the same things to the server and to a plain mod
 - that a path is always found for joined pins, and is a shortest one
 - arranging the answers into replies: naming the pins and nets, saying which unit a pair is joined in, and cutting a page to its `limit` with the right `next`
 - that a page reads both units at one moment, and whether a cursor that isn't taken gets 400 or 409
+- which reworks can be entered, which refusal applying or previewing one gets, and which wire's number a `remove_wire` step logs
+- that a rework's entries are saved together or not at all, with none between them, through crashes and calls at the same time
+- a rework's status in a unit that's read back, and a preview's `checks`
+- that a preview's faults and path are, word for word, those that the unit shows once the rework is applied
 - which names a new account may have, and that older accounts keep theirs
-- who may use each route, that a replaced token stops working, and the largest sizes (test/largest.py, which needs `psql`)
+- who may use each route, that a replaced token stops working, and the largest sizes (test/largest.py and slow/full_logs.sh, which need `psql`)
