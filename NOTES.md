@@ -1,7 +1,7 @@
 # Notes
 
 ## Open questions
-- **Should a rework whose steps contradict each other be refused when it's entered?** One that cuts a track twice can never be applied, but the log has no 400 for that. So it's entered, keeps its name for good, and applying it gets a 409.
+None.
 
 ## Rules that must always hold
 1. Every pin belongs to exactly one connected group in each unit.
@@ -18,12 +18,17 @@
 12. A preview changes nothing, and shows exactly what applying at that moment would give.
 13. A rework that has just been applied is `in_place`.
 14. A rework is never edited or deleted, and alters no nets or supplies.
+15. A move never loses or alters a log entry, and affects no other unit.
+16. Every entry in a unit's log is possible on its present design, even when a move and a change arrive at once.
 
 ## Other rules that a user would notice
 - A change to a ready unit is accepted, even if it makes a short, since the log records what was really done. Any change ends the mark, and undoing the change doesn't bring it back.
 - Changing a design's nets or supplies ends the marks of all its units. Sending the same ones again, in any order, changes nothing, so they read back in their old order.
 - A design's boards and first cables never change, since they say what was built. A new board revision is a new design.
-- A wrongly entered design, unit or rework stays as it is, and keeps its name or serial.
+- A wrongly entered design or rework stays as it is, and keeps its name. A unit keeps its serial, but can be moved to another design.
+- Moving a unit to another design ends its mark, since it was checked against the old one's wiring and supplies (rule 3). It also spoils any comparison of it that's partly read (rule 9). Both hold even if the two designs are alike, and moving it back restores neither.
+- A logged cable keeps its connectors' names and its positions through a move, so it links whichever pins the new design has there.
+- A move is accepted even if the unit then has a short or other faults.
 - Ground is a power supply only if the design lists it as one.
 - No fault but joined supplies blocks the mark. Other accidental joins and missing ones are only reported, even if a whole board is unplugged.
 - A pin that's in no net is meant to join nothing, so any join to it is accidental.
@@ -39,6 +44,7 @@
 - Accounts from before names were checked keep their names and tokens, even if those names are shared or blank.
 - Account names that only look alike are allowed, such as "Tom" with a zero-width space or a Cyrillic "о" in it. "Printable" means what it does for a design's names: no control characters, line breaks or marks that change the direction of text.
 - Where several of a rework's steps name one track, pair of pins or connector, the last says how it's left. If a later step takes out a cable that an earlier one put in, that cable's other connector is left empty.
+- A rework whose steps contradict each other, such as one that cuts a track twice, is accepted and keeps its name. Its first preview shows the mistake.
 - A rework that only puts back what it takes out is already `in_place` wherever it could be applied, so it's never logged.
 - A pair of pins has an added wire if it has one or more, either way round. A track or a cable between them doesn't count.
 - A cable is the same whichever end is its `from`, and in whatever order its conductors are listed, so long as its name and the pins that it links are.
