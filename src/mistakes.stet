@@ -35,6 +35,9 @@ pub fn FaultyStep.error(self) -> error.Error {
   @mistake.kind.error([("name", @mistake.name), ("step", "{@number}")])
 }
 
+// An entry of a log that a design would have refused. Entries are numbered from 1.
+pub data Misfit { number: Int }
+
 fn Kind.error(self, details: [(Text, Text)]) -> error.Error {
   // A wire that isn't there has one code, whether it was named by its number or by its pins.
   code: Kind = if self is :no_wire_between { :no_such_wire } else { self }

@@ -13,7 +13,7 @@ import ./continuity { Circuit }
 import ./designs { Design }
 import ./hardware { Layout, Name }
 import ./intent { Plan }
-import ./mistakes { Mistake }
+import ./mistakes { Misfit, Mistake }
 import ./wiring { Change, Wiring }
 
 pub const max_changes = 2_000
@@ -152,7 +152,7 @@ pub fn load(edit tx: Tx, id: Int) -> Unit {
   summary = find(edit tx, id)
   design = designs.find(edit tx, summary.design_id)
   log = read_log(edit tx, id)
-  Unit.of(id, summary.serial, design, log) catch Mistake(_) {
+  Unit.of(id, summary.serial, design, log) catch _ {
     panic("designs and changes are checked before they're saved")
   }
 }
@@ -176,7 +176,7 @@ pub fn Unit.of(id: Int, serial: Str, design: Design, log: [Change]) -> Unit {
 
 // This is for many units of one design, which can share its layout.
 pub fn load_wiring(edit tx: Tx, id: Int, layout: Layout) -> Wiring {
-  Wiring.replay(layout, read_log(edit tx, id)) catch Mistake(_) {
+  Wiring.replay(layout, read_log(edit tx, id)) catch Misfit(_) {
     panic("changes are checked before they're saved")
   }
 }

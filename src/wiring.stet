@@ -4,7 +4,7 @@ part proofs/wiring
 import json { Json }
 import ./continuity { Circuit, Link, is_route, joined, pair_of }
 import ./hardware { Cable, FittedCable, FullName, Layout }
-import ./mistakes { Mistake }
+import ./mistakes { Misfit, Mistake }
 
 pub data AtTrack { track: FullName }
 pub data Ends { from: FullName, to: FullName }
@@ -218,6 +218,7 @@ pub spec fn Wiring.is_of(self, layout: Layout, log: [Change]) -> Bool {
     and every piece: Piece { @holds(piece) == is_in_place(layout, log, piece) }
 }
 
+// Fails at the first entry that's impossible after those before it.
 pub fn Wiring.replay(layout: Layout, log: [Change]) -> Wiring {
   claim if succeeds { result.is_of(layout, log) }
 
@@ -226,7 +227,7 @@ pub fn Wiring.replay(layout: Layout, log: [Change]) -> Wiring {
     // The same holds for the part of the log that has been applied.
     invariant wiring.is_of(layout, log[..at])
 
-    wiring.apply(layout, change)
+    wiring.apply(layout, change) catch Mistake(_) { fail Misfit { number: at + 1 } }
     prove every piece: Piece {
       is_in_place(layout, log[..at + 1], piece)
         == (change.puts_in(layout, at + 1, piece)

@@ -66,6 +66,29 @@ test "a change that can't have been made is refused" {
   expect wiring_after(changes) fails Mistake(mistake) and mistake.kind == kind
 }
 
+test "a replay stops at the first entry that's impossible, even if a later one undoes it" {
+  log = [wire("main:TP", "main:5V"), cut("main:probe"), mend("main:probe"), unwire(2)]
+  expect Wiring.replay(sample_layout(), log) fails Misfit { number: 2 }
+  expect Wiring.replay(sample_layout(), log[1..]) fails Misfit { number: 1 }
+  expect Wiring.replay(sample_layout(), log[..1]).change_count == 1
+}
+
+test "a log fits another design as far as a plain model can do its work there" (
+  first: Blueprint,
+  second: Blueprint,
+  jobs: List<Work>,
+) {
+  var original = Bench(first), moved = Bench(second)
+  done = jobs.filter(work => original.perform(work))
+  log = done.map(work => json.decode<Change>(work.body()))
+  layout = Layout.of(samples.hardware_in(second.body("Bench")))
+  if done.find_where(work => not moved.perform(work)) is some(at) {
+    expect Wiring.replay(layout, log) fails Misfit(misfit) and misfit.number == at + 1
+  } else {
+    expect Wiring.replay(layout, log).change_count == log.size
+  }
+}
+
 fn expect_as_modeled(design: Blueprint, jobs: [Work]) {
   layout = Layout.of(samples.hardware_in(design.body("Bench")))
   var wiring = Wiring.as_built(layout), model = Bench(design)
