@@ -27,12 +27,13 @@ data Differences is Json {
 }
 
 fn compare(_: SignedIn<Text>, edit tx: Tx, id: Int, other_id: Int, paging: Paging) -> Differences {
-  // The caller's cursor is checked against these two units, with their logs as they've been read.
+  // The caller's cursor is checked against these two units, as they've been read.
   claim before page_start(sent, subject, _) {
     sent == paging.after and subject.ids == (id, other_id) and any units.load returned one {
       any units.load returned other {
         (one.id, other.id) == (id, other_id)
-          and subject.change_counts == (one.wiring.change_count, other.wiring.change_count)
+          and subject.versions.0 == one.wiring.change_count + one.move_count
+          and subject.versions.1 == other.wiring.change_count + other.move_count
       }
     }
   }
@@ -109,45 +110,50 @@ fn unshared_pins(layout: Layout, other: Layout) -> List<Text> {
 
 // ## Cursors
 
-// What's being compared. A log only grows and a design's pins never change, so the same subject
-// always has the same pairs, at the same positions.
-pub data Subject { ids: (Int, Int), change_counts: (Int, Int) }
+// What's being compared. A design's pins never change, so the same subject always has the same
+// pairs, at the same positions.
+pub data Subject { ids: (Int, Int), versions: (Int, Int) }
 
 fn Subject.of(first: Unit, second: Unit) -> Subject {
-  Subject {
-    ids: (first.id, second.id),
-    change_counts: (first.wiring.change_count, second.wiring.change_count),
-  }
+  Subject { ids: (first.id, second.id), versions: (version(first), version(second)) }
 }
+
+// Neither count ever falls, so a version stands for one log on one design.
+fn version(unit: Unit) -> Int { unit.wiring.change_count + unit.move_count }
 
 data Cursor { subject: Subject, last: Pair }
 
 // Returns the pair that the page comes after.
 fn page_start(after: Str?, subject: Subject, pin_count: Size) -> Pair {
   text = after else return Pair { a: 0, b: 0 }
-  cursor =
-    error.check_field("after", read_cursor(text, subject.ids, pin_count), "isn't a page's `next`")
+  problem: Literal = "isn't a page's `next`"
+  cursor = error.check_field("after", read_cursor(text, subject.ids), problem)
   if cursor.subject != subject {
     fail error.conflict("a unit has changed since that page, so start again", code: "unit_changed")
   }
 
-  cursor.last
+  // This comes last, since a move can leave fewer shared pins than the cursor was made for.
+  error.check_field("after", if cursor.last.b < pin_count { cursor.last } else { none }, problem)
 }
 
 fn cursor_at(subject: Subject, last: Pair) -> Text {
-  "{two_numbers(subject.ids)}_{two_numbers(subject.change_counts)}_{two_numbers((last.a, last.b))}"
+  "{two_numbers(subject.ids)}_{two_numbers(subject.versions)}_{two_numbers((last.a, last.b))}"
 }
 
 fn two_numbers(numbers: (Int, Int)) -> Text { "{numbers.0}.{numbers.1}" }
 
 // Returns none unless it's a cursor for the units with these ids, in this order.
-fn read_cursor(text: Str, ids: (Int, Int), pin_count: Size) -> Cursor? {
+fn read_cursor(text: Str, ids: (Int, Int)) -> Cursor? {
   (first, rest) = text.cut('_')
   (second, third) = (try rest).cut('_')
   if read_two_numbers(first) != ids { return none }
-  subject = Subject { ids, change_counts: try read_two_numbers(second) }
+  subject = Subject { ids, versions: try read_two_numbers(second) }
   (a, b) = try read_two_numbers(try third)
-  if 0 <= a < b < pin_count { Cursor { subject, last: Pair { a, b } } } else { none }
+  if a < b {
+    Cursor { subject, last: Pair { a: try Size.of(a), b: try Size.of(b) } }
+  } else {
+    none
+  }
 }
 
 fn read_two_numbers(text: Str) -> (Int, Int)? {
@@ -159,13 +165,12 @@ fn read_two_numbers(text: Str) -> (Int, Int)? {
 // just where that one ended.
 pub proof fn cursor_reads_back(then: Subject, now: Subject, pair: Pair, pin_count: Size) {
   require pair.a < pair.b < pin_count
-  claim read_cursor(cursor_at(then, pair), then.ids, pin_count)
-    == Cursor { subject: then, last: pair }
+  claim read_cursor(cursor_at(then, pair), then.ids) == Cursor { subject: then, last: pair }
   claim (page_start(cursor_at(then, pair), now, pin_count) returns start and start == pair)
     == (now == then)
 
   numbers_read_back(then.ids)
-  numbers_read_back(then.change_counts)
+  numbers_read_back(then.versions)
   numbers_read_back((pair.a, pair.b))
 }
 

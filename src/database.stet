@@ -138,5 +138,26 @@ pub Migrations is db.Schema {
       "changes_name_their_rework",
       "alter table change add column rework_id bigint references rework",
     ),
+
+    // A unit may now go to another design. That alters its wiring and adds nothing to its log, so
+    // it's counted for a comparison to notice, and can't leave a mark behind.
+    db.step("count_moves", "alter table unit add column move_count bigint not null default 0"),
+    db_rules.on_update(
+      "move_is_counted",
+      "unit",
+      """
+        new.move_count > old.move_count
+        or (new.move_count = old.move_count and new.design_id = old.design_id)
+        """,
+    ),
+    db_rules.on_update(
+      "moved_unit_has_no_mark",
+      "unit",
+      """
+        new.design_id = old.design_id
+        or not exists (select 1 from ready_mark where ready_mark.unit_id = new.id)
+        """,
+    ),
+    db_rules.drop("unit_keeps_design"),
   ]
 }

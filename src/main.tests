@@ -1419,6 +1419,39 @@ test "what one step puts in and a later one takes out is checked too" {
   })
 }
 
+// ## Moving a unit to another design
+
+fn write_move(design_id: Int, move_count: Int) -> Int {
+  db.execute("update unit set design_id = {design_id}, move_count = {move_count} where id = 1")
+}
+
+test "the database refuses a move that isn't counted, or that leaves the unit its mark" {
+  with_server(() => {
+    (tom, unit, other) = (set_up(), add_unit("P1"), add_unit("P2"))
+    add_second_design()
+    for marked in [unit, other] { expect tom.put("{marked}/ready", "").status() == 200 }
+    with db.Pool = db.new_pool(), db.Db = test_db.of_scene() {
+      expect write_move(2, move_count: 1) fails error.Error { status: 500, .. }
+      expect tom.delete("{unit}/ready").status() == 204
+      expect write_move(2, move_count: 0) fails error.Error { status: 500, .. }
+      expect write_move(2, move_count: 1) == 1
+      expect write_move(2, move_count: 0) fails error.Error { status: 500, .. }
+    }
+  })
+}
+
+test "a comparison can't go on after a move, even if its last pair's pins are gone" {
+  with_server(() => {
+    (tom, next) = (set_up(), begin_comparison())
+    tiny = `{"name":"Tiny","hardware":{"boards":[{"name":"main","pins":["TP","SDA"]}]},"intent":{"nets":[],"supplies":[]}}`
+    expect admin().post("/designs", tiny).int_at("id") == 2
+    with db.Pool = db.new_pool(), db.Db = test_db.of_scene() { _ = write_move(2, move_count: 1) }
+    stale = tom.get("/units/1/differences/2?after={next}")
+    expect stale.status() == 409 and stale.text_at("code") == "unit_changed"
+    expect pairs_on(tom.get("/units/1/differences/2")) == ["main:TP main:SDA P1"]
+  })
+}
+
 // ## Against a plain model
 
 fn expect_as_modeled(designs: [Blueprint; 2], actions: [Action]) {

@@ -34,6 +34,7 @@ pub data Stored is Row {
   serial: Text,
   design_id: Int,
   change_count: Int,
+  move_count: Int,
   design_revision: Int,
   marked_change_count: Int?,
   marked_revision: Int?,
@@ -43,7 +44,7 @@ pub data Stored is Row {
 
 fn stored_units() -> sql.Rows<Stored> {
   """
-    select unit.id, unit.serial, unit.design_id, log.change_count,
+    select unit.id, unit.serial, unit.design_id, log.change_count, unit.move_count,
       design.revision as design_revision, ready_mark.change_count as marked_change_count,
       ready_mark.design_revision as marked_revision, author.name as marked_by, ready_mark.marked_at
     from {access.units()}
@@ -91,9 +92,9 @@ pub fn Stored.summary(self) -> Summary {
   }
 }
 
-pub fn find(edit tx: Tx, id: Int) -> Summary {
-  error.found(tx.find<Stored>(stored_units(), id)).summary()
-}
+fn find_stored(edit tx: Tx, id: Int) -> Stored { error.found(tx.find<Stored>(stored_units(), id)) }
+
+pub fn find(edit tx: Tx, id: Int) -> Summary { find_stored(edit tx, id).summary() }
 
 data NewUnit is Json { serial: Name, design_id: Int }
 
@@ -119,6 +120,7 @@ fn show_unit(_: SignedIn<Text>, edit tx: Tx, id: Int) -> Summary { find(edit tx,
 pub type Unit {
   pub readonly id: Int,
   pub readonly serial: Text,
+  pub readonly move_count: Int,
   pub readonly design_id: Int,
   pub readonly design_revision: Int,
   pub readonly layout: Layout,
@@ -137,28 +139,31 @@ pub spec fn Unit.is_of(self, design: Design, log: [Change]) -> Bool {
 pub fn load(edit tx: Tx, id: Int) -> Unit {
   // It's made from this unit's own design and log.
   claim if succeeds {
-    result.id == id and any find(_, unit_id) returned summary {
+    result.id == id and any find_stored(_, unit_id) returned stored {
       any designs.find(_, design_id) returned design {
         any read_log(_, log_id) returned log {
           unit_id == id
             and log_id == id
-            and design_id == summary.design_id
+            and design_id == stored.design_id
+            and result.move_count == stored.move_count
             and result.is_of(design, log)
         }
       }
     }
   }
 
-  summary = find(edit tx, id)
-  design = designs.find(edit tx, summary.design_id)
+  stored = find_stored(edit tx, id)
+  design = designs.find(edit tx, stored.design_id)
   log = read_log(edit tx, id)
-  Unit.of(id, summary.serial, design, log) catch _ {
+  Unit.of(id, stored.serial, stored.move_count, design, log) catch _ {
     panic("designs and changes are checked before they're saved")
   }
 }
 
-pub fn Unit.of(id: Int, serial: Str, design: Design, log: [Change]) -> Unit {
-  claim if succeeds { result.id == id and result.is_of(design, log) }
+pub fn Unit.of(id: Int, serial: Str, move_count: Int, design: Design, log: [Change]) -> Unit {
+  claim if succeeds {
+    result.id == id and result.move_count == move_count and result.is_of(design, log)
+  }
 
   layout = Layout.of(design.hardware.value)
   plan = Plan.of(design.intent.value, layout)
@@ -166,6 +171,7 @@ pub fn Unit.of(id: Int, serial: Str, design: Design, log: [Change]) -> Unit {
   Unit {
     id,
     serial,
+    move_count,
     design_id: design.id.value,
     design_revision: design.revision,
     layout,

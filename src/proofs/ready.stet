@@ -3,9 +3,10 @@ part of ready
 // ## Why a unit that's shown as ready has no short
 
 // A unit's design and its log, at one time.
-pub spec data History { design: Design, log: List<Change> }
+pub spec data History { move_count: Int, design: Design, log: List<Change> }
 
-// All that the database's rules let happen to those.
+// All that the database's rules let happen to those while the unit has a mark. It can't go to
+// another design and keep that.
 spec fn History.can_become(self, later: History) -> Bool {
   @log.is_prefix_of(later.log)
     and later.design.hardware.value == @design.hardware.value
@@ -38,8 +39,9 @@ pub proof fn ready_unit_has_no_short(
   stored: Stored,
 ) {
   // The mark was saved as `save_mark` saves it.
-  require Unit.of(mark.unit_id, stored.serial, then.design, then.log) returns checked
-    and identical(checked, clearance.unit)
+  require Unit.of(
+    mark.unit_id, stored.serial, then.move_count, then.design, then.log,
+  ) returns checked and identical(checked, clearance.unit)
   require mark.is_for(clearance.unit)
 
   // It's read back at any later time.
@@ -49,7 +51,7 @@ pub proof fn ready_unit_has_no_short(
     stored.marked_revision == mark.design_revision
 
   claim if stored.summary().ready {
-    Unit.of(mark.unit_id, stored.serial, now.design, now.log) returns unit
+    Unit.of(mark.unit_id, stored.serial, now.move_count, now.design, now.log) returns unit
       and unit.wiring.has_just(clearance.circuit.links)
       and has_no_short(now.design, unit.layout, clearance.circuit)
   }
