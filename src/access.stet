@@ -18,13 +18,13 @@ pub type Role = technician | designer | admin
 pub Role is Json
 pub Role is Row
 
-pub check Designer {}
+pub check Designer { pub readonly caller: SignedIn<Text> }
 
 pub Designer is verbs.Caller<Text> {
   checks = ["designer"]
   role = Int(Role.designer)
-  fn admit(take _by: SignedIn<Text>, _given: (), edit _tx: verbs.NoDatabase) -> Designer {
-    Designer {}
+  fn admit(take by: SignedIn<Text>, _given: (), edit _tx: verbs.NoDatabase) -> Designer {
+    Designer { caller: by }
   }
 }
 
@@ -88,7 +88,7 @@ pub type Units {}
 
 Units is tables.Shared {
   name = "unit"
-  fixed = ["design_id"]
+  fixed = ["serial"]
 }
 
 pub Units is row_ids.Table {
@@ -98,6 +98,7 @@ pub Units is row_ids.Table {
 
 pub fn units() -> sql.Rows<Units> { Units.rows().read_only() }
 pub fn units_to_add(_: SignedIn<Text>) -> sql.Writable<Units, sql.Everyone> { Units.rows() }
+pub fn units_to_move(_: Designer) -> sql.Writable<Units, sql.Everyone> { Units.rows() }
 
 pub type Changes {}
 Changes is tables.Shared { name = "change" }

@@ -41,6 +41,12 @@ fn show_design(_: SignedIn<Text>, edit tx: Tx, id: Int) -> Design { find(edit tx
 
 pub fn find(edit tx: Tx, id: Int) -> Design { error.found(tx.find<Design>(access.designs(), id)) }
 
+// For a request's `design_id`, which gets 400 and not 404 if there's no such design.
+pub fn check_id(edit tx: Tx, id: Int) -> Int {
+  found = tx.one<Int>("select id from {access.designs()} where id = {id}")
+  error.check_field("design_id", found, "isn't a design's id")
+}
+
 fn checked_plan(hardware: Hardware, intent: Intent) -> Plan {
   Plan.of(intent, Layout.of(hardware)) catch Mistake(mistake) { fail mistake.error() }
 }

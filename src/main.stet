@@ -14,6 +14,7 @@ import ./comparison
 import ./database
 import ./designs
 import ./mistakes
+import ./moves
 import ./preview
 import ./ready
 import ./reports
@@ -49,6 +50,7 @@ fn add_routes(edit router: http.Router<Text>) {
   router.with(http.Options { cpu: 10s, memory: 512 << 20 }, heavy => {
     designs.add_routes(edit heavy)
     units.add_routes(edit heavy)
+    moves.add_routes(edit heavy)
     reports.add_routes(edit heavy)
     ready.add_routes(edit heavy)
     comparison.add_routes(edit heavy)

@@ -1421,6 +1421,196 @@ test "what one step puts in and a later one takes out is checked too" {
 
 // ## Moving a unit to another design
 
+const logger = 1
+const logger_b = 2
+const bare = 3
+
+// Returns `text` with the one place where it has `part` replaced.
+fn edited(text: Str, part: Str, replacement: Str) -> Text {
+  expect text.count(part) == 1
+  text.replace(part, replacement)
+}
+
+// Enters Logger, Logger B and Bare, and returns a technician.
+fn set_up_revisions() -> TestClient {
+  tom = set_up()
+  sample = json.encode(json.decode<json.Tree>(samples.design_json))
+  ground2 = `{"name":"ground2","from":"J1.3","to":"GND"}`
+  probed = with_test_point(edited(sample, ground2, `{"name":"probe","from":"SDA","to":"TP"}`))
+  ribbon = `{"name":"ribbon","from":"main:J1","to":"sensor:J1","conductors":[[1,1],[2,2],[3,3]]}`
+  expect admin().post("/designs", edited(probed, "Logger", "Logger B")).int_at("id") == logger_b
+  expect admin().post("/designs", edited(edited(sample, ribbon, ""), "Logger", "Bare")).int_at("id")
+    == bare
+  tom
+}
+
+fn to_design(design_id: Int) -> Text { json.object().int("design_id", design_id).finish() }
+fn move(unit: Str, design_id: Int) -> Reply { admin().put("{unit}/design", to_design(design_id)) }
+
+fn expect_moved(unit: Str, design_id: Int) {
+  log = admin().get("{unit}/changes").body
+  moved = move(unit, design_id)
+  expect moved.status() == 200 and moved.int_at("design_id") == design_id
+  expect admin().get(unit).body == moved.body and admin().get("{unit}/changes").body == log
+}
+
+fn expect_misfit(unit: Str, design_id: Int, number: Int) {
+  before = admin().get(unit).body
+  refused = move(unit, design_id)
+  expect refused.status() == 409 and refused.text_at("code") == "log_does_not_fit"
+  expect refused.json_at("number") == "{number}" and admin().get(unit).body == before
+}
+
+const no_faults: Str = `{"accidental_joins":[],"missing_joins":[]}`
+
+test "a designer moves a unit, which then has the new design's boards" {
+  with_server(() => {
+    (tom, dana, unit) = (set_up_revisions(), add_account("dana", :designer), add_unit("P1"))
+    expect tom.put("{unit}/design", to_design(logger_b)).status() == 403
+    expect tom.get(unit).int_at("design_id") == logger
+    moved = dana.put("{unit}/design", to_design(logger_b))
+    expect moved.status() == 200 and moved.body == tom.get(unit).body
+    expect moved.body == `{"id":1,"serial":"P1","design_id":2,"change_count":0,"ready":false}`
+    expect tom.get("{unit}/continuity?from=main:SDA&to=main:TP").json_at("path")
+      == `[{"from":"main:SDA","to":"main:TP","via":{"track":"main:probe"}}]`
+    expect tom.get("{unit}/faults").body == no_faults
+
+    gone = tom.post("{unit}/changes", cut("main:ground2"))
+    expect gone.status() == 400 and gone.text_at("code") == "unknown_track"
+    probe = tom.post("{unit}/changes", cut("main:probe"))
+    expect probe.status() == 201 and probe.int_at("number") == 1
+    expect_misfit(unit, logger, number: 1)
+  })
+}
+
+test "a moved unit's log reads as before, and is done to the new design" {
+  with_server(() => {
+    (tom, unit) = (set_up_revisions(), add_unit("P2"))
+    expect tom.post("{unit}/changes", cut("main:ground")).status() == 201
+    expect tom.get("{unit}/faults").body == no_faults
+    scenarios.wait(1h)
+    expect_moved(unit, logger_b)
+    expect tom.get("{unit}/faults").body
+      == `{"accidental_joins":[],"missing_joins":[{"net":"GND","pieces":[["main:GND"],["main:J1.3","sensor:GND"]]}]}`
+    expect tom.post("{unit}/changes", mend("main:ground")).int_at("number") == 2
+    expect tom.get("{unit}/faults").body == no_faults
+  })
+}
+
+test "a move is refused for an entry that doesn't fit, even one that was undone" {
+  with_server(() => {
+    (tom, unit) = (set_up_revisions(), add_unit("P3"))
+    log_by_hand(unit, [wire("main:TP", "main:SDA"), cut("main:ground2"), mend("main:ground2")])
+    expect_misfit(unit, logger_b, number: 2)
+    expect tom.get(unit).int_at("design_id") == logger and tom.get(unit).int_at("change_count") == 3
+
+    before = tom.get(unit).body
+    expect_moved(unit, logger)
+    expect tom.get(unit).body == before
+  })
+}
+
+test "an entry only has to be possible after those before it" {
+  with_server(() => {
+    (_, p4, p5) = (set_up_revisions(), add_unit("P4"), add_unit("P5"))
+    log_by_hand(p4, [unplug("main:J1")])
+    expect_misfit(p4, bare, number: 1)
+    log_by_hand(p5, [plug("spare", "main:J1", "sensor:J1", "[[1,1]]"), unplug("main:J1")])
+    expect_moved(p5, bare)
+  })
+}
+
+test "a moved unit is listed for its new design's reworks, and its entries keep their rework" {
+  with_server(() => {
+    (tom, unit) = (set_up_revisions(), add_unit("P6"))
+    id = add_rework("Sensor on 5V", sensor_on_5v())
+    expect_applied(unit, id, 1, 2)
+    expect_moved(unit, logger_b)
+    for at in 0..2 {
+      expect tom.get("{unit}/changes").int_at("items.{at}.rework") == id
+    }
+
+    expect statuses(id).is_empty()
+    expect_refused(unit, id, "wrong_design")
+
+    same = rework_body("Sensor on 5V", sensor_on_5v())
+    twin = admin().post("/designs/{logger_b}/reworks", same).int_at("id")
+    expect statuses(twin) == ["in_place"]
+    log_by_hand(unit, [`{"kind":"remove_wire","wire":2}`])
+    expect statuses(twin) == ["not_applied"]
+    expect_moved(unit, logger)
+    expect statuses(id) == ["undone"] and statuses(twin).is_empty()
+  })
+}
+
+test "a move is refused for its caller, then for its unit, and then for its design" {
+  with_server(() => {
+    (tom, unit) = (set_up_revisions(), add_unit("P3"))
+    expect tom.put("/units/9/design", to_design(9)).status() == 403
+    for body in [to_design(logger_b), to_design(9), "\{}"] {
+      expect admin().put("/units/9/design", body).status() == 404
+    }
+
+    refused = move(unit, 9)
+    expect refused.status() == 400 and refused.text_at("field") == "design_id"
+    expect refused.body == tom.post("/units", `{"serial":"P9","design_id":9}`).body
+    for body in [`{}`, `{"design_id":"2"}`, `{"design_id":2,"serial":"P9"}`] {
+      expect admin().put("{unit}/design", body).status() == 400
+    }
+
+    expect tom.get(unit).int_at("design_id") == logger
+  })
+}
+
+test "a full log doesn't prevent a move, and is still full" {
+  with_server(() => {
+    (tom, unit) = (set_up_revisions(), add_unit("P7"))
+    fill_log(2_000)
+    expect_moved(unit, logger_b)
+    expect tom.get(unit).int_at("change_count") == 2_000
+    refused = tom.post("{unit}/changes", cut("main:data"))
+    expect refused.status() == 409 and refused.text_at("code") == "log_full"
+  })
+}
+
+test "a move ends its own unit's mark, and moving back doesn't restore it" {
+  with_server(() => {
+    (tom, unit, other) = (set_up_revisions(), add_unit("P1"), add_unit("P2"))
+
+    // This is harmless on a Logger, but Logger B has a track from TP to SDA.
+    log_by_hand(unit, [wire("main:5V", "main:TP"), wire("main:SDA", "main:GND")])
+    for marked in [unit, other] { expect tom.put("{marked}/ready", "").status() == 200 }
+    expect_moved(unit, logger_b)
+    expect not is_ready(unit) and is_ready(other)
+    expect tom.put("{unit}/ready", "").json_at("supplies") == `["5V","GND"]`
+
+    expect_moved(unit, logger)
+    expect not is_ready(unit)
+    expect tom.put("{unit}/ready", "").status() == 200 and is_ready(unit)
+  })
+}
+
+test "a move that's refused or goes nowhere keeps a mark and a comparison, but any other doesn't" {
+  with_server(() => {
+    (tom, _) = (set_up_revisions(), begin_comparison())
+    unit = "/units/{each(1, 2)}"
+    log_by_hand(unit, [cut("main:ground2")])
+    next = tom.get("/units/1/differences/2?limit=2").text_at("next")
+    expect tom.put("{unit}/ready", "").status() == 200
+    expect_moved(unit, logger)
+    expect_misfit(unit, logger_b, number: tom.get(unit).int_at("change_count"))
+    expect_moved("/units/3", bare)
+    expect is_ready(unit)
+    expect pairs_on(tom.get("/units/1/differences/2?after={next}")) == ["main:TP sensor:SDA P1"]
+
+    for design_id in [bare, logger] {
+      expect_moved(unit, design_id)
+      stale = tom.get("/units/1/differences/2?after={next}")
+      expect stale.status() == 409 and stale.text_at("code") == "unit_changed"
+    }
+  })
+}
+
 fn write_move(design_id: Int, move_count: Int) -> Int {
   db.execute("update unit set design_id = {design_id}, move_count = {move_count} where id = 1")
 }
@@ -1445,7 +1635,7 @@ test "a comparison can't go on after a move, even if its last pair's pins are go
     (tom, next) = (set_up(), begin_comparison())
     tiny = `{"name":"Tiny","hardware":{"boards":[{"name":"main","pins":["TP","SDA"]}]},"intent":{"nets":[],"supplies":[]}}`
     expect admin().post("/designs", tiny).int_at("id") == 2
-    with db.Pool = db.new_pool(), db.Db = test_db.of_scene() { _ = write_move(2, move_count: 1) }
+    expect_moved("/units/1", 2)
     stale = tom.get("/units/1/differences/2?after={next}")
     expect stale.status() == 409 and stale.text_at("code") == "unit_changed"
     expect pairs_on(tom.get("/units/1/differences/2")) == ["main:TP main:SDA P1"]
@@ -1603,10 +1793,13 @@ fn set_up_team(name: Str) -> Customer {
   holders = "/reworks/{rework}/units"
   _ = technician.get("{holders}?after={technician.get("{holders}?limit=1").text_at("next")}")
   _ = technician.get("{reworks}?after={technician.get("{reworks}?limit=1").text_at("next")}")
+  spare = designer.post("/designs", samples.design_json.replace("Logger", "{name} B")).int_at("id")
+  _ = designer.put("{add_unit("{name} 3", id)}/design", to_design(spare))
   Customer {
     people: [designer, technician],
     staff: [admin()],
     staff_only: ["/accounts/*"],
+    refused: [(technician, "PUT /units/:id/design")],
     never_changes: [([technician], "select * from design"), ([technician], "select * from rework")],
   }
 }

@@ -38,6 +38,12 @@ pub fn FaultyStep.error(self) -> error.Error {
 // An entry of a log that a design would have refused. Entries are numbered from 1.
 pub data Misfit { number: Int }
 
+pub fn Misfit.error(self) -> error.Error {
+  message: Literal = "the design would have refused this entry of the unit's log"
+  refusal = error.conflict("{message}", code: "log_does_not_fit")
+  error.with_sentence(refusal, message, [("number", "{@number}")])
+}
+
 fn Kind.error(self, details: [(Text, Text)]) -> error.Error {
   // A wire that isn't there has one code, whether it was named by its number or by its pins.
   code: Kind = if self is :no_wire_between { :no_such_wire } else { self }
@@ -50,14 +56,15 @@ pub fn stale_revision(present: Int) -> error.Error {
   error.with_sentence(refusal, message, [("revision", "{present}")])
 }
 
-// Makes the response to any failure. It's the library's, with the name, the step or the revision
-// added for those above.
+// Makes the response to any failure. It's the library's, with the name, the step, the number or
+// the revision added for those above.
 pub fn respond(request: http.Request, failure: error.Error) -> http.Response {
   (message, values) = failure.sentence() else return http.json_errors(request, failure)
   body = json.object().text("error", message).text("code", failure.client_code())
   detailed = match values {
     [("name", name)] => body.text("name", name)
     [("name", name), ("step", step)] => body.text("name", name).raw("step", step)
+    [("number", number)] => body.raw("number", number)
     [("revision", revision)] => body.raw("revision", revision)
     else => return http.json_errors(request, failure)
   }

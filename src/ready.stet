@@ -97,7 +97,7 @@ fn refuse(layout: Layout, short: Short) -> http.Response {
   http.json(409, json.encode(refusal))
 }
 
-fn withdraw_mark(caller: SignedIn<Text>, edit tx: Tx, id: Int) {
+pub fn withdraw_mark(caller: SignedIn<Text>, edit tx: Tx, id: Int) {
   _ = units.find(edit tx, id)
   tx.execute("delete from {access.marks_to_edit(caller)} where unit_id = {id}")
 }

@@ -60,7 +60,7 @@ fn stored_units() -> sql.Rows<Stored> {
 pub type Summary {
   id: Id<Units>,
   serial: Text,
-  design_id: Int,
+  pub readonly design_id: Int,
   change_count: Int,
   pub readonly ready: Bool,
   marked_by: Text?,
@@ -99,8 +99,7 @@ pub fn find(edit tx: Tx, id: Int) -> Summary { find_stored(edit tx, id).summary(
 data NewUnit is Json { serial: Name, design_id: Int }
 
 fn add_unit(caller: SignedIn<Text>, edit tx: Tx, new: NewUnit) -> Created<Summary> {
-  design = tx.one<Int>("select id from {access.designs()} where id = {new.design_id}")
-  design_id = error.check_field("design_id", design, "isn't a design's id")
+  design_id = designs.check_id(edit tx, new.design_id)
   added = tx.execute_one<Int>("""
     insert into {access.units_to_add(caller)} (serial, design_id) values ({new.serial}, {design_id})
     on conflict (serial) do nothing returning id
@@ -199,7 +198,7 @@ pub fn Unit.check_log_has_room(self) {
   }
 }
 
-fn read_log(edit tx: Tx, id: Int) -> List<Change> {
+pub fn read_log(edit tx: Tx, id: Int) -> List<Change> {
   rows = tx.all<json.AsText<Change>>(
     "select details from {access.changes()} where unit_id = {id} order by number"
   )

@@ -1,0 +1,39 @@
+// The route that moves a unit to another design. Its log stays as it is, and is replayed on that
+// design from then on.
+import json { Json }
+import server/db { Tx }
+import server/http
+import server/verbs { Verbs }
+import ./access { Designer }
+import ./designs
+import ./mistakes { Misfit }
+import ./ready
+import ./units { Summary }
+import ./wiring { Wiring }
+
+pub fn add_routes(edit router: http.Router<Text>) {
+  router.change("PUT /units/:id/design", move_unit)
+}
+
+data Destination is Json { design_id: Int }
+
+fn move_unit(designer: Designer, edit tx: Tx, id: Int, sent: http.Later<Destination>) -> Summary {
+  unit = units.find(edit tx, id)
+  design_id = designs.check_id(edit tx, sent.read().design_id)
+  if design_id == unit.design_id { return unit }
+
+  layout = designs.find(edit tx, design_id).layout()
+  _ = Wiring.replay(layout, units.read_log(edit tx, id)) catch Misfit(entry) { fail entry.error() }
+
+  // Nobody has checked the unit against this design's wiring and supplies.
+  ready.withdraw_mark(designer.caller, edit tx, id)
+  save_move(designer, edit tx, id, design_id)
+  units.find(edit tx, id)
+}
+
+fn save_move(designer: Designer, edit tx: Tx, id: Int, design_id: Int) {
+  tx.must_change("""
+    update {access.units_to_move(designer)}
+    set design_id = {design_id}, move_count = move_count + 1 where id = {id}
+    """)
+}
