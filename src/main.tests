@@ -1642,6 +1642,105 @@ test "a comparison can't go on after a move, even if its last pair's pins are go
   })
 }
 
+fn send_at_once(requests: [scenarios.Call]) -> List<Reply> {
+  simulate(only: [], () => tasks.map_index(requests.size, i => requests[i].send()))
+}
+
+fn move_request(unit: Str, design_id: Int) -> scenarios.Call {
+  admin().new_request("PUT", "{unit}/design", to_design(design_id))
+}
+
+test "of a move and an entry that doesn't fit it, sent at once, just one is made" {
+  set_time_limit(5m)
+  with_server(() => {
+    (tom, unit) = (set_up_revisions(), add_unit("P1"))
+    rework = add_rework("One ground", [cut("main:ground2")])
+    (route, body, code) = each<(Text, Text, Text)>(
+      ("changes", cut("main:ground2"), "unknown_track"),
+      ("reworks/{rework}", "", "wrong_design"),
+    )
+    replies =
+      send_at_once([move_request(unit, logger_b), tom.new_request("POST", "{unit}/{route}", body)])
+    shown = tom.get(unit)
+    if replies[0].status() == 200 {
+      expect replies[1].text_at("code") == code
+      expect shown.int_at("design_id") == logger_b and shown.int_at("change_count") == 0
+    } else {
+      expect replies[0].text_at("code") == "log_does_not_fit" and replies[1].status() == 201
+      expect shown.int_at("design_id") == logger and shown.int_at("change_count") == 1
+    }
+
+    expect tom.get("{unit}/faults").body == no_faults
+  })
+}
+
+test "two moves and an entry that fits them, sent at once, are all made" {
+  set_time_limit(5m)
+  with_server(() => {
+    (tom, unit) = (set_up_revisions(), add_unit("P1"))
+    replies = send_at_once([
+      move_request(unit, logger_b),
+      move_request(unit, bare),
+      tom.new_request("POST", "{unit}/changes", cut("main:data")),
+    ])
+    expect replies[0].int_at("design_id") == logger_b and replies[1].int_at("design_id") == bare
+    expect replies[2].int_at("number") == 1
+    expect tom.get("{unit}/changes").json_at("items.0.change") == cut("main:data")
+  })
+}
+
+test "a mark that races with a move into a short never stands" {
+  set_time_limit(5m)
+  with_server(() => {
+    (tom, unit) = (set_up_revisions(), add_unit("P1"))
+    log_by_hand(unit, [wire("main:5V", "main:TP"), wire("main:SDA", "main:GND")])
+    replies =
+      send_at_once([move_request(unit, logger_b), tom.new_request("PUT", "{unit}/ready", "")])
+    expect replies[0].status() == 200 and replies[1].status() is 200 | 409
+    expect not is_ready(unit)
+  })
+}
+
+test "whatever fails, a unit is moved and unmarked together, and a late retry doesn't move it again" {
+  set_time_limit(5m)
+  with_server(() => {
+    (tom, unit) = (set_up_revisions(), add_unit("P1"))
+    expect tom.put("{unit}/ready", "").status() == 200
+    reply = simulate(() => with_key("k").put("{unit}/design", to_design(logger_b)))
+    is_moved = tom.get(unit).int_at("design_id") == logger_b
+    expect is_ready(unit) != is_moved and (is_moved or reply.end is not :status(200))
+
+    retried = with_key("k").put("{unit}/design", to_design(logger_b))
+    expect retried.int_at("design_id") == logger_b and retried.body == tom.get(unit).body
+    expect_moved(unit, bare)
+    expect with_key("k").put("{unit}/design", to_design(logger_b)).body == retried.body
+    expect tom.get(unit).int_at("design_id") == bare
+  })
+}
+
+test "a unit from before moves keeps its mark and its comparison until it's moved" {
+  old_rows: [Sql] = [
+    """
+      insert into design (name, hardware, intent)
+      select name, jsonb_build_object('boards',
+        jsonb_build_array(jsonb_build_object('name', 'a', 'pins', array['1', '2', '3']))),
+        jsonb_build_object('nets', '[]'::jsonb, 'supplies', '[]'::jsonb)
+      from unnest(array['Old', 'Old B']) name
+      """,
+    "insert into unit (serial, design_id) values ('P1', 1), ('P2', 1)",
+    `insert into change (unit_id, number, details, author_id) values (1, 1, '{"kind":"add_wire","from":"a:1","to":"a:2"}', 1)`,
+    `insert into change (unit_id, number, details, author_id) values (1, 2, '{"kind":"add_wire","from":"a:2","to":"a:3"}', 1)`,
+    "insert into ready_mark (unit_id, change_count, design_revision, author_id) values (1, 2, 1, 1)",
+  ]
+
+  test_db.run(main, database.Migrations.steps[..20], inserts: old_rows, () => {
+    rest = "/units/1/differences/2?after=1.2_2.0_0.2"
+    expect is_ready("/units/1") and pairs_on(admin().get(rest)) == ["a:2 a:3 P1"]
+    expect_moved("/units/1", 2)
+    expect not is_ready("/units/1") and admin().get(rest).text_at("code") == "unit_changed"
+  })
+}
+
 // ## Against a plain model
 
 fn expect_as_modeled(designs: [Blueprint; 2], actions: [Action]) {
