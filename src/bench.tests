@@ -397,3 +397,25 @@ fn metal_in_just_one(one: Bench, other: Bench) -> List<Metal> {
   (first, second) = (one.metal(), other.metal())
   first.filter(metal => not second.has(metal)) + second.filter(metal => not first.has(metal))
 }
+
+// ## Moves
+
+// What one entry of a log did.
+pub type Job = by_hand(Work) | by_rework(Step)
+pub type Rebuild = fits(Bench) | refused_at(Int)
+
+// Builds a new unit of this design, and does each job to it in turn.
+pub fn Blueprint.rebuild(self, jobs: [Job]) -> Rebuild {
+  var unit = Bench(self)
+  for at, job in jobs {
+    match job {
+      :by_hand(work) => if not unit.perform(work) { return :refused_at(at + 1) }
+      :by_rework(step) => {
+        if not @takes(step) or unit.obstacle(step) is not none { return :refused_at(at + 1) }
+        unit.force(step)
+      }
+    }
+  }
+
+  :fits(unit)
+}

@@ -10,7 +10,7 @@ import server/scenarios { Reply, TestClient, anonymous, as_user, becomes_true, k
 import server/test_db
 import ./bench { Blueprint, Purpose, Work }
 import ./samples
-import ./workshop { Action, Which, Workshop }
+import ./workshop { Action, Design, Which, Workshop }
 import ./intent
 
 with scenarios
@@ -1860,6 +1860,61 @@ test "units agree with a plain model through reworks of every kind of step" {
       :rework(2, [:cut(0), :mend(0), :unplug(0)]),
       :rework(2, [:cut(0), :unplug(2), :unplug(1)]),
       :rework(2, [:cut(0), :unplug(2), :wire(3, 3)]),
+    ],
+  )
+}
+
+// The two designs have the same tracks, so that a move often fits and isn't nearly always refused.
+test "units agree with a plain model as they're moved between revisions of a board" (
+  revision: Blueprint,
+  rounds: [(Which, Work, Action, Which, Design); 6],
+) {
+  set_time_limit(5m)
+  actions = rounds.flat_map(((which, work, action, moved, design)) => [
+    Action.work(which, work),
+    action,
+    :compare(which, moved, 1),
+    :move(moved, design),
+  ])
+
+  expect_as_modeled([bench.sample, Blueprint { ..revision, tracks: bench.sample.tracks }], actions)
+}
+
+test "units agree with a plain model through moves that fit and moves that don't" {
+  // It has no pin 4, and so only one of board a's tracks, which has other ends.
+  other = Blueprint {
+    ..bench.sample,
+    has_fifth_pin: [false, true],
+    is_entered_backwards: true,
+    tracks: [(0, 1), (2, 4), (4, 0), (0, 2), (1, 3), (0, 0)],
+    cable: bench.Cable { from: 0, to: 3, shape: :straight },
+  }
+
+  expect_as_modeled(
+    [bench.sample, other],
+    [
+      // The other design's first track makes a short. The rework's second step bars the way back.
+      :mark(0),
+      :compare(0, 2, 1),
+      :move(0, 0),
+      :move(0, 1),
+      :work(0, :cut(0)),
+      :rework(0, [:wire(3, 5), :unplug(3), :unwire(5, 3)]),
+      :move(0, 0),
+
+      // The wire and the unplugging only fit the design that they were logged on.
+      :work(1, :wire(3, 4)),
+      :work(1, :unwire(1)),
+      :move(1, 1),
+      :work(2, :cut(3)),
+      :move(2, 0),
+      :work(2, :unplug(1)),
+      :move(2, 1),
+
+      // A design's edits reach the units that it has now.
+      :crash,
+      :revise(0, Purpose { ..bench.sample.purpose, supplies: [0, 0, 7, 1] }, 1),
+      :revise(2, Purpose { ..bench.sample.purpose, supplies: [3, 3, 8, 1] }, 2),
     ],
   )
 }

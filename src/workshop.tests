@@ -1,10 +1,11 @@
 // Does the same work on a running server and on the plain model, and expects the two to agree.
 import json { Json }
 import server/scenarios { Reply, TestClient, kill, start }
-import ./bench { Bench, Blueprint, Metal, Pin, Purpose, Step, Work }
+import ./bench { Bench, Blueprint, Job, Metal, Pin, Purpose, Step, Work }
 
-// Units 0 and 1 are of the first design, and unit 2 is of the second.
+// Units 0 and 1 are entered under the first design, and unit 2 under the second.
 pub type Which = Int where 0 <= it < 3
+pub type Design = Int where 0 <= it < 2
 
 pub type Limit = Int where 1 <= it <= 50
 pub type Seed = u8
@@ -18,6 +19,7 @@ pub type Action =
   | resend(Which, Seed)
   | revise_from(Which, Revision, Purpose?, Seed)  // It names that revision, right or wrong.
   | rework(Which, [Step; 3])  // It's entered for that unit's design, and tried on every unit.
+  | move(Which, Design)
   | probe(Which, Pin)
   | compare(Which, Which, Limit)
   | crash
@@ -25,19 +27,23 @@ pub type Action =
 type Unit {
   path: Text,
   serial: Text,
+  design: Design,
   model: Bench,
   is_ready: Bool = false,
+  move_count: Int = 0,
   log: List<Text> = [],
+  jobs: List<Job> = [],
   rework_of: Map<Int, Int> = Map(),  // By the entry's number.
 }
 
 type Rework { id: Int, design: Int, steps: List<Step> }
 
-// A comparison that was left partway. `logged` and `rest` are as of when its last page was read.
-type Bookmark { which: Which, other: Which, next: Text, logged: (Int, Int), rest: List<SeenPair> }
+// A comparison that was left partway. `counts` and `rest` are as of when its last page was read.
+type Bookmark { which: Which, other: Which, next: Text, counts: List<Int>, rest: List<SeenPair> }
 
 pub type Workshop {
   client: TestClient,
+  designs: [Blueprint; 2],
   units: List<Unit>,
   revisions: [Int; 2] = [1, 1],
   bookmarks: List<Bookmark> = [],
@@ -54,10 +60,10 @@ pub fn Workshop.new(take client: TestClient, designs: [Blueprint; 2]) -> Worksho
     (serial, design) = ("P{which}", which / 2)
     body = json.object().text("serial", serial).int("design_id", design + 1).finish()
     path = "/units/{client.post("/units", body).int_at("id")}"
-    units.push(Unit { path, serial, model: Bench(designs[design]) })
+    units.push(Unit { path, serial, design, model: Bench(designs[design]) })
   }
 
-  Workshop { client, units }
+  Workshop { client, designs, units }
 }
 
 pub fn Workshop.perform(edit self, action: Action) {
@@ -65,10 +71,11 @@ pub fn Workshop.perform(edit self, action: Action) {
     :work(which, work) => @work(which, work)
     :mark(which) => @mark(which)
     :withdraw(which) => @withdraw(which)
-    :revise(which, purpose, seed) => @revise(which / 2, @revisions[which / 2], purpose, seed)
-    :resend(which, seed) => @revise(which / 2, @revisions[which / 2], none, seed)
-    :revise_from(which, named, purpose, seed) => @revise(which / 2, named, purpose, seed)
+    :revise(which, purpose, seed) => @revise(which, @revision_of(which), purpose, seed)
+    :resend(which, seed) => @revise(which, @revision_of(which), none, seed)
+    :revise_from(which, named, purpose, seed) => @revise(which, named, purpose, seed)
     :rework(which, steps) => @rework(which, steps)
+    :move(which, design) => @move(which, design)
     :probe(which, pin) => @probe(which, bench.pin_name(pin))
     :compare(which, other, limit) => @compare(which, other, limit)
     :crash => {
@@ -105,6 +112,7 @@ fn Workshop.work(edit self, which: Which, work: Work) {
   }
 
   unit.log.push(work.body())
+  unit.jobs.push(:by_hand(work))
   unit.is_ready = false
   expect reply.status() == 201 and reply.int_at("number") == unit.log.size
   @expect_summaries()
@@ -112,9 +120,12 @@ fn Workshop.work(edit self, which: Which, work: Work) {
   @mark(which)
 }
 
+fn Workshop.revision_of(self, which: Which) -> Int { @revisions[@units[which].design] }
+
 // With no `purpose`, it sends the design's present one.
-fn Workshop.revise(edit self, design: Int, named: Int, take purpose: Purpose?, seed: Seed) {
-  before = @units[2 * design].model.design
+fn Workshop.revise(edit self, owner: Which, named: Int, take purpose: Purpose?, seed: Seed) {
+  design = @units[owner].design
+  before = @designs[design]
   after = Blueprint { ..before, purpose: purpose else before.purpose }
   is_new = not after.has_intent_of(before)
   path = "/designs/{design + 1}"
@@ -135,8 +146,9 @@ fn Workshop.revise(edit self, design: Int, named: Int, take purpose: Purpose?, s
   if is_new { @revisions[design] += 1 }
   expect reply.status() == 200 and reply.int_at("revision") == @revisions[design]
   expect @client.get(path).int_at("revision") == @revisions[design]
+  @designs[design] = after
   for which in 0..3 {
-    if which / 2 != design { continue }
+    if @units[which].design != design { continue }
     @units[which].model.design = after
     if is_new { @units[which].is_ready = false }
     @expect_reports(which)
@@ -154,10 +166,38 @@ fn Workshop.expect_log(self, which: Which) {
   }
 }
 
+// ## Moves
+
+fn Workshop.move(edit self, which: Which, design: Design) {
+  edit unit = @units[which]
+  log = @client.get("{unit.path}/changes").body
+  reply = @client.put("{unit.path}/design", json.object().int("design_id", design + 1).finish())
+  match @designs[design].rebuild(unit.jobs) {
+    :refused_at(number) => {
+      expect reply.status() == 409 and reply.text_at("code") == "log_does_not_fit"
+      expect reply.int_at("number") == number
+    }
+    :fits(model) => {
+      expect reply.status() == 200 and reply.body == @client.get(unit.path).body
+      if design != unit.design {
+        unit.design = design
+        unit.model = model
+        unit.is_ready = false
+        unit.move_count += 1
+      }
+    }
+  }
+
+  expect @client.get("{unit.path}/changes").body == log
+  @expect_summaries()
+  for any_unit in 0..3 { @expect_reports(any_unit) }
+  @mark(which)
+}
+
 // ## Reworks
 
 fn Workshop.rework(edit self, which: Which, steps: [Step]) {
-  design = which / 2
+  design = @units[which].design
   body = json.object()
     .text("name", "R{@reworks.size}")
     .text("reason", "To see.")
@@ -179,7 +219,7 @@ fn Workshop.apply(edit self, which: Which, rework: Rework) {
   edit unit = @units[which]
   route = "{unit.path}/reworks/{rework.id}"
   (preview, reply) = (@client.get("{route}/preview"), @client.post(route, ""))
-  if rework.design != which / 2 { return expect_refusals(preview, reply, "wrong_design") }
+  if rework.design != unit.design { return expect_refusals(preview, reply, "wrong_design") }
   if unit.model.has_in_place(rework.steps) {
     return expect_refusals(preview, reply, "already_applied")
   }
@@ -207,6 +247,7 @@ fn Workshop.apply(edit self, which: Which, rework: Rework) {
   }
 
   expect reply.int_at("last") == unit.log.size
+  unit.jobs.append(rework.steps.map(step => Job.by_rework(step)))
   unit.model = done.after
   unit.is_ready = false
   @expect_summaries()
@@ -233,7 +274,7 @@ fn Workshop.expect_as_previewed(edit self, which: Which, preview: Reply) {
 
 fn Workshop.expect_statuses(self, rework: Rework) {
   listed = @client.get("/reworks/{rework.id}/units")
-  units = if rework.design == 0 { @units[..2] } else { @units[2..] }
+  units = @units.filter(unit => unit.design == rework.design)
   expect listed.int_at("items.size") == units.size
   for at, unit in units {
     status = if unit.model.has_in_place(rework.steps) {
@@ -346,6 +387,7 @@ fn Workshop.expect_summaries(self) {
   for which, unit in @units {
     shown = @client.get(unit.path)
     expect listed.json_at("items.{which}") == shown.body
+    expect shown.text_at("serial") == unit.serial and shown.int_at("design_id") == unit.design + 1
     expect shown.int_at("change_count") == unit.log.size
 
     is_shown_ready = shown.json_at("ready") == "true"
@@ -404,8 +446,9 @@ fn Workshop.differences(self, which: Which, other: Which) -> Text {
   "{@units[which].path}/differences/{@units[other].path.trim_prefix("/units/")}"
 }
 
-fn Workshop.logged(self, which: Which, other: Which) -> (Int, Int) {
-  (@units[which].log.size, @units[other].log.size)
+// How many changes and moves each of two units has had.
+fn Workshop.counts(self, which: Which, other: Which) -> List<Int> {
+  [which, other].flat_map(at => [@units[at].log.size, @units[at].move_count])
 }
 
 // Reads every page, and keeps a bookmark after the first.
@@ -425,15 +468,15 @@ fn Workshop.compare(edit self, which: Which, other: Which, limit: Int) {
     if count == expected.size { return }
     after = page.text_at("next")
     if count == limit {
-      logged = @logged(which, other)
-      @bookmarks.push(Bookmark { which, other, next: after, logged, rest: expected[count..] })
+      counts = @counts(which, other)
+      @bookmarks.push(Bookmark { which, other, next: after, counts, rest: expected[count..] })
     }
   }
 }
 
 // Whatever has been done since, the reader gets the rest of what they began, or is told.
 fn Workshop.read_on(self, bookmark: Bookmark) {
-  Bookmark { which, other, next, logged, rest } = bookmark
+  Bookmark { which, other, next, counts, rest } = bookmark
   page = @client.get("{@differences(which, other)}?after={next}")
   if page.status() == 200 {
     expect page.json_at("items") == json.encode(rest) and not page.contains(`"next"`)
@@ -441,7 +484,7 @@ fn Workshop.read_on(self, bookmark: Bookmark) {
     expect page.status() == 409 and page.text_at("code") == "unit_changed"
   }
 
-  expect (page.status() == 200) == (@logged(which, other) == logged)
+  expect (page.status() == 200) == (@counts(which, other) == counts)
 }
 
 fn Workshop.try_on_other_units(self, bookmark: Bookmark) {
