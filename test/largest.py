@@ -145,6 +145,20 @@ def check_reworks():
     assert statuses == ["not_applied"] * 2 + ["in_place"] + ["not_applied"] * 97
 
 
+def check_moves():
+    """A move replays the whole log. Only the last entry of P4's names the connector that's left out."""
+    twin = call("POST", "/designs", design("twin", has_cables=True), 201)["id"]
+    moved = call("PUT", "/units/1/design", {"design_id": twin})
+    assert moved == call("GET", "/units/1") and moved["design_id"] == twin
+    assert moved["change_count"] == CHANGES
+    assert call("GET", "/units/1/differences/2")["items"] == []
+
+    lacking = design("lacking", has_cables=False)
+    del lacking["hardware"]["boards"][0]["connectors"][4 * (STEPS - 1) + 1]
+    lacking_id = call("POST", "/designs", lacking, 201)["id"]
+    assert call("PUT", "/units/4/design", {"design_id": lacking_id}, 409)["number"] == CHANGES
+
+
 def wait_until_serving(server):
     for _ in range(600):
         assert server.poll() is None, "the server stopped"
@@ -160,6 +174,7 @@ try:
     wait_until_serving(server)
     check_routes()
     check_reworks()
+    check_moves()
 finally:
     server.terminate()
     server.wait()
