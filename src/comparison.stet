@@ -164,7 +164,8 @@ fn read_two_numbers(text: Str) -> (Int, Int)? {
 // A page's `next` works for just the subject that it was made for, and then the next page starts
 // just where that one ended.
 pub proof fn cursor_reads_back(then: Subject, now: Subject, pair: Pair, pin_count: Size) {
-  require pair.a < pair.b < pin_count
+  // After a move, the units may share any number of pins.
+  require pair.a < pair.b, if now == then { pair.b < pin_count }
   claim read_cursor(cursor_at(then, pair), then.ids) == Cursor { subject: then, last: pair }
   claim (page_start(cursor_at(then, pair), now, pin_count) returns start and start == pair)
     == (now == then)

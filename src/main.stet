@@ -20,6 +20,7 @@ import ./ready
 import ./reports
 import ./reworks
 import ./units
+import ./wiring { Wiring }
 
 // Whatever the route, a mark is only saved for a unit that was read in the same transaction, and
 // has passed the check on supplies.
@@ -32,6 +33,26 @@ claim before ready.save_mark(_, _, clearance) inside db.change {
 // No other routes add to a log.
 claim never uses access.changes_to_add except [units.log_change, units.save_rework]
 claim never uses units.save_rework except [reworks.apply]
+
+// Whatever the route, a unit is only moved once its whole log has been replayed on the new design's
+// hardware, and its mark has been withdrawn, in the same transaction.
+claim never uses access.units_to_add except [units.add_unit]
+claim never uses access.units_to_move except [moves.save_move]
+
+claim before moves.save_move(_, _, id, design_id) inside db.change {
+  any designs.find(_, found_id) returned design {
+    found_id == design_id and any units.read_log(_, log_id) returned log {
+      log_id == id
+        and any Wiring.replay(layout, replayed) returned _ {
+          layout.is_of(design.hardware.value) and replayed == log
+        }
+    }
+  }
+}
+
+claim before moves.save_move(_, _, moved, _) inside db.change {
+  ready.withdraw_mark(id: moved) returned _
+}
 
 // Whatever the route, an edit is only saved if it names the revision that its design was found to
 // have in the same transaction.

@@ -18,6 +18,10 @@ pub fn add_routes(edit router: http.Router<Text>) {
 data Destination is Json { design_id: Int }
 
 fn move_unit(designer: Designer, edit tx: Tx, id: Int, sent: http.Later<Destination>) -> Summary {
+  // It moves no other unit, and ends no other unit's mark.
+  claim before save_move(_, _, moved, _) { moved == id }
+  claim before ready.withdraw_mark(_, _, unmarked) { unmarked == id }
+
   unit = units.find(edit tx, id)
   design_id = designs.check_id(edit tx, sent.read().design_id)
   if design_id == unit.design_id { return unit }

@@ -222,6 +222,9 @@ pub spec fn Wiring.is_of(self, layout: Layout, log: [Change]) -> Bool {
 pub fn Wiring.replay(layout: Layout, log: [Change]) -> Wiring {
   claim if succeeds { result.is_of(layout, log) }
 
+  // It refuses just what the log would have.
+  claim succeeds == (Wiring.apply never failed)
+
   var wiring = Wiring.as_built(layout)
   for at, change in log {
     // The same holds for the part of the log that has been applied.

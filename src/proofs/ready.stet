@@ -3,7 +3,7 @@ part of ready
 // ## Why a unit that's shown as ready has no short
 
 // A unit's design and its log, at one time.
-pub spec data History { move_count: Int, design: Design, log: List<Change> }
+pub spec data History { design: Design, log: List<Change> }
 
 // All that the database's rules let happen to those while the unit has a mark. It can't go to
 // another design and keep that.
@@ -40,7 +40,7 @@ pub proof fn ready_unit_has_no_short(
 ) {
   // The mark was saved as `save_mark` saves it.
   require Unit.of(
-    mark.unit_id, stored.serial, then.move_count, then.design, then.log,
+    mark.unit_id, stored.serial, clearance.unit.move_count, then.design, then.log,
   ) returns checked and identical(checked, clearance.unit)
   require mark.is_for(clearance.unit)
 
@@ -51,7 +51,7 @@ pub proof fn ready_unit_has_no_short(
     stored.marked_revision == mark.design_revision
 
   claim if stored.summary().ready {
-    Unit.of(mark.unit_id, stored.serial, now.move_count, now.design, now.log) returns unit
+    Unit.of(mark.unit_id, stored.serial, stored.move_count, now.design, now.log) returns unit
       and unit.wiring.has_just(clearance.circuit.links)
       and has_no_short(now.design, unit.layout, clearance.circuit)
   }
