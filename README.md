@@ -79,6 +79,7 @@ Each takes a bearer token, apart from `GET /healthz`. The roles are `technician`
 | `PUT /designs/:id/intent` | designer | Replaces its `nets` and `supplies`, given the `revision` that the edit was based on |
 | `GET /designs`, `GET /designs/:id` | any | Reads designs |
 | `POST /units`, `GET /units`, `GET /units/:id` | any | Adds a unit, or reads units and whether they're `ready` |
+| `PUT /units/:id/design` | designer | Moves it to the design with this `design_id`, and returns it |
 | `POST /units/:id/changes`, `GET /units/:id/changes` | any | Adds to its log, or reads the log |
 | `GET /units/:id/groups` | any | Lists its connected groups of pins |
 | `GET /units/:id/continuity?from=PIN&to=PIN` | any | Says whether two pins are joined, and by what path |
@@ -93,7 +94,7 @@ Each takes a bearer token, apart from `GET /healthz`. The roles are `technician`
 
 A reply with `items` is a page. It takes `limit`, and if it has a `next`, pass that as `after`. To retry a change safely, send an `Idempotency-Key` header, which is remembered for a day.
 
-A comparison's `next` is for the same two units in the same order, and gets 400 with any others. Once either unit has logged a change, even one that was undone, it gets 409 `unit_changed`, so start again from the first page. Nothing else spoils it, and `limit` may differ between pages.
+A comparison's `next` is for the same two units in the same order, and gets 400 with any others. Once either unit has logged a change or moved to another design, even if that was undone, it gets 409 `unit_changed`, so start again from the first page. Nothing else spoils it, and `limit` may differ between pages.
 
 An edit that's faulty, or has no `revision` of at least 1, gets 400. One with the design's present nets and supplies, in any order, gets 200 and changes nothing, whichever revision it names. Any other has to name the present revision, or it gets 409 `stale_revision` with the present `revision`. Then read the design again, and make the edit on that.
 
@@ -122,7 +123,15 @@ Applying and previewing are refused by the first of these that fits, and then no
 4. 409 `log_full` unless every step fits.
 5. The log's own 409, with `step`, for the first step that's impossible after those before it. A `remove_wire` gets `no_such_wire` if no added wire runs between its pins, and `ambiguous_wire` if several do.
 
-A design may have 10,000 pins and 20,000 tracks in 8 MiB, a cable 500 conductors, a name 64 bytes, a rework 1 MiB, and a unit 2,000 changes. At those sizes a report, a preview or applying a rework takes about half a second, and a comparison just over one. A rework's statuses take about a quarter of a second for each such unit on the page.
+A unit that was entered under the wrong design can be moved, again or back, even with a full log. It keeps its id, its serial and its log, and has the new design's boards and first cables, with the logged changes done to them in order. Tracks, pins and connectors are matched by their full names. It's listed for the new design's reworks instead of the old one's, and its entries still show the `rework` that logged them. **A move ends the unit's mark,** so mark it again. Moving it to the design that it already has gets 200 and changes nothing.
+
+A move is refused by the first of these that fits, and then nothing changes:
+1. 403 for a technician.
+2. 404 for an unknown unit.
+3. 400 for an unknown design.
+4. 409 `log_does_not_fit`, with `number`, for the first entry that the new design would have refused after those before it, even one that was later undone.
+
+A design may have 10,000 pins and 20,000 tracks in 8 MiB, a cable 500 conductors, a name 64 bytes, a rework 1 MiB, and a unit 2,000 changes. At those sizes a report, a move, a preview or applying a rework takes about half a second, and a comparison just over one. A rework's statuses take about a quarter of a second for each such unit on the page.
 
 ## What's proved, and what's tested
 ### Proved
@@ -133,24 +142,26 @@ These hold for any design and any log. They're about the functions that work out
 - **The log.** A unit has just the tracks, wires and cables that were built in or put in, and haven't been taken out since. Only two routes add to a log. The one for changes hands over one entry to be saved: the change as it was sent, for its own unit, with the next number and no rework.
 - **Applying a rework.** The other route hands over all of a rework's entries in one call: one for each step, in order, with the unit's next numbers and the rework's id. It only does so if the rework is of the unit's design, and every step fits the log. In the wiring that's worked out for afterwards, the rework is `in_place`. That wiring has just the tracks, wires and conductors that the log has with those entries added.
 - **Previews.** A preview tries the rework on the unit by the same function as applying does. Its faults are looked for in the wiring that this leaves, and it has a `short` exactly when two supplies are connected there. The compiler checks that it saves nothing.
+- **Moving a unit.** A move is only handed over to be saved if, in the same transaction, the unit's whole log was replayed on the new design's hardware with no entry refused, and the call that withdraws its mark was made. Both are for the unit that was asked about. A move can't write to a log. Nothing else can write to units, apart from the route that adds one.
 - **Groups.** Tracing follows all that's in place, and nothing else. Every pin is listed once, in one group, and two pins share a group exactly when a path joins them. No group is empty or has a pin that doesn't exist.
 - **Faults.** A group is reported as an accidental join exactly when it has two pins that aren't in one net. It comes once, with all of its pins and just those of its links that join such pins. A net is reported as broken exactly when two of its pins aren't joined. It comes once, with the pieces that it's really in.
-- **Marking.** The check on supplies passes exactly when no two different ones are connected. A mark is only handed over to be saved if its unit was read in the same transaction and passed that check, and it has that unit's id, log length and revision. No other route can write to the marks, apart from the one that withdraws them. A short that's shown is a real one, in the unit that was asked about.
-- **Staying ready.** A mark counts exactly when its log length and revision are still the unit's, and the log has room for another change. A unit whose mark counts has no two supplies connected, whatever has been logged for it or changed in its design since. That proof (src/proofs/ready.stet) assumes the database's rules below, and that the queries return the right rows.
-- **Comparing.** Two units' pins are matched exactly when their names are the same. The pairs are exactly those that are joined in one unit and not in the other. While neither unit changes, a page repeats none and skips none. A cursor that a page handed out is taken exactly when it was made for the same two units, in the same order, with logs of the lengths that they have now. The page then starts after the pair that it was made from.
+- **Marking.** The check on supplies passes exactly when no two different ones are connected. A mark is only handed over to be saved if its unit was read in the same transaction and passed that check, and it has that unit's id, log length and revision. Nothing else can write to the marks, apart from the function that withdraws one. A short that's shown is a real one, in the unit that was asked about.
+- **Staying ready.** A mark counts exactly when its log length and revision are still the unit's, and the log has room for another change. A unit whose mark counts has no two supplies connected, whatever has been logged for it or changed in its design since. That proof (src/proofs/ready.stet) assumes the database's rules below, by which no mark outlasts a move, and that the queries return the right rows.
+- **Comparing.** Two units' pins are matched exactly when their names are the same. The pairs are exactly those that are joined in one unit and not in the other. While neither unit changes, a page repeats none and skips none. A cursor that a page handed out is taken exactly when it was made for the same two units, in the same order, each with the total of changes and moves that it has now. The page then starts after the pair that it was made from.
 
 ### Checked at run time
 - On every call: a path that's shown is made of the unit's own links, and leads from the one pin to the other.
 - At every commit, the database refuses:
   - to alter or delete a logged change, or to leave a gap in a log
   - to alter or delete a rework
-  - to alter a design's hardware, or to move a unit to another design
+  - to alter a design's hardware
+  - to move a unit that still has a mark, to move one without raising its count of moves, or to lower that count
   - to change nets or supplies without raising the revision, or to lower a revision
   - to save a mark whose log length or revision isn't its unit's
   - to store a token for account 1, or to give a new account a name that another has
 
 ### Only tested
-Much of this is tested by doing the same things to the server and to a plain model (src/bench.tests and src/workshop.tests), on generated two-board designs and on a fixed tour of every kind of change and step.
+Much of this is tested by doing the same things to the server and to a plain model (src/bench.tests and src/workshop.tests), on generated two-board designs and on a fixed tour of every kind of change and step, and of moves.
 - that a valid design is accepted and a faulty one refused, and that a saved log can always be replayed
 - that each SQL statement reads and writes the right rows, including through crashes, retries and calls at the same time
 - that an edit of the present revision is made, and raises it exactly when the nets or supplies differ, and that entering a design alters no other
@@ -163,5 +174,8 @@ Much of this is tested by doing the same things to the server and to a plain mod
 - that a rework's entries are saved together or not at all, with none between them, through crashes and calls at the same time
 - a rework's status in a unit that's read back, and a preview's `checks`
 - that a preview's faults and path are, word for word, those that the unit shows once the rework is applied
+- that a move whose log fits is made, to the design that was sent, which refusal any other gets, and a refusal's `number`
+- that a move alters no other unit, and that one to the unit's own design changes nothing
+- that a log still fits its design when a move and a change or a rework arrive at once
 - which names a new account may have, and that older accounts keep theirs
 - who may use each route, that a replaced token stops working, and the largest sizes (test/largest.py and slow/full_logs.sh, which need `psql`)

@@ -1,5 +1,6 @@
 // Marking a unit ready. A mark records how long the unit's log was, and its design's revision. It
 // only counts while both are the same, so it can't cover wiring or supplies that weren't checked.
+// Those say nothing of which design it was, so moving a unit to another withdraws its mark.
 part proofs/ready
 
 import json { Json }
