@@ -135,19 +135,24 @@ A design may have 10,000 pins and 20,000 tracks in 8 MiB, a cable 500 conductors
 
 ## What's proved, and what's tested
 ### Proved
-These hold for any design and any log. They're about the functions that work out the answers. They don't cover reading or writing a row, what a report's route hands to those functions, or turning an answer into a reply.
-- **Reading a design.** A design that's accepted has every pin, track and cable that was entered, with the right ends, and no others. Each pin gets the net and the supply that list it.
-- **Editing a design.** An edit is only handed over to be saved if it names the revision that its design was found to have, in the same transaction. It's the edit that was sent, for the design that was asked for. Nothing else can write to designs, apart from the route that enters one.
-- **Changes.** A change can be applied exactly when it's possible, and it puts in and takes out what it says and nothing else. So a cut removes only its own track, and doesn't separate two pins that another path joins.
-- **The log.** A unit has just the tracks, wires and cables that were built in or put in, and haven't been taken out since. Only two routes add to a log. The one for changes hands over one entry to be saved: the change as it was sent, for its own unit, with the next number and no rework.
-- **Applying a rework.** The other route hands over all of a rework's entries in one call: one for each step, in order, with the unit's next numbers and the rework's id. It only does so if the rework is of the unit's design, and every step fits the log. In the wiring that's worked out for afterwards, the rework is `in_place`. That wiring has just the tracks, wires and conductors that the log has with those entries added.
-- **Previews.** A preview tries the rework on the unit by the same function as applying does. Its faults are looked for in the wiring that this leaves, and it has a `short` exactly when two supplies are connected there. The compiler checks that it saves nothing.
-- **Moving a unit.** A move is only handed over to be saved if, in the same transaction, the unit's whole log was replayed on the new design's hardware with no entry refused, and the call that withdraws its mark was made. Both are for the unit that was asked about. A move can't write to a log. Nothing else can write to units, apart from the route that adds one.
+These hold for any design and any log. They share three gaps, which are only tested:
+- The proofs stop at the database. Where a rule says that something is saved, they cover what's passed to the code that writes it, and not the SQL that writes it or reads it back.
+- They're about how an answer is worked out. They don't cover turning it into a reply, or whether a report's route starts from the right unit and nets.
+- A rule that says "only if" doesn't show that a good request is accepted.
+
+The rules are:
+- **Reading a design.** An accepted design has every pin, track and cable that was entered, with the right ends, and no others. Each pin gets the net and the supply that list it.
+- **Editing a design.** An edit is saved only if it names the design's present revision. It's saved as it was sent, to the design that was asked for. Only entering and editing can write to a design.
+- **Changes.** A change can be applied exactly when it's possible. It puts in and takes out what it says, and nothing else. So a cut removes only its own track, and doesn't separate two pins that another path joins.
+- **The log.** A unit has just the tracks, wires and cables that were built in or put in, and haven't been taken out since. A change is saved only if it's possible. It makes one entry in its own unit's log, as it was sent, with the next number and no rework. Only a change or a rework can add to a log, so a move can't.
+- **Applying a rework.** A rework is saved only if it's for the unit's design, and the log has room for all of it. Each step makes one entry, in order, with the unit's next number and the rework's id. The wiring that's worked out for afterwards is the one that the log then describes, and the rework is `in_place` in it. That each step was possible is only tested.
+- **Previews.** A preview tries the rework just as applying does, and looks for faults in the wiring that this leaves. It has a `short` exactly when two supplies are connected there. The compiler checks that it saves nothing.
+- **Moving a unit.** A move is saved only if the new design takes every entry of that unit's log, in order. The same transaction also asks for the unit's mark to be withdrawn. Only adding and moving can write to a unit's serial or design.
 - **Groups.** Tracing follows all that's in place, and nothing else. Every pin is listed once, in one group, and two pins share a group exactly when a path joins them. No group is empty or has a pin that doesn't exist.
-- **Faults.** A group is reported as an accidental join exactly when it has two pins that aren't in one net. It comes once, with all of its pins and just those of its links that join such pins. A net is reported as broken exactly when two of its pins aren't joined. It comes once, with the pieces that it's really in.
-- **Marking.** The check on supplies passes exactly when no two different ones are connected. A mark is only handed over to be saved if its unit was read in the same transaction and passed that check, and it has that unit's id, log length and revision. Nothing else can write to the marks, apart from the function that withdraws one. A short that's shown is a real one, in the unit that was asked about.
-- **Staying ready.** A mark counts exactly when its log length and revision are still the unit's, and the log has room for another change. A unit whose mark counts has no two supplies connected, whatever has been logged for it or changed in its design since. That proof (src/proofs/ready.stet) assumes the database's rules below, by which no mark outlasts a move, and that the queries return the right rows.
-- **Comparing.** Two units' pins are matched exactly when their names are the same. The pairs are exactly those that are joined in one unit and not in the other. While neither unit changes, a page repeats none and skips none. A cursor that a page handed out is taken exactly when it was made for the same two units, in the same order, each with the total of changes and moves that it has now. The page then starts after the pair that it was made from.
+- **Faults.** A group is reported as an accidental join exactly when it has two pins that no net holds together. It comes once, with just the links that run between such pins. A net is reported as broken exactly when two of its pins aren't joined. It comes once, with the pieces that it's really in.
+- **Marking.** The check on supplies passes exactly when no two that the design lists are connected. A mark is saved only if its unit passed that check in the same transaction, and it records that unit's log length and its design's revision. Only marking and withdrawing can write to a mark. A short that's shown is a real one, in the unit that was asked about.
+- **Staying ready.** A mark counts exactly when the log's length and the design's revision are still the same, and the log has room for another change. A unit whose mark counts has no two supplies connected. That proof (src/proofs/ready.stet) assumes the database's rules below, such as that no mark outlasts a move.
+- **Comparing.** Two units' pins are matched exactly when their names are the same. The pairs are exactly those that are joined in one unit and not in the other. They're found in order, with none repeated or skipped, starting just after the pair that `after` names. That a page's `next` names its last pair is only tested. A `next` is accepted exactly when it's for the same two units, in the same order, and each still has the same total of changes and moves.
 
 ### Checked at run time
 - On every call: a path that's shown is made of the unit's own links, and leads from the one pin to the other.
