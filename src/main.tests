@@ -6,7 +6,9 @@ import sql
 import tasks
 import server/access_test { Customer }
 import server/db { Schema }
-import server/scenarios { Reply, TestClient, anonymous, as_user, becomes_true, kill, start }
+import server/scenarios {
+  Reply, TestClient, anonymous, as_user, becomes_true, kill, set_peer, start, wait,
+}
 import server/test_db
 import ./bench { Blueprint, Purpose, Work }
 import ./samples
@@ -279,6 +281,79 @@ test "the database refuses a second account with one name" {
 
       expect db.execute("insert into account (name, role) values ('tom', 'admin')") == 1
     }
+  })
+}
+
+// ## Replacing a token that's in use
+
+// Has the first admin replace an account's token.
+fn renew(id: Int) -> TestClient {
+  with_token("account {id}", admin().post("/accounts/{id}/token", "").text_at("token"))
+}
+
+// Sends a request's body over a second, and replaces the account's token partway through.
+fn renew_during(id: Int, request: scenarios.Call) -> (Reply, TestClient) {
+  tasks.all(
+    () => scenarios.Call { ..request, send_duration: 1s }.send(),
+    () => {
+      wait(300ms)
+      renew(id)
+    },
+  )
+}
+
+test "a token that's replaced during a request can't take its account back" {
+  with_server(() => {
+    first = add_account("Ann", :admin)
+    (held, second) = renew_during(2, first.new_request("POST", "/accounts/2/token", "\{}"))
+    expect held.status() == 401
+    expect second.get("/units").status() == 200 and first.get("/units").status() == 401
+
+    own = second.post("/accounts/2/token", "")
+    expect own.status() == 201 and second.get("/units").status() == 401
+    expect with_token("third", own.text_at("token")).get("/units").status() == 200
+  })
+}
+
+test "a token that's replaced during a request saves no edit or change, and uses up no key" {
+  with_server(() => {
+    (tom, dana, unit) = (set_up(), add_account("dana", :designer), add_unit("P1"))
+    emptied = based_on(1, `{"nets":[],"supplies":[]}`)
+    expect renew_during(3, dana.new_request("PUT", "/designs/1/intent", emptied)).0.status() == 401
+    expect admin().get("/designs/1").int_at("revision") == 1
+
+    (route, body) = ("{unit}/changes", cut("main:data"))
+    (held, renewed) =
+      renew_during(2, tom.with_header("idempotency-key", "k").new_request("POST", route, body))
+    expect held.status() == 401 and admin().get(route).int_at("items.size") == 0
+    again = renewed.with_header("idempotency-key", "k").post(route, body)
+    expect again.status() == 201 and again.int_at("number") == 1
+  })
+}
+
+// Renews account 2's token up to `rounds` times, each with the last that it got, and returns that.
+fn keep_renewing(take holder: TestClient, rounds: Int) -> TestClient {
+  if rounds == 0 { return holder }
+  reply = holder.post("/accounts/2/token", "")
+  if reply.status() == 401 { return holder }
+  keep_renewing(with_token("Ann", reply.text_at("token")), rounds - 1)
+}
+
+test "a client that keeps renewing its token loses the account once the first admin replaces it" {
+  set_time_limit(5m)
+  with_server(() => {
+    ann = add_account("Ann", :admin)
+    delay = 10ms * each(0..8)
+    set_peer("sql", :slow(10ms))
+    (last, given) = tasks.all(
+      () => keep_renewing(ann, rounds: 3),
+      () => {
+        wait(delay)
+        renew(2)
+      },
+    )
+
+    expect given.get("/units").status() == 200 and last.get("/units").status() == 401
   })
 }
 
