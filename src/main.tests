@@ -357,6 +357,78 @@ test "a client that keeps renewing its token loses the account once the first ad
   })
 }
 
+// A request for each route that writes. Each changes something after `set_up_writes`.
+fn every_write() -> List<(Text, Text, Text)> {
+  [
+    ("POST", "/accounts", `{"name":"Eve","role":"admin"}`),
+    ("POST", "/accounts/3/token", "\{}"),
+    ("POST", "/designs", samples.design_json.replace("Logger", "Other")),
+    ("PUT", "/designs/1/intent", based_on(1, `{"nets":[],"supplies":[]}`)),
+    ("POST", "/designs/1/reworks", rework_body("Back", back_to_3v3())),
+    ("POST", "/units", `{"serial":"P3","design_id":1}`),
+    ("POST", "/units/1/changes", cut("main:data")),
+    ("POST", "/units/1/reworks/1", "\{}"),
+    ("DELETE", "/units/1/ready", "\{}"),
+    ("PUT", "/units/2/design", to_design(2)),
+    ("PUT", "/units/2/ready", "\{}"),
+  ]
+}
+
+// Returns Ann, an admin, who has account 2. Of the two units, the first is ready.
+fn set_up_writes() -> TestClient {
+  (ann, _) = (add_account("Ann", :admin), set_up())
+  add_second_design()
+  _ = add_rework("Sensor on 5V", sensor_on_5v())
+  (first, _) = (add_unit("P1"), add_unit("P2"))
+  expect admin().put("{first}/ready", "").status() == 200
+  ann
+}
+
+// Every row, apart from that of Ann's account.
+fn rows_apart_from_ann() -> List<scenarios.StoredRow> {
+  test_db.read_rows().filter(row => not row.value.contains(`"Ann"`))
+}
+
+test "whatever the route, a write that's still arriving when its token is replaced gets 401" {
+  with_server(() => {
+    var ann = set_up_writes()
+    (before, has_key) = (rows_apart_from_ann(), each(true, false))
+    for (method, path, body) in every_write() {
+      client = if has_key { ann.with_header("idempotency-key", "k") } else { copy ann }
+      (held, renewed) = renew_during(2, client.new_request(method, path, body))
+      expect held.status() == 401 and rows_apart_from_ann() == before
+      ann = renewed
+    }
+  })
+}
+
+type Milliseconds = Int where 0 <= it < 120
+
+// The database is slow to answer, so that the replacement may fall between any two statements.
+test "whatever the route and the moment, nothing is saved with a token once it's been replaced" (
+  delays: [Milliseconds; 11],
+) {
+  set_time_limit(5m)
+  with_server(() => {
+    var ann = set_up_writes()
+    set_peer("sql", :slow(10ms))
+    for at, (method, path, body) in every_write() {
+      before = rows_apart_from_ann()
+      (reply, (renewed, when_replaced)) = tasks.all(
+        () => ann.call(method, path, body),
+        () => {
+          wait(1ms * delays[at])
+          (renew(2), rows_apart_from_ann())
+        },
+      )
+
+      expect rows_apart_from_ann() == when_replaced
+      expect (reply.status() == 401) == (when_replaced == before)
+      ann = renewed
+    }
+  })
+}
+
 // ## Designs
 
 test "a designer enters a design, and a technician can't" {
