@@ -10,7 +10,7 @@ None.
 4. Every accidental join and every missing one is reported, and a unit that's wired as intended has none.
 5. A pair of pins is listed for two units exactly when a meter would beep on one unit and not on the other.
 6. A logged change is never lost, altered or applied twice, and affects only its own unit.
-7. Only an account's newest token works.
+7. Only an account's newest token works. Once a token is replaced, nothing more is saved with it, on any route or copy of the server, whenever the request began.
 8. An edit never replaces nets or supplies unless it names their revision, even when edits arrive at once.
 9. The pages of one comparison, read to the end, are exactly the pairs that told the two units apart at one moment.
 10. No new account gets a name that another has, even when requests arrive at once.
@@ -41,6 +41,8 @@ None.
 - A unit's log is full at 2,000 changes, and takes no more. A full unit is never ready, since a new short couldn't be logged. Marking it gets 409 `log_full`, or shows its short if it has one.
 - Units of different designs are compared on the pins whose full names both have. The other pins are listed apart, though paths through them count.
 - Names are compared exactly, so `gnd` isn't `GND`. Designs' names and units' serials are unique, but cables' names needn't be.
+- Replacing a token waits for the writes that are being saved with it, and those stand. If a retry of one that was saved is under way then, it gets 409 `already_done` and not 401.
+- An account's idempotency keys outlast its tokens.
 - Accounts from before names were checked keep their names and tokens, even if those names are shared or blank.
 - Account names that only look alike are allowed, such as "Tom" with a zero-width space or a Cyrillic "о" in it. "Printable" means what it does for a design's names: no control characters, line breaks or marks that change the direction of text.
 - Where several of a rework's steps name one track, pair of pins or connector, the last says how it's left. If a later step takes out a cable that an earlier one put in, that cable's other connector is left empty.

@@ -74,7 +74,7 @@ Each takes a bearer token, apart from `GET /healthz`. The roles are `technician`
 
 | Route | Role | What it does |
 |-|-|-|
-| `POST /accounts`, `POST /accounts/:id/token` | admin | Adds an account, or replaces its token. To replace account 1's, change `ADMIN_TOKEN` and restart |
+| `POST /accounts`, `POST /accounts/:id/token` | admin | Adds an account, or replaces its token. To replace account 1's, change `ADMIN_TOKEN` and restart every copy of the server |
 | `POST /designs` | designer | Enters a design's `name`, `hardware` and `intent` |
 | `PUT /designs/:id/intent` | designer | Replaces its `nets` and `supplies`, given the `revision` that the edit was based on |
 | `GET /designs`, `GET /designs/:id` | any | Reads designs |
@@ -97,6 +97,8 @@ A reply with `items` is a page. It takes `limit`, and if it has a `next`, pass t
 A comparison's `next` is for the same two units in the same order, and gets 400 with any others. Once either unit has logged a change or moved to another design, even if that was undone, it gets 409 `unit_changed`, so start again from the first page. Nothing else spoils it, and `limit` may differ between pages.
 
 An edit that's faulty, or has no `revision` of at least 1, gets 400. One with the design's present nets and supplies, in any order, gets 200 and changes nothing, whichever revision it names. Any other has to name the present revision, or it gets 409 `stale_revision` with the present `revision`. Then read the design again, and make the edit on that.
+
+Once a token is replaced, a write that carries it and isn't yet saved gets 401 and changes nothing, whenever it began and whichever copy of the server has it. A write that was saved before then stands, and a read that has begun may finish. An admin may replace their own token.
 
 A new account's name has 1 to 100 printable characters, with no space at either end. One that another account has gets 409 `name_taken`.
 
@@ -156,6 +158,7 @@ The rules are:
 
 ### Checked at run time
 - On every call: a path that's shown is made of the unit's own links, and leads from the one pin to the other.
+- In every write's own transaction: a stored token is still its account's newest, and it's locked until the commit. The compiler checks that no table can be written without that step.
 - At every commit, the database refuses:
   - to alter or delete a logged change, or to leave a gap in a log
   - to alter or delete a rework
@@ -183,4 +186,5 @@ Much of this is tested by doing the same things to the server and to a plain mod
 - that a move alters no other unit, and that one to the unit's own design changes nothing
 - that a log still fits its design when a move and a change or a rework arrive at once
 - which names a new account may have, and that older accounts keep theirs
-- who may use each route, that a replaced token stops working, and the largest sizes (test/largest.py and slow/full_logs.sh, which need `psql`)
+- that a replaced token stops working, and saves nothing on any route, even partway through a request
+- who may use each route, and the largest sizes (test/largest.py and slow/full_logs.sh, which need `psql`)

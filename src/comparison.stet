@@ -4,11 +4,12 @@ import json { Json }
 import server/db { Tx }
 import server/http { SignedIn }
 import server/verbs { Verbs }
+import ./access { Identity }
 import ./hardware { Layout }
 import ./meter { Pair, SharedPin }
 import ./units { Unit }
 
-pub fn add_routes(edit router: http.Router<Text>) {
+pub fn add_routes(edit router: http.Router<Identity>) {
   router.query("GET /units/:id/differences/:other_id", compare)
 }
 
@@ -26,7 +27,13 @@ data Differences is Json {
   pins_only_in_second: List<Text>,
 }
 
-fn compare(_: SignedIn<Text>, edit tx: Tx, id: Int, other_id: Int, paging: Paging) -> Differences {
+fn compare(
+  _: SignedIn<Identity>,
+  edit tx: Tx,
+  id: Int,
+  other_id: Int,
+  paging: Paging,
+) -> Differences {
   // The caller's cursor is checked against these two units, as they've been read.
   claim before page_start(sent, subject, _) {
     sent == paging.after and subject.ids == (id, other_id) and any units.load returned one {

@@ -8,12 +8,12 @@ import server/owned
 import server/row
 import server/row_ids { Id }
 import server/verbs { Verbs }
-import ./access { Designer, Designs }
+import ./access { Designer, Designs, Identity }
 import ./hardware { Hardware, Layout, Name }
 import ./intent { Intent, NamedPins, Plan }
 import ./mistakes { Mistake }
 
-pub fn add_routes(edit router: http.Router<Text>) {
+pub fn add_routes(edit router: http.Router<Identity>) {
   router.read("GET /designs", list_designs)
   router.query("GET /designs/:id", show_design)
   router.with(http.Options { max_body: 8 << 20 }, large => {
@@ -33,11 +33,11 @@ pub data Design is Json, Row {
   intent: json.AsText<Intent>,
 }
 
-fn list_designs(_: SignedIn<Text>, paging: owned.Wanted<100>) -> Page<Summary> {
+fn list_designs(_: SignedIn<Identity>, paging: owned.Wanted<100>) -> Page<Summary> {
   db.page<Summary>(access.designs(), "id", paging.page())
 }
 
-fn show_design(_: SignedIn<Text>, edit tx: Tx, id: Int) -> Design { find(edit tx, id) }
+fn show_design(_: SignedIn<Identity>, edit tx: Tx, id: Int) -> Design { find(edit tx, id) }
 
 pub fn find(edit tx: Tx, id: Int) -> Design { error.found(tx.find<Design>(access.designs(), id)) }
 

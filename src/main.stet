@@ -8,7 +8,7 @@ import system
 import server/config
 import server/db { Db, Tx }
 import server/http
-import ./access { Role }
+import ./access { Identity, Role }
 import ./accounts
 import ./comparison
 import ./database
@@ -64,7 +64,7 @@ claim before designs.save_edit(_, _, id, sent) inside db.change {
   }
 }
 
-fn add_routes(edit router: http.Router<Text>) {
+fn add_routes(edit router: http.Router<Identity>) {
   accounts.add_routes(edit router)
 
   // Most of these rebuild a unit from its design and its log, which is slow at the largest sizes.

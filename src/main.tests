@@ -308,6 +308,7 @@ test "a token that's replaced during a request can't take its account back" {
     (held, second) = renew_during(2, first.new_request("POST", "/accounts/2/token", "\{}"))
     expect held.status() == 401
     expect second.get("/units").status() == 200 and first.get("/units").status() == 401
+    expect held.body == first.get("/units").body
 
     own = second.post("/accounts/2/token", "")
     expect own.status() == 201 and second.get("/units").status() == 401
@@ -426,6 +427,77 @@ test "whatever the route and the moment, nothing is saved with a token once it's
       expect (reply.status() == 401) == (when_replaced == before)
       ann = renewed
     }
+  })
+}
+
+// Otherwise a stream of writes could put off the replacement for ever.
+test "a replacement waits for a write that's being saved, and a later write doesn't overtake it" {
+  with_server(() => {
+    (tom, unit) = (set_up(), add_unit("P1"))
+    expect tom.put("{unit}/ready", "").status() == 200
+    requests = [
+      tom.new_request("DELETE", "{unit}/ready", ""),
+      admin().new_request("POST", "/accounts/2/token", ""),
+      tom.new_request("POST", "/units", `{"serial":"P2","design_id":1}`),
+    ]
+
+    (statuses, _) = tasks.all(
+      () => tasks.map_index(3, i => {
+        wait(100ms * (i + 1))
+        requests[i].send().status()
+      }),
+      () => lock_marks_for(1s),
+    )
+
+    expect statuses == [204, 201, 401] and not is_ready(unit)
+  })
+}
+
+fn lock_marks_for(duration: Duration) {
+  with db.Pool = db.new_pool(), db.Db = test_db.of_scene() {
+    db.transaction_no_retry(tx => {
+      _ = tx.all<Int>("select unit_id from ready_mark for update")
+      wait(duration)
+    })
+  }
+}
+
+test "of two admins who replace each other's tokens at once, or one twice, just one gets a token" {
+  set_time_limit(5m)
+  with_server(() => {
+    (ann, bob) = (add_account("Ann", :admin), add_account("Bob", :admin))
+    requests = if each(true, false) {
+      [
+        ann.new_request("POST", "/accounts/3/token", ""),
+        bob.new_request("POST", "/accounts/2/token", ""),
+      ]
+    } else {
+      [
+        ann.new_request("POST", "/accounts/2/token", ""),
+        ann.new_request("POST", "/accounts/2/token", ""),
+      ]
+    }
+
+    set_peer("sql", :slow(10ms))
+    replies = tasks.map_index(2, i => requests[i].send())
+    expect replies.map(reply => reply.status()).sorted() == [201, 401]
+    for reply in replies.filter(reply => reply.status() == 201) {
+      expect with_token("winner", reply.text_at("token")).get("/units").status() == 200
+    }
+  })
+}
+
+test "a write that was saved stands, and its key is still known under the account's next token" {
+  with_server(() => {
+    (tom, route, body) = (set_up(), "{add_unit("P1")}/changes", wire("main:TP", "main:5V"))
+    retry = tom.with_header("idempotency-key", "k").new_request("POST", route, body)
+    expect retry.send().int_at("number") == 1
+
+    (held, renewed) = renew_during(2, retry)
+    expect held.status() == 409 and held.text_at("code") == "already_done"
+    expect retry.send().status() == 401
+    expect renewed.with_header("idempotency-key", "k").post(route, body).int_at("number") == 1
+    expect renewed.get(route).int_at("items.size") == 1
   })
 }
 

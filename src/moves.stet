@@ -4,14 +4,14 @@ import json { Json }
 import server/db { Tx }
 import server/http
 import server/verbs { Verbs }
-import ./access { Designer }
+import ./access { Designer, Identity }
 import ./designs
 import ./mistakes { Misfit }
 import ./ready
 import ./units { Summary }
 import ./wiring { Wiring }
 
-pub fn add_routes(edit router: http.Router<Text>) {
+pub fn add_routes(edit router: http.Router<Identity>) {
   router.change("PUT /units/:id/design", move_unit)
 }
 
@@ -30,7 +30,7 @@ fn move_unit(designer: Designer, edit tx: Tx, id: Int, sent: http.Later<Destinat
   _ = Wiring.replay(layout, units.read_log(edit tx, id)) catch Misfit(entry) { fail entry.error() }
 
   // Nobody has checked the unit against this design's wiring and supplies.
-  ready.withdraw_mark(designer.caller, edit tx, id)
+  ready.withdraw_mark(designer.writer, edit tx, id)
   save_move(designer, edit tx, id, design_id)
   units.find(edit tx, id)
 }

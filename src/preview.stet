@@ -3,6 +3,7 @@ import json { Json }
 import server/db { Tx }
 import server/http { SignedIn }
 import server/verbs { Verbs }
+import ./access { Identity }
 import ./procedure
 import ./reports { Faults }
 import ./reworks { Rework }
@@ -10,7 +11,7 @@ import ./supplies
 import ./units
 import ./views { Step }
 
-pub fn add_routes(edit router: http.Router<Text>) {
+pub fn add_routes(edit router: http.Router<Identity>) {
   router.query("GET /units/:id/reworks/:rework_id/preview", show_preview)
 }
 
@@ -21,7 +22,7 @@ data MeterCheck { from: Text, to: Text, before: Bool, after: Bool }
 
 data Preview is Json { faults: Faults, short: ShownShort?, checks: List<MeterCheck> }
 
-fn show_preview(_: SignedIn<Text>, edit tx: Tx, id: Int, rework_id: Int) -> Preview {
+fn show_preview(_: SignedIn<Identity>, edit tx: Tx, id: Int, rework_id: Int) -> Preview {
   // It tries this rework on this unit, as applying does.
   claim before Rework.try_on(tried, on) {
     on.id == id

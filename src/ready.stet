@@ -6,9 +6,9 @@ part proofs/ready
 import json { Json }
 import sql { Row }
 import server/db { Tx }
-import server/http { SignedIn }
+import server/http
 import server/verbs { Verbs }
-import ./access { Marks }
+import ./access { Identity, Marks, Writer }
 import ./continuity { Circuit, joined }
 import ./hardware { Layout }
 import ./supplies { Short }
@@ -17,7 +17,7 @@ import ./wiring { Change }
 import ./designs { Design }
 import ./views { Step }
 
-pub fn add_routes(edit router: http.Router<Text>) {
+pub fn add_routes(edit router: http.Router<Identity>) {
   // A repeat is checked afresh, since the unit may have been changed in between.
   router.change("PUT /units/:id/ready", mark_ready, key: :ignored)
   router.change("DELETE /units/:id/ready", withdraw_mark)
@@ -29,7 +29,7 @@ type Clearance { pub readonly unit: Unit, circuit: Circuit }
   claim supplies.are_apart(@circuit.links, @unit.plan.supply_of)
   claim @unit.wiring.change_count < units.max_changes
 
-fn mark_ready(caller: SignedIn<Text>, edit tx: Tx, id: Int) -> http.Response {
+fn mark_ready(writer: Writer, edit tx: Tx, id: Int) -> http.Response {
   claim before save_mark(_, _, clearance) { clearance.unit.id == id }
 
   // It saves a mark or shows a short, and never both.
@@ -53,7 +53,7 @@ fn mark_ready(caller: SignedIn<Text>, edit tx: Tx, id: Int) -> http.Response {
 
   // If the unit's next change couldn't be logged, nothing would end its mark.
   unit.check_log_has_room()
-  save_mark(caller, edit tx, Clearance { unit, circuit })
+  save_mark(writer, edit tx, Clearance { unit, circuit })
   http.json(200, json.encode(units.find(edit tx, id)))
 }
 
@@ -65,7 +65,7 @@ spec fn Mark.is_for(self, unit: Unit) -> Bool {
     and @design_revision == unit.design_revision
 }
 
-fn save_mark(caller: SignedIn<Text>, edit tx: Tx, clearance: Clearance) {
+fn save_mark(writer: Writer, edit tx: Tx, clearance: Clearance) {
   claim before Tx.insert_all<Marks, sql.Everyone, Mark>(_, _, marks, _) {
     every mark in marks { mark.is_for(clearance.unit) }
   }
@@ -75,14 +75,14 @@ fn save_mark(caller: SignedIn<Text>, edit tx: Tx, clearance: Clearance) {
     unit_id: unit.id,
     change_count: unit.wiring.change_count,
     design_revision: unit.design_revision,
-    author_id: access.account_id(caller),
+    author_id: writer.account_id,
   }
 
   renewal: sql.Conflict<Marks, sql.Everyone> = """
     (unit_id) do update set change_count = excluded.change_count,
       design_revision = excluded.design_revision, author_id = excluded.author_id, marked_at = now()
     """
-  _ = tx.insert_all(access.marks_to_edit(caller), [mark], on_conflict: renewal)
+  _ = tx.insert_all(access.marks_to_edit(writer), [mark], on_conflict: renewal)
 }
 
 data Refusal is Json { error: Text, code: Text, supplies: (Text, Text), path: List<Step> }
@@ -98,7 +98,7 @@ fn refuse(layout: Layout, short: Short) -> http.Response {
   http.json(409, json.encode(refusal))
 }
 
-pub fn withdraw_mark(caller: SignedIn<Text>, edit tx: Tx, id: Int) {
+pub fn withdraw_mark(writer: Writer, edit tx: Tx, id: Int) {
   _ = units.find(edit tx, id)
-  tx.execute("delete from {access.marks_to_edit(caller)} where unit_id = {id}")
+  tx.execute("delete from {access.marks_to_edit(writer)} where unit_id = {id}")
 }

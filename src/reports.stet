@@ -3,6 +3,7 @@ import json { Json }
 import server/db { Tx }
 import server/http { SignedIn }
 import server/verbs { Verbs }
+import ./access { Identity }
 import ./continuity { Circuit }
 import ./faults
 import ./hardware { FullName, Layout }
@@ -11,7 +12,7 @@ import ./mistakes { Mistake }
 import ./units
 import ./views { Step }
 
-pub fn add_routes(edit router: http.Router<Text>) {
+pub fn add_routes(edit router: http.Router<Identity>) {
   router.query("GET /units/:id/groups", list_groups)
   router.query("GET /units/:id/continuity", probe)
   router.query("GET /units/:id/faults", list_faults)
@@ -19,7 +20,7 @@ pub fn add_routes(edit router: http.Router<Text>) {
 
 data Groups is Json { groups: List<List<Text>> }
 
-fn list_groups(_: SignedIn<Text>, edit tx: Tx, id: Int) -> Groups {
+fn list_groups(_: SignedIn<Identity>, edit tx: Tx, id: Int) -> Groups {
   unit = units.load(edit tx, id)
   Groups { groups: unit.circuit().groups().map(group => views.pins(unit.layout, group)) }
 }
@@ -27,7 +28,7 @@ fn list_groups(_: SignedIn<Text>, edit tx: Tx, id: Int) -> Groups {
 data Probes is http.Query { from: FullName, to: FullName }
 data Reading is Json { joined: Bool, path: List<Step>? }
 
-fn probe(_: SignedIn<Text>, edit tx: Tx, id: Int, probes: Probes) -> Reading {
+fn probe(_: SignedIn<Identity>, edit tx: Tx, id: Int, probes: Probes) -> Reading {
   unit = units.load(edit tx, id)
   (from, to) = (unit.layout.pin(probes.from), unit.layout.pin(probes.to)) catch Mistake(mistake) {
     fail mistake.error()
@@ -42,7 +43,7 @@ pub data Accidental { nets: List<Text>, pins_in_no_net: List<Text>, links: List<
 pub data Missing { net: Text, pieces: List<List<Text>> }
 pub data Faults is Json { accidental_joins: List<Accidental>, missing_joins: List<Missing> }
 
-fn list_faults(_: SignedIn<Text>, edit tx: Tx, id: Int) -> Faults {
+fn list_faults(_: SignedIn<Identity>, edit tx: Tx, id: Int) -> Faults {
   unit = units.load(edit tx, id)
   faults_in(unit.circuit(), unit.layout, unit.plan)
 }

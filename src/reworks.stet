@@ -7,14 +7,14 @@ import server/http { Created, SignedIn }
 import server/owned
 import server/row_ids { Id }
 import server/verbs { Verbs }
-import ./access { Designer, Reworks }
+import ./access { Designer, Identity, Reworks, Writer }
 import ./designs
 import ./hardware { Name }
 import ./mistakes { FaultyStep }
 import ./procedure { Outcome, Steps }
 import ./units { Unit, max_changes }
 
-pub fn add_routes(edit router: http.Router<Text>) {
+pub fn add_routes(edit router: http.Router<Identity>) {
   router.with(http.Options { max_body: 1 << 20 }, large => {
     large.change("POST /designs/:id/reworks", add_rework)
   })
@@ -59,7 +59,7 @@ fn add_rework(designer: Designer, edit tx: Tx, id: Int, new: NewRework) -> Creat
 }
 
 fn list_reworks(
-  _: SignedIn<Text>,
+  _: SignedIn<Identity>,
   edit tx: Tx,
   id: Int,
   paging: owned.Wanted<100>,
@@ -68,7 +68,7 @@ fn list_reworks(
   tx.page<Summary>(access.reworks().where("design_id = {id}"), "id", paging.page())
 }
 
-fn show_rework(_: SignedIn<Text>, edit tx: Tx, id: Int) -> Rework { find(edit tx, id) }
+fn show_rework(_: SignedIn<Identity>, edit tx: Tx, id: Int) -> Rework { find(edit tx, id) }
 
 pub fn find(edit tx: Tx, id: Int) -> Rework { error.found(tx.find<Rework>(access.reworks(), id)) }
 
@@ -108,7 +108,7 @@ pub fn Rework.try_on(self, unit: Unit) -> Outcome {
 
 data Applied is Json { first: Int, last: Int }
 
-fn apply(caller: SignedIn<Text>, edit tx: Tx, id: Int, rework_id: Int) -> Created<Applied> {
+fn apply(writer: Writer, edit tx: Tx, id: Int, rework_id: Int) -> Created<Applied> {
   // What's saved is what this rework would do to this unit, as both were just read.
   claim before units.save_rework(_, _, saved_unit, saved_id, changes) {
     saved_unit.id == id and saved_id == rework_id and any find(_, found_id) returned rework {
@@ -125,7 +125,7 @@ fn apply(caller: SignedIn<Text>, edit tx: Tx, id: Int, rework_id: Int) -> Create
 
   (rework, unit) = (find(edit tx, rework_id), units.load(edit tx, id))
   outcome = rework.try_on(unit)
-  units.save_rework(caller, edit tx, unit, rework_id, outcome.changes)
+  units.save_rework(writer, edit tx, unit, rework_id, outcome.changes)
   Created(Applied { first: unit.wiring.change_count + 1, last: outcome.wiring.change_count })
 }
 
@@ -143,7 +143,7 @@ data Candidate is Row { id: Int, serial: Text, was_applied: Bool }
 data UnitStatus is Json { id: Int, serial: Text, status: Status }
 
 fn list_statuses(
-  _: SignedIn<Text>,
+  _: SignedIn<Identity>,
   edit tx: Tx,
   id: Int,
   paging: owned.Wanted<100>,

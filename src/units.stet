@@ -8,7 +8,7 @@ import server/http { Created, SignedIn }
 import server/owned
 import server/row_ids { Id, Searchable }
 import server/verbs { Verbs }
-import ./access { Changes, Units }
+import ./access { Changes, Identity, Units, Writer }
 import ./continuity { Circuit }
 import ./designs { Design }
 import ./hardware { Layout, Name }
@@ -18,7 +18,7 @@ import ./wiring { Change, Wiring }
 
 pub const max_changes = 2_000
 
-pub fn add_routes(edit router: http.Router<Text>) {
+pub fn add_routes(edit router: http.Router<Identity>) {
   router.change("POST /units", add_unit)
   router.read("GET /units", list_units)
   router.query("GET /units/:id", show_unit)
@@ -98,22 +98,22 @@ pub fn find(edit tx: Tx, id: Int) -> Summary { find_stored(edit tx, id).summary(
 
 data NewUnit is Json { serial: Name, design_id: Int }
 
-fn add_unit(caller: SignedIn<Text>, edit tx: Tx, new: NewUnit) -> Created<Summary> {
+fn add_unit(writer: Writer, edit tx: Tx, new: NewUnit) -> Created<Summary> {
   design_id = designs.check_id(edit tx, new.design_id)
   added = tx.execute_one<Int>("""
-    insert into {access.units_to_add(caller)} (serial, design_id) values ({new.serial}, {design_id})
+    insert into {access.units_to_add(writer)} (serial, design_id) values ({new.serial}, {design_id})
     on conflict (serial) do nothing returning id
     """)
   id = added else fail error.conflict("another unit has this serial", code: "serial_taken")
   Created(find(edit tx, id))
 }
 
-fn list_units(_: SignedIn<Text>, paging: owned.Wanted<100>) -> Page<Summary> {
+fn list_units(_: SignedIn<Identity>, paging: owned.Wanted<100>) -> Page<Summary> {
   page = db.page<Stored>(stored_units(), "id", paging.page())
   Page { items: page.items.map(stored => stored.summary()), next: page.next }
 }
 
-fn show_unit(_: SignedIn<Text>, edit tx: Tx, id: Int) -> Summary { find(edit tx, id) }
+fn show_unit(_: SignedIn<Identity>, edit tx: Tx, id: Int) -> Summary { find(edit tx, id) }
 
 // A unit, as its design and its log describe it.
 pub type Unit {
@@ -215,7 +215,7 @@ data NewEntry is Row {
 
 data Logged is Json { number: Int }
 
-fn log_change(caller: SignedIn<Text>, edit tx: Tx, id: Int, change: Change) -> Created<Logged> {
+fn log_change(writer: Writer, edit tx: Tx, id: Int, change: Change) -> Created<Logged> {
   // The change goes at the end of its own unit's log as it was sent, and only if it's possible.
   claim before save_entry(_, _, entry) {
     entry.unit_id == id and entry.details.value == change and any load(_, loaded) returned unit {
@@ -232,29 +232,22 @@ fn log_change(caller: SignedIn<Text>, edit tx: Tx, id: Int, change: Change) -> C
   unit.check_log_has_room()
   unit.wiring.apply(unit.layout, change) catch Mistake(mistake) { fail mistake.error() }
   number = unit.wiring.change_count
-  author_id = access.account_id(caller)
-  save_entry(caller, edit tx, NewEntry {
+  save_entry(writer, edit tx, NewEntry {
     unit_id: id,
     number,
     details: json.AsText(change),
-    author_id,
+    author_id: writer.account_id,
   })
 
   Created(Logged { number })
 }
 
-fn save_entry(caller: SignedIn<Text>, edit tx: Tx, entry: NewEntry) {
-  tx.insert(access.changes_to_add(caller), entry)
+fn save_entry(writer: Writer, edit tx: Tx, entry: NewEntry) {
+  tx.insert(access.changes_to_add(writer), entry)
 }
 
 // Adds a rework's changes to the end of a unit's log, in one statement.
-pub fn save_rework(
-  caller: SignedIn<Text>,
-  edit tx: Tx,
-  unit: Unit,
-  rework_id: Int,
-  changes: [Change],
-) {
+pub fn save_rework(writer: Writer, edit tx: Tx, unit: Unit, rework_id: Int, changes: [Change]) {
   claim before Tx.insert_all<Changes, sql.Everyone, NewEntry>(_, _, entries, _) {
     entries.size == changes.size and every at, entry in entries {
       entry.unit_id == unit.id
@@ -272,11 +265,11 @@ pub fn save_rework(
     unit_id: unit.id,
     number: unit.wiring.change_count + at + 1,
     details: json.AsText(changes[at]),
-    author_id: access.account_id(caller),
+    author_id: writer.account_id,
     rework_id,
   })
 
-  _ = tx.insert_all(access.changes_to_add(caller), entries)
+  _ = tx.insert_all(access.changes_to_add(writer), entries)
 }
 
 data Entry is Json, Row {
@@ -287,7 +280,12 @@ data Entry is Json, Row {
   rework: Int?,
 }
 
-fn list_changes(_: SignedIn<Text>, edit tx: Tx, id: Int, paging: owned.Wanted<100>) -> Page<Entry> {
+fn list_changes(
+  _: SignedIn<Identity>,
+  edit tx: Tx,
+  id: Int,
+  paging: owned.Wanted<100>,
+) -> Page<Entry> {
   _ = find(edit tx, id)
   entries: sql.Rows<Entry> = """
     select change.number, change.details as change, author.name as author, change.logged_at,
