@@ -879,6 +879,70 @@ test "a change ends its own unit's mark, and a repeated request doesn't bring it
   })
 }
 
+// Expects a 200 with the unit as it is, and no row to change.
+fn expect_repeated(request: scenarios.Call, unit: Str, ready: Bool) -> Reply {
+  before = test_db.read_rows()
+  reply = request.send()
+  expect reply.status() == 200 and reply.body == admin().get(unit).body
+  expect is_ready(unit) == ready and test_db.read_rows() == before
+  reply
+}
+
+fn mark_request(client: TestClient, unit: Str, key: Str) -> scenarios.Call {
+  client.with_header("idempotency-key", key).new_request("PUT", "{unit}/ready", "")
+}
+
+test "a repeated mark doesn't undo a withdrawal, or take over a colleague's mark" {
+  with_server(() => {
+    (tom, ann, unit) = (set_up(), add_account("Ann", :admin), add_unit("P2"))
+    k1 = mark_request(tom, unit, "k1")
+    first = k1.send()
+    expect first.status() == 200 and first.json_at("ready") == "true"
+    wait(1s)
+    expect expect_repeated(k1, unit, ready: true).text_at("marked_at") == first.text_at("marked_at")
+
+    expect ann.delete("{unit}/ready").status() == 204
+    _ = expect_repeated(k1, unit, ready: false)
+    expect ann.put("{unit}/ready", "").status() == 200
+    expect expect_repeated(k1, unit, ready: true).text_at("marked_by") == "Ann"
+  })
+}
+
+test "a repeated mark shows what was logged since, even a short, but a refused one is tried again" {
+  with_server(() => {
+    (tom, unit) = (set_up(), add_unit("P3"))
+    (k2, k3) = (mark_request(tom, unit, "k2"), mark_request(tom, unit, "k3"))
+    expect k2.send().status() == 200
+    log_by_hand(unit, [cut("main:data")])
+    expect expect_repeated(k2, unit, ready: false).int_at("change_count") == 1
+    log_by_hand(unit, [wire("main:5V", "main:3V3")])
+    expect expect_repeated(k2, unit, ready: false).int_at("change_count") == 2
+
+    refused = k3.send()
+    expect refused.status() == 409 and refused.text_at("code") == "supplies_connected"
+    expect refused.json_at("path") == `[{"from":"main:5V","to":"main:3V3","via":{"wire":2}}]`
+    log_by_hand(unit, [`{"kind":"remove_wire","wire":2}`])
+    _ = expect_repeated(k2, unit, ready: false)
+    expect k3.send().json_at("ready") == "true"
+  })
+}
+
+test "a repeated move that went nowhere doesn't show a mark that has since ended" {
+  with_server(() => {
+    (tom, unit) = (set_up(), add_unit("P1"))
+    expect tom.put("{unit}/ready", "").status() == 200
+    staying = with_key("k").new_request("PUT", "{unit}/design", to_design(1))
+    expect staying.send().json_at("ready") == "true"
+    _ = expect_repeated(staying, unit, ready: true)
+    log_by_hand(unit, [wire("main:5V", "main:3V3")])
+    _ = expect_repeated(staying, unit, ready: false)
+
+    add_second_design()
+    expect_moved(unit, 2)
+    expect expect_repeated(staying, unit, ready: false).int_at("design_id") == 2
+  })
+}
+
 // Logs `count` changes for a unit, which cut and mend one track in turn. They're written straight
 // to the database, and the last is stored first.
 fn fill_log(count: Int, unit_id: Int = 1) {
