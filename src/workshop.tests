@@ -1,6 +1,6 @@
 // Does the same work on a running server and on the plain model, and expects the two to agree.
 import json { Json }
-import server/scenarios { Reply, TestClient, kill, start }
+import server/scenarios { Call, Reply, TestClient, kill, start }
 import ./bench { Bench, Blueprint, Job, Metal, Pin, Purpose, Step, Work }
 
 // Units 0 and 1 are entered under the first design, and unit 2 under the second.
@@ -34,6 +34,16 @@ type Unit {
   log: List<Text> = [],
   jobs: List<Job> = [],
   rework_of: Map<Int, Int> = Map(),  // By the entry's number.
+  marks: List<Accepted> = [],
+  moves: List<Accepted> = [],
+}
+
+// A request that had a key and succeeded.
+type Accepted { request: Call, reply: Reply }
+
+// A key is used until its request succeeds, so a refused one is repeated.
+fn with_next_key(client: TestClient, route: Str, accepted: [Accepted]) -> TestClient {
+  client.with_header("idempotency-key", "{route}/{accepted.size}")
 }
 
 type Rework { id: Int, design: Int, steps: List<Step> }
@@ -171,7 +181,9 @@ fn Workshop.expect_log(self, which: Which) {
 fn Workshop.move(edit self, which: Which, design: Design) {
   edit unit = @units[which]
   log = @client.get("{unit.path}/changes").body
-  reply = @client.put("{unit.path}/design", json.object().int("design_id", design + 1).finish())
+  (route, body) = ("{unit.path}/design", json.object().int("design_id", design + 1).finish())
+  request = with_next_key(@client, route, unit.moves).new_request("PUT", route, body)
+  reply = request.send()
   match @designs[design].rebuild(unit.jobs) {
     :refused_at(number) => {
       expect reply.status() == 409 and reply.text_at("code") == "log_does_not_fit"
@@ -179,6 +191,7 @@ fn Workshop.move(edit self, which: Which, design: Design) {
     }
     :fits(model) => {
       expect reply.status() == 200 and reply.body == @client.get(unit.path).body
+      unit.moves.push(Accepted { request, reply })
       if design != unit.design {
         unit.design = design
         unit.model = model
@@ -382,7 +395,25 @@ fn is_shorted(model: Bench) -> Bool {
   )
 }
 
+// Whatever has been done since, a repeat doesn't show a mark that has ended.
+fn Workshop.repeat_last_requests(self, unit: Unit) {
+  shown = @client.get(unit.path).body
+  if unit.marks.last() is some(mark) {
+    repeated = mark.request.send()
+    expect repeated.status() == 200 and repeated.body == shown
+  }
+
+  if unit.moves.last() is some(move) {
+    repeated = move.request.send()
+    expect repeated.status() == 200
+    expect repeated.body == if move.reply.json_at("ready") == "true" { shown } else { move.reply.body }
+  }
+}
+
 fn Workshop.expect_summaries(self) {
+  // The model ignores these, so they have to change nothing.
+  for unit in @units { @repeat_last_requests(unit) }
+
   listed = @client.get("/units")
   for which, unit in @units {
     shown = @client.get(unit.path)
@@ -404,11 +435,13 @@ fn Workshop.withdraw(edit self, which: Which) {
 }
 
 fn Workshop.mark(edit self, which: Which) {
-  @units[which].is_ready = not is_shorted(@units[which].model)
-  Unit { path, model, .. } = @units[which]
-  reply = @client.put("{path}/ready", "")
+  edit unit = @units[which]
+  (route, model) = ("{unit.path}/ready", unit.model)
+  unit.is_ready = not is_shorted(model)
+  request = with_next_key(@client, route, unit.marks).new_request("PUT", route, "")
+  reply = request.send()
   expect reply.status() == if is_shorted(model) { 409 } else { 200 }
-  if not is_shorted(model) { return }
+  if not is_shorted(model) { return unit.marks.push(Accepted { request, reply }) }
 
   steps = json.decode<List<Metal>>(reply.json_at("path"))
   (from, to) = (steps[0].from, steps[steps.size - 1].to)
