@@ -20,6 +20,8 @@ None.
 14. A rework is never edited or deleted, and alters no nets or supplies.
 15. A move never loses or alters a log entry, and affects no other unit.
 16. Every entry in a unit's log is possible on its present design, even when a move and a change arrive at once.
+17. Repeating a mark that succeeded never marks the unit again, while its key is remembered.
+18. No reply shows a unit as ready when it isn't, even the reply to a repeat.
 
 ## Other rules that a user would notice
 - A change to a ready unit is accepted, even if it makes a short, since the log records what was really done. Any change ends the mark, and undoing the change doesn't bring it back.
@@ -28,6 +30,8 @@ None.
 - A wrongly entered design or rework stays as it is, and keeps its name. A unit keeps its serial, but can be moved to another design.
 - Moving a unit to another design ends its mark, since it was checked against the old one's wiring and supplies (rule 3). It also spoils any comparison of it that's partly read (rule 9). Both hold even if the two designs are alike, and moving it back restores neither.
 - A logged cable keeps its connectors' names and its positions through a move, so it links whichever pins the new design has there.
+- A mark's key is like any other, so sending it with a different request, such as a mark of another unit, gets 409 `key_reused`.
+- A move's key from before an upgrade to this build gets 409 `already_done`, and the unit isn't moved again.
 - A move is accepted even if the unit then has a short or other faults.
 - Ground is a power supply only if the design lists it as one.
 - No fault but joined supplies blocks the mark. Other accidental joins and missing ones are only reported, even if a whole board is unplugged.

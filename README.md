@@ -92,7 +92,10 @@ Each takes a bearer token, apart from `GET /healthz`. The roles are `technician`
 | `GET /units/:id/reworks/:rework_id/preview` | any | Shows the `faults` and any `short` that applying it would leave, and the `checks` for a meter |
 | `POST /units/:id/reworks/:rework_id` | any | Logs all of its steps, and returns their `first` and `last` numbers |
 
-A reply with `items` is a page. It takes `limit`, and if it has a `next`, pass that as `after`. To retry a change safely, send an `Idempotency-Key` header, which is remembered for a day.
+A reply with `items` is a page. It takes `limit`, and if it has a `next`, pass that as `after`. To retry a change safely, send an `Idempotency-Key` header, which is remembered for a day. A repeat of a request that succeeded then changes nothing, and gets the first reply, with these exceptions:
+- **A repeated mark** changes nothing either, but gets 200 with the unit as `GET /units/:id` shows it now. So `ready` may be false, and it gets 200 even if the unit now has a short. To mark it again, send a new key or none. A repeat of a refused mark is checked afresh.
+- **A repeated move** whose first reply showed the unit as ready, which only a move to its own design can, also shows the unit as it is now.
+- **A retried token replacement** gives a new token and ends the last, whatever its key.
 
 A comparison's `next` is for the same two units in the same order, and gets 400 with any others. Once either unit has logged a change or moved to another design, even if that was undone, it gets 409 `unit_changed`, so start again from the first page. Nothing else spoils it, and `limit` may differ between pages.
 
@@ -174,6 +177,7 @@ Much of this is tested by doing the same things to the server and to a plain mod
 - that each SQL statement reads and writes the right rows, including through crashes, retries and calls at the same time
 - that an edit of the present revision is made, and raises it exactly when the nets or supplies differ, and that entering a design alters no other
 - that withdrawing a mark removes it and saves none
+- that a repeated mark changes nothing, and that no repeat shows a mark that has ended
 - that the routes for groups, continuity, faults and differences trace the units that were asked for, and that faults are judged by the design's nets
 - that a path is always found for joined pins, and is a shortest one
 - arranging the answers into replies: naming the pins and nets, saying which unit a pair is joined in, and cutting a page to its `limit` with the right `next`

@@ -7,7 +7,7 @@ import tasks
 import server/access_test { Customer }
 import server/db { Schema }
 import server/scenarios {
-  Reply, TestClient, anonymous, as_user, becomes_true, kill, set_peer, start, wait,
+  Reply, TestClient, anonymous, as_user, becomes_true, kill, move_clock, set_peer, start, wait,
 }
 import server/test_db
 import ./bench { Blueprint, Purpose, Work }
@@ -869,7 +869,8 @@ test "a change ends its own unit's mark, and a repeated request doesn't bring it
     expect tom.put("{second}/ready", "").status() == 200
 
     expect tom.post("{first}/changes", wire("main:GND", "main:5V")).status() == 201
-    expect retrying.put("{first}/ready", "").status() == 409
+    expect retrying.put("{first}/ready", "").json_at("ready") == "false"
+    expect tom.put("{first}/ready", "").status() == 409
     expect not is_ready(first) and is_ready(second)
 
     _ = tom.post("{first}/changes", `{"kind":"remove_wire","wire":1}`)
@@ -924,6 +925,48 @@ test "a repeated mark shows what was logged since, even a short, but a refused o
     log_by_hand(unit, [`{"kind":"remove_wire","wire":2}`])
     _ = expect_repeated(k2, unit, ready: false)
     expect k3.send().json_at("ready") == "true"
+  })
+}
+
+test "a mark's key is its caller's, is for one request, and is remembered for a day" {
+  with_server(() => {
+    (tom, unit, other) = (set_up(), add_unit("P1"), add_unit("P2"))
+    expect mark_request(tom, unit, "k").send().status() == 200
+    expect mark_request(tom, other, "k").send().text_at("code") == "key_reused"
+      and not is_ready(other)
+    expect mark_request(admin(), unit, "k").send().text_at("marked_by") == "admin"
+
+    expect tom.delete("{unit}/ready").status() == 204
+    kill()
+    start([])
+    move_clock(23h)
+    _ = expect_repeated(mark_request(tom, unit, "k"), unit, ready: false)
+    move_clock(2h)
+    expect mark_request(tom, unit, "k").send().json_at("ready") == "true"
+  })
+}
+
+test "whatever fails, a mark that was saved isn't made again by a retry" {
+  set_time_limit(5m)
+  with_server(() => {
+    (tom, unit) = (set_up(), add_unit("P1"))
+    request = mark_request(tom, unit, "k")
+    reply = simulate(() => request.send())
+    was_marked = is_ready(unit)
+    expect was_marked or reply.end is not :status(200)
+    expect admin().delete("{unit}/ready").status() == 204
+    expect request.send().status() == 200 and is_ready(unit) != was_marked
+  })
+}
+
+test "repeats of a mark that race with its withdrawal leave the unit unmarked" {
+  set_time_limit(5m)
+  with_server(() => {
+    (tom, unit) = (set_up(), add_unit("P1"))
+    request = mark_request(tom, unit, "k")
+    expect send_at_once([request, request]).all(reply => reply.json_at("ready") == "true")
+    replies = send_at_once([request, admin().new_request("DELETE", "{unit}/ready", ""), request])
+    expect replies.map(reply => reply.status()) == [200, 204, 200] and not is_ready(unit)
   })
 }
 

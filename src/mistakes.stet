@@ -57,7 +57,7 @@ pub fn stale_revision(present: Int) -> error.Error {
 }
 
 // Makes the response to any failure. It's the library's, with the name, the step, the number or
-// the revision added for those above.
+// the revision added for those above, and the supplies and the path for a mark that's refused.
 pub fn respond(request: http.Request, failure: error.Error) -> http.Response {
   (message, values) = failure.sentence() else return http.json_errors(request, failure)
   body = json.object().text("error", message).text("code", failure.client_code())
@@ -66,6 +66,7 @@ pub fn respond(request: http.Request, failure: error.Error) -> http.Response {
     [("name", name), ("step", step)] => body.text("name", name).raw("step", step)
     [("number", number)] => body.raw("number", number)
     [("revision", revision)] => body.raw("revision", revision)
+    [("supplies", supplies), ("path", path)] => body.raw("supplies", supplies).raw("path", path)
     else => return http.json_errors(request, failure)
   }
 

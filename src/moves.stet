@@ -12,19 +12,24 @@ import ./units { Summary }
 import ./wiring { Wiring }
 
 pub fn add_routes(edit router: http.Router<Identity>) {
-  router.change("PUT /units/:id/design", move_unit)
+  router.change_then("PUT /units/:id/design", move_unit, show_moved)
 }
 
 data Destination is Json { design_id: Int }
 
-fn move_unit(designer: Designer, edit tx: Tx, id: Int, sent: http.Later<Destination>) -> Summary {
+fn move_unit(
+  designer: Designer,
+  edit tx: Tx,
+  id: Int,
+  sent: http.Later<Destination>,
+) -> http.Noted<(), Summary> {
   // It moves no other unit, and ends no other unit's mark.
   claim before save_move(_, _, moved, _) { moved == id }
   claim before ready.withdraw_mark(_, _, unmarked) { unmarked == id }
 
   unit = units.find(edit tx, id)
   design_id = designs.check_id(edit tx, sent.read().design_id)
-  if design_id == unit.design_id { return unit }
+  if design_id == unit.design_id { return http.Noted { note: (), reply: unit } }
 
   layout = designs.find(edit tx, design_id).layout()
   _ = Wiring.replay(layout, units.read_log(edit tx, id)) catch Misfit(entry) { fail entry.error() }
@@ -32,7 +37,12 @@ fn move_unit(designer: Designer, edit tx: Tx, id: Int, sent: http.Later<Destinat
   // Nobody has checked the unit against this design's wiring and supplies.
   ready.withdraw_mark(designer.writer, edit tx, id)
   save_move(designer, edit tx, id, design_id)
-  units.find(edit tx, id)
+  http.Noted { note: (), reply: units.find(edit tx, id) }
+}
+
+// A repeat gets the first reply, unless that shows a mark, which may have ended since.
+fn show_moved(_: Designer, edit tx: Tx, first: Summary) -> Summary? {
+  if first.ready { units.find(edit tx, first.id.value) } else { first }
 }
 
 fn save_move(designer: Designer, edit tx: Tx, id: Int, design_id: Int) {

@@ -3,7 +3,8 @@
 // Those say nothing of which design it was, so moving a unit to another withdraws its mark.
 part proofs/ready
 
-import json { Json }
+import error
+import json
 import sql { Row }
 import server/db { Tx }
 import server/http
@@ -12,14 +13,14 @@ import ./access { Identity, Marks, Writer }
 import ./continuity { Circuit, joined }
 import ./hardware { Layout }
 import ./supplies { Short }
-import ./units { Stored, Unit }
+import ./units { Stored, Summary, Unit }
 import ./wiring { Change }
 import ./designs { Design }
-import ./views { Step }
+import ./views
 
 pub fn add_routes(edit router: http.Router<Identity>) {
-  // A repeat is checked afresh, since the unit may have been changed in between.
-  router.change("PUT /units/:id/ready", mark_ready, key: :ignored)
+  // The mark may have ended before a repeat, so that shows the unit as it is by then.
+  router.change_then("PUT /units/:id/ready", mark_ready, show_marked)
   router.change("DELETE /units/:id/ready", withdraw_mark)
 }
 
@@ -29,11 +30,12 @@ type Clearance { pub readonly unit: Unit, circuit: Circuit }
   claim supplies.are_apart(@circuit.links, @unit.plan.supply_of)
   claim @unit.wiring.change_count < units.max_changes
 
-fn mark_ready(writer: Writer, edit tx: Tx, id: Int) -> http.Response {
+fn mark_ready(writer: Writer, edit tx: Tx, id: Int) -> http.Noted<(), Int> {
   claim before save_mark(_, _, clearance) { clearance.unit.id == id }
 
   // It saves a mark or shows a short, and never both.
-  claim if succeeds { save_mark.calls.size + refuse.calls.size == 1 }
+  claim if succeeds { save_mark.calls.size == 1 }
+  claim save_mark.calls.size + refuse.calls.size <= 1
   claim before refuse(layout, short) {
     any units.load returned unit {
       any Unit.circuit returned circuit {
@@ -48,14 +50,16 @@ fn mark_ready(writer: Writer, edit tx: Tx, id: Int) -> http.Response {
   unit = units.load(edit tx, id)
   circuit = unit.circuit()
   if supplies.find_short(circuit, unit.plan.supply_of) is some(short) {
-    return refuse(unit.layout, short)
+    fail refuse(unit.layout, short)
   }
 
   // If the unit's next change couldn't be logged, nothing would end its mark.
   unit.check_log_has_room()
   save_mark(writer, edit tx, Clearance { unit, circuit })
-  http.json(200, json.encode(units.find(edit tx, id)))
+  http.Noted { note: (), reply: id }
 }
+
+fn show_marked(_: Writer, edit tx: Tx, id: Int) -> Summary? { units.find(edit tx, id) }
 
 data Mark is Row { unit_id: Int, change_count: Int, design_revision: Int, author_id: Int }
 
@@ -85,17 +89,12 @@ fn save_mark(writer: Writer, edit tx: Tx, clearance: Clearance) {
   _ = tx.insert_all(access.marks_to_edit(writer), [mark], on_conflict: renewal)
 }
 
-data Refusal is Json { error: Text, code: Text, supplies: (Text, Text), path: List<Step> }
-
-fn refuse(layout: Layout, short: Short) -> http.Response {
-  refusal = Refusal {
-    error: "two different power supplies are connected",
-    code: "supplies_connected",
-    supplies: short.supplies,
-    path: views.steps(layout, short.route),
-  }
-
-  http.json(409, json.encode(refusal))
+fn refuse(layout: Layout, short: Short) -> error.Error {
+  message: Literal = "two different power supplies are connected"
+  error.with_sentence(error.conflict("{message}", code: "supplies_connected"), message, [
+    ("supplies", json.encode(short.supplies)),
+    ("path", json.encode(views.steps(layout, short.route))),
+  ])
 }
 
 pub fn withdraw_mark(writer: Writer, edit tx: Tx, id: Int) {

@@ -58,7 +58,7 @@ fn stored_units() -> sql.Rows<Stored> {
 
 // Only `Stored.summary` makes one.
 pub type Summary {
-  id: Id<Units>,
+  pub readonly id: Id<Units>,
   serial: Text,
   pub readonly design_id: Int,
   change_count: Int,

@@ -406,7 +406,8 @@ fn Workshop.repeat_last_requests(self, unit: Unit) {
   if unit.moves.last() is some(move) {
     repeated = move.request.send()
     expect repeated.status() == 200
-    expect repeated.body == if move.reply.json_at("ready") == "true" { shown } else { move.reply.body }
+    expect repeated.body
+      == if move.reply.json_at("ready") == "true" { shown } else { move.reply.body }
   }
 }
 
