@@ -50,7 +50,7 @@ None.
 - Accounts from before names were checked keep their names and tokens, even if those names are shared or blank.
 - Account names that only look alike are allowed, such as "Tom" with a zero-width space or a Cyrillic "о" in it. "Printable" means what it does for a design's names: no control characters, line breaks or marks that change the direction of text.
 - Where several of a rework's steps name one track, pair of pins or connector, the last says how it's left. If a later step takes out a cable that an earlier one put in, that cable's other connector is left empty.
-- A rework whose steps contradict each other, such as one that cuts a track twice, is accepted and keeps its name. Its first preview shows the mistake.
+- A rework whose steps contradict each other, such as one that cuts a track twice, is accepted and keeps its name. The mistake only shows on a unit where the rework isn't `in_place`. Elsewhere its preview gets `already_applied`, as one that mends a track twice does on every untouched unit.
 - A rework that only puts back what it takes out is already `in_place` wherever it could be applied, so it's never logged.
 - A pair of pins has an added wire if it has one or more, either way round. A track or a cable between them doesn't count.
 - A cable is the same whichever end is its `from`, and in whatever order its conductors are listed, so long as its name and the pins that it links are.

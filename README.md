@@ -121,6 +121,8 @@ A rework's `changes` are 1 to 100 steps, written like those, except that `remove
 
 A rework is `in_place` if each track, pair of pins and connector that its steps name is as they would leave it, even if that was logged by hand or built so. Otherwise it's `undone` if it was ever applied to the unit, and `not_applied` if it wasn't. The entries that it logs are ordinary changes, and also show its id as `rework`. A preview's `checks` are the ends of each track, wire or conductor that any step puts in or takes out, including a displaced cable's.
 
+**Give a replacement cable a new name.** The record can't tell apart two cables with the same name that link the same pins. So a rework that swaps a "ribbon" from a bad batch for another "ribbon" is `in_place` on every untouched unit, and can't be logged. Name the new one differently, such as "ribbon, batch 2".
+
 Applying and previewing are refused by the first of these that fits, and then nothing changes:
 1. 404 for an unknown unit or rework.
 2. 409 `wrong_design` for another design's rework.
@@ -137,6 +139,10 @@ A move is refused by the first of these that fits, and then nothing changes:
 4. 409 `log_does_not_fit`, with `number`, for the first entry that the new design would have refused after those before it, even one that was later undone.
 
 A design may have 10,000 pins and 20,000 tracks in 8 MiB, a cable 500 conductors, a name 64 bytes, a rework 1 MiB, and a unit 2,000 changes. At those sizes a report, a move, a preview or applying a rework takes about half a second, and a comparison just over one. A rework's statuses take about a quarter of a second for each such unit on the page.
+
+Two things aren't offered:
+- **A list of accounts.** Only the reply that adds an account shows its id, so keep that for replacing its token.
+- **A history of moves.** Nothing shows that a unit was moved, by whom, or from which design.
 
 ## What's proved, and what's tested
 ### Proved

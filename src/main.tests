@@ -1544,6 +1544,33 @@ test "a rework can be undone, by hand or by another, and applied again" {
   })
 }
 
+test "a cable that's swapped for one like it only shows as a rework if it has another name" {
+  with_server(() => {
+    (_, unit, straight) = (set_up(), add_unit("P4"), "[[1,1],[2,2],[3,3]]")
+    alike =
+      add_rework("Alike", [unplug("main:J1"), plug("ribbon", "main:J1", "sensor:J1", straight)])
+    expect statuses(alike) == ["in_place"]
+    expect_refused(unit, alike, "already_applied")
+
+    new_cable = plug("ribbon, batch 2", "main:J1", "sensor:J1", straight)
+    renamed = add_rework("Renamed", [unplug("main:J1"), new_cable])
+    expect statuses(renamed) == ["not_applied"]
+    expect_applied(unit, renamed, 1, 2)
+    expect statuses(renamed) == ["in_place"]
+  })
+}
+
+test "a rework that contradicts itself only shows its mistake on a unit where it isn't in place" {
+  with_server(() => {
+    (_, untouched, rewired) = (set_up(), add_unit("P1"), add_unit("P2"))
+    log_by_hand(rewired, [cut("main:power")])
+    twice = add_rework("Twice", [mend("main:power"), mend("main:power")])
+    expect statuses(twice) == ["in_place", "not_applied"]
+    expect_refused(untouched, twice, "already_applied")
+    expect_refused(rewired, twice, "not_cut", step: 2)
+  })
+}
+
 test "a step removes a wire only if just one runs between its pins" {
   with_server(() => {
     (_, unit, back) = (set_up(), add_unit("P3"), add_rework("Back to 3V3", back_to_3v3()))
