@@ -2094,6 +2094,22 @@ test "a unit from before moves keeps its mark and its comparison until it's move
   })
 }
 
+// The migrations of the last build that had no moves.
+type BeforeMoves {}
+BeforeMoves is Schema { steps = database.Migrations.steps[..20] }
+
+test "a build from before moves doesn't start on a database that this one has started on" {
+  // The database is from before moves, or from a build that had them and kept no other out.
+  steps = database.Migrations.steps[..each(20, 24)]
+  test_db.run(main, steps, inserts: ["update st_step set blocks_rollback = false"], () => {
+    expect becomes_true(1m, () => anonymous().get("/healthz").end is :status(200))
+    with db.Pool = db.new_pool() {
+      var opened = test_db.of_scene()
+      expect opened.migrate<BeforeMoves>() fails error.Error { .. }
+    }
+  })
+}
+
 // ## Against a plain model
 
 fn expect_as_modeled(designs: [Blueprint; 2], actions: [Action]) {
