@@ -22,6 +22,7 @@ None.
 16. Every entry in a unit's log is possible on its present design, even when a move and a change arrive at once.
 17. Repeating a mark that succeeded never marks the unit again, while its key is remembered.
 18. No reply shows a unit as ready when it isn't, even the reply to a repeat.
+19. A build from before moves never starts on a database that this build has started on.
 
 ## Other rules that a user would notice
 - A change to a ready unit is accepted, even if it makes a short, since the log records what was really done. Any change ends the mark, and undoing the change doesn't bring it back.

@@ -10,6 +10,8 @@ Postgres 14 or later has to be installed. This builds the server, and runs it on
 
 For production, `stet release` writes the program to out/. It reads `ADMIN_TOKEN`, `DATABASE_URL`, `HOST`, `PORT` and `HOSTS` (the names that it answers to).
 
+**Stop all older copies before upgrading,** since one that's still running goes on serving by its old rules. Once this build has started on a database, a build from before moves refuses to start on it, because that would leave pairs out of a comparison.
+
 In another shell with the same `ADMIN_TOKEN`, enter [a design](examples/logger.json) and two units, and wire one unit's sensor to 5 V without cutting it off from 3.3 V:
 
     api() { route=$1; shift; curl -s -w '\n' -H "Authorization: Bearer $ADMIN_TOKEN" "127.0.0.1:8080$route" "$@"; }
