@@ -7,7 +7,8 @@ import tasks
 import server/access_test { Customer }
 import server/db { Schema }
 import server/scenarios {
-  Reply, TestClient, anonymous, as_user, becomes_true, kill, move_clock, set_peer, start, wait,
+  Reply, TestClient, anonymous, as_user, becomes_true, consistently, kill, move_clock, set_peer,
+  silence_connections, start, wait,
 }
 import server/test_db
 import ./bench { Blueprint, Purpose, Work }
@@ -2107,6 +2108,28 @@ test "a build from before moves doesn't start on a database that this one has st
       var opened = test_db.of_scene()
       expect opened.migrate<BeforeMoves>() fails error.Error { .. }
     }
+  })
+}
+
+// ## Health
+
+fn health() -> Int { anonymous().with_timeout(10s).get("/healthz").status() }
+
+test "the health check fails while the database is unreachable, and passes once it's back" {
+  with_server(() => {
+    // This fills the pool with connections for the outage to spoil.
+    _ = tasks.map_index(20, _ => admin().get("/units"))
+    expect health() == 200
+    outage = each<scenarios.PeerResponse>(:down, :stall, :drop)
+    set_peer("sql", outage)
+    if outage is :stall { silence_connections("sql") }
+    wait(1s)
+    expect health() == 503 and consistently(each(1s, 1m), () => health() == 503)
+
+    set_peer("sql", :ok)
+    began = Clock.monotonic()
+    expect becomes_true(10s, () => health() == 200) and Clock.monotonic() - began <= 10s
+    expect consistently(20s, () => health() == 200) and admin().get("/units").status() == 200
   })
 }
 
