@@ -56,4 +56,5 @@ None.
 - A pair of pins has an added wire if it has one or more, either way round. A track or a cable between them doesn't count.
 - A cable is the same whichever end is its `from`, and in whatever order its conductors are listed, so long as its name and the pins that it links are.
 - A rework that was only ever done by hand is `not_applied` once it's no longer in place, and not `undone`.
+- `GET /healthz` opens a connection of its own, so it also gives 503 if the database takes no more connections, or takes over three seconds to answer.
 - A faulty step gets its 400 even if the rework's name is taken too.

@@ -72,7 +72,7 @@ Once it's soldered, log it, which returns `{"first": 1, "last": 2}`. Then add a 
 ```
 
 ## Routes
-Each takes a bearer token, apart from `GET /healthz`. The roles are `technician`, `designer` and `admin`, and each may do all that those before it may.
+Each takes a bearer token, apart from `GET /healthz`, which gives 503 within ten seconds of the database becoming unreachable, and 200 within ten seconds of its return. The roles are `technician`, `designer` and `admin`, and each may do all that those before it may.
 
 | Route | Role | What it does |
 |-|-|-|
@@ -199,4 +199,5 @@ Much of this is tested by doing the same things to the server and to a plain mod
 - that a log still fits its design when a move and a change or a rework arrive at once
 - which names a new account may have, and that older accounts keep theirs
 - that a replaced token stops working, and saves nothing on any route, even partway through a request
+- that a build from before moves doesn't start, and that `GET /healthz` follows the database through outages
 - who may use each route, and the largest sizes (test/largest.py and slow/full_logs.sh, which need `psql`)

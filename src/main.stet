@@ -5,6 +5,7 @@ import cores
 import keys
 import settings
 import system
+import tasks
 import server/config
 import server/db { Db, Tx }
 import server/http
@@ -64,7 +65,9 @@ claim before designs.save_edit(_, _, id, sent) inside db.change {
   }
 }
 
-fn add_routes(edit router: http.Router<Identity>) {
+fn add_routes(edit router: http.Router<Identity>, opened: db.Database) {
+  from opened
+
   accounts.add_routes(edit router)
 
   // Most of these rebuild a unit from its design and its log, which is slow at the largest sizes.
@@ -79,7 +82,14 @@ fn add_routes(edit router: http.Router<Identity>) {
     preview.add_routes(edit heavy)
   })
 
-  router.health("/healthz", () => true)
+  router.health("/healthz", () => is_reachable(opened))
+}
+
+// This connects afresh, since the routes' pool may hold connections that an outage has left dead.
+fn is_reachable(opened: db.Database) -> Bool {
+  with db.Pool = db.new_pool(), Db = opened {
+    tasks.limit_waits(3s, () => db.one<Int>("select 1") is not none) catch _ { false }
+  }
 }
 
 // HOSTS lists the names that the server answers to, and DATABASE_URL names the database.
@@ -113,7 +123,7 @@ fn main() {
         http_config,
         request => access.sign_in(request, admin_token),
         mistakes.respond,
-        add_routes,
+        router => add_routes(edit router, opened),
       )
     }
   })

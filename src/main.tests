@@ -2121,15 +2121,15 @@ test "the health check fails while the database is unreachable, and passes once 
     _ = tasks.map_index(20, _ => admin().get("/units"))
     expect health() == 200
     outage = each<scenarios.PeerResponse>(:down, :stall, :drop)
-    set_peer("sql", outage)
+    set_peer("sql", outage, optional: true)  // A short one may see no new connection.
     if outage is :stall { silence_connections("sql") }
     wait(1s)
     expect health() == 503 and consistently(each(1s, 1m), () => health() == 503)
 
     set_peer("sql", :ok)
-    began = Clock.monotonic()
-    expect becomes_true(10s, () => health() == 200) and Clock.monotonic() - began <= 10s
-    expect consistently(20s, () => health() == 200) and admin().get("/units").status() == 200
+    wait(1s)
+    expect health() == 200 and consistently(20s, () => health() == 200)
+    expect admin().get("/units").status() == 200
   })
 }
 
