@@ -154,6 +154,7 @@ These hold for any design and any log. They share three gaps, which are only tes
 - A rule that says "only if" doesn't show that a good request is accepted.
 
 The rules are:
+- **Tokens.** No route writes to a design, unit, log, mark, rework or account unless the check on its caller's token has passed in the same transaction. That this check refuses a replaced token is only tested.
 - **Reading a design.** An accepted design has every pin, track and cable that was entered, with the right ends, and no others. Each pin gets the net and the supply that list it.
 - **Editing a design.** An edit is saved only if it names the design's present revision. It's saved as it was sent, to the design that was asked for. Only entering and editing can write to a design.
 - **Changes.** A change can be applied exactly when it's possible. It puts in and takes out what it says, and nothing else. So a cut removes only its own track, and doesn't separate two pins that another path joins.
@@ -169,7 +170,7 @@ The rules are:
 
 ### Checked at run time
 - On every call: a path that's shown is made of the unit's own links, and leads from the one pin to the other.
-- In every write's own transaction: a stored token is still its account's newest, and it's locked until the commit. The compiler checks that no table can be written without that step.
+- In every write's own transaction: a stored token is still its account's newest, and it's locked until the commit.
 - At every commit, the database refuses:
   - to alter or delete a logged change, or to leave a gap in a log
   - to alter or delete a rework

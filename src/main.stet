@@ -23,6 +23,16 @@ import ./reworks
 import ./units
 import ./wiring { Wiring }
 
+// Whatever the route, a table is only written after the caller's token has been checked in the same
+// transaction.
+claim before access.accounts_for_admin(_) inside db.change { access.hold_token returned _ }
+claim before access.designs_to_edit(_) inside db.change { access.hold_token returned _ }
+claim before access.units_to_add(_) inside db.change { access.hold_token returned _ }
+claim before access.units_to_move(_) inside db.change { access.hold_token returned _ }
+claim before access.changes_to_add(_) inside db.change { access.hold_token returned _ }
+claim before access.marks_to_edit(_) inside db.change { access.hold_token returned _ }
+claim before access.reworks_to_add(_) inside db.change { access.hold_token returned _ }
+
 // Whatever the route, a mark is only saved for a unit that was read in the same transaction, and
 // has passed the check on supplies.
 claim never uses access.marks_to_edit except [ready.save_mark, ready.withdraw_mark]
