@@ -142,7 +142,8 @@ pub Migrations is db.Schema {
     // A unit may now go to another design. That alters its wiring and adds nothing to its log, so
     // it's counted for a comparison to notice, and can't leave a mark behind. A build that
     // doesn't read the count would go on with a comparison across a move, so it mustn't start.
-    db.step("count_moves", "alter table unit add column move_count bigint not null default 0").block_rollback(),
+    db.step("count_moves", "alter table unit add column move_count bigint not null default 0")
+      .block_rollback(),
     db_rules.on_update(
       "move_is_counted",
       "unit",

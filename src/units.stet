@@ -56,7 +56,7 @@ fn stored_units() -> sql.Rows<Stored> {
     """
 }
 
-// Only `Stored.summary` makes one.
+// Only `Stored.summary` makes one. A move's is also kept with its idempotency key, as JSON.
 pub type Summary {
   pub readonly id: Id<Units>,
   serial: Text,
