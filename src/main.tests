@@ -32,8 +32,21 @@ fn with_token(name: Str, token: Str) -> TestClient {
 
 fn admin() -> TestClient { with_token("admin", admin_token) }
 
+fn with_key(client: TestClient, key: Str) -> TestClient {
+  client.with_header("idempotency-key", key)
+}
+
+// The test is run again for other orders of the server's tasks.
+fn send_at_once(requests: [scenarios.Call]) -> List<Reply> {
+  simulate(only: [], () => tasks.map_index(requests.size, i => requests[i].send()))
+}
+
+fn account_body(name: Str, role: Role = :technician) -> Text {
+  json.object().text("name", name).text("role", role.name).finish()
+}
+
 fn request_account(name: Str, role: Role = :technician) -> Reply {
-  admin().post("/accounts", json.object().text("name", name).text("role", role.name).finish())
+  admin().post("/accounts", account_body(name, role))
 }
 
 fn add_account(name: Str, role: Role) -> TestClient {
@@ -173,7 +186,8 @@ test "a new account's name has 1 to 100 printable characters, with no space at e
 test "of ten requests at once for one name, one gets it" {
   set_time_limit(5m)
   with_server(() => {
-    replies = simulate(only: [], () => tasks.map_index(10, _ => request_account("Ann")))
+    replies =
+      send_at_once(List.filled(10, admin().new_request("POST", "/accounts", account_body("Ann"))))
     expect replies.count(reply => reply.status() == 201) == 1
     expect replies.count(reply => is_name_taken(reply)) == 9
   })
@@ -325,10 +339,9 @@ test "a token that's replaced during a request saves no edit or change, and uses
     expect admin().get("/designs/1").int_at("revision") == 1
 
     (route, body) = ("{unit}/changes", cut("main:data"))
-    (held, renewed) =
-      renew_during(2, tom.with_header("idempotency-key", "k").new_request("POST", route, body))
+    (held, renewed) = renew_during(2, with_key(tom, "k").new_request("POST", route, body))
     expect held.status() == 401 and admin().get(route).int_at("items.size") == 0
-    again = renewed.with_header("idempotency-key", "k").post(route, body)
+    again = with_key(renewed, "k").post(route, body)
     expect again.status() == 201 and again.int_at("number") == 1
   })
 }
@@ -396,7 +409,7 @@ test "whatever the route, a write that's still arriving when its token is replac
     var ann = set_up_writes()
     (before, has_key) = (rows_apart_from_ann(), each(true, false))
     for (method, path, body) in every_write() {
-      client = if has_key { ann.with_header("idempotency-key", "k") } else { copy ann }
+      client = if has_key { with_key(ann, "k") } else { copy ann }
       (held, renewed) = renew_during(2, client.new_request(method, path, body))
       expect held.status() == 401 and rows_apart_from_ann() == before
       ann = renewed
@@ -491,13 +504,13 @@ test "of two admins who replace each other's tokens at once, or one twice, just 
 test "a write that was saved stands, and its key is still known under the account's next token" {
   with_server(() => {
     (tom, route, body) = (set_up(), "{add_unit("P1")}/changes", wire("main:TP", "main:5V"))
-    retry = tom.with_header("idempotency-key", "k").new_request("POST", route, body)
+    retry = with_key(tom, "k").new_request("POST", route, body)
     expect retry.send().int_at("number") == 1
 
     (held, renewed) = renew_during(2, retry)
     expect held.status() == 409 and held.text_at("code") == "already_done"
     expect retry.send().status() == 401
-    expect renewed.with_header("idempotency-key", "k").post(route, body).int_at("number") == 1
+    expect with_key(renewed, "k").post(route, body).int_at("number") == 1
     expect renewed.get(route).int_at("items.size") == 1
   })
 }
@@ -629,9 +642,9 @@ test "of ten edits at once to one revision, one is made and the others are told"
     grounded = with_ground(enter_without_ground())
     expect admin().put("/designs/1/intent", based_on(1, grounded)).int_at("revision") == 2
     edits = List.filled_by(10, i => grounded.replace(`"SDA"`, "\"data {i}\""))
-    replies = simulate(only: [], () => {
-      tasks.map_index(10, i => admin().put("/designs/1/intent", based_on(2, edits[i])))
-    })
+    replies = send_at_once(
+      edits.map(sent => admin().new_request("PUT", "/designs/1/intent", based_on(2, sent)))
+    )
 
     winner = replies.find_where(reply => reply.status() == 200) else panic("no edit was made")
     for at, reply in replies {
@@ -716,7 +729,7 @@ test "changes that are logged at once are all kept, but a track is cut only once
 test "a retry doesn't add a wire twice, even if a reply is lost" {
   set_time_limit(120s)
   with_server(() => {
-    (tom, unit) = (set_up().with_header("idempotency-key", "k"), add_unit("P1"))
+    (tom, unit) = (with_key(set_up(), "k"), add_unit("P1"))
     _ = simulate(only: [:lost_reply], () => tom.post("{unit}/changes", wire("main:TP", "main:5V")))
     expect tom.post("{unit}/changes", wire("main:TP", "main:5V")).int_at("number") == 1
     expect tom.get(unit).int_at("change_count") == 1
@@ -726,7 +739,7 @@ test "a retry doesn't add a wire twice, even if a reply is lost" {
 test "whatever fails, a change that was acknowledged is in the log, and a retry adds it once" {
   set_time_limit(5m)
   with_server(() => {
-    (tom, unit) = (set_up().with_header("idempotency-key", "k"), add_unit("P1"))
+    (tom, unit) = (with_key(set_up(), "k"), add_unit("P1"))
     body = wire("main:TP", "main:5V")
     reply = simulate(() => tom.post("{unit}/changes", body))
     if reply.end is :status(201) { expect tom.get(unit).int_at("change_count") == 1 }
@@ -865,7 +878,7 @@ test "a change ends its own unit's mark, and a repeated request doesn't bring it
   with_server(() => {
     tom = set_up()
     (first, second) = (add_unit("P1"), add_unit("P2"))
-    retrying = tom.with_header("idempotency-key", "k")
+    retrying = with_key(tom, "k")
     expect retrying.put("{first}/ready", "").status() == 200 and not is_ready(second)
     expect tom.put("{second}/ready", "").status() == 200
 
@@ -891,7 +904,7 @@ fn expect_repeated(request: scenarios.Call, unit: Str, ready: Bool) -> Reply {
 }
 
 fn mark_request(client: TestClient, unit: Str, key: Str) -> scenarios.Call {
-  client.with_header("idempotency-key", key).new_request("PUT", "{unit}/ready", "")
+  with_key(client, key).new_request("PUT", "{unit}/ready", "")
 }
 
 test "a repeated mark doesn't undo a withdrawal, or take over a colleague's mark" {
@@ -975,7 +988,7 @@ test "a repeated move that went nowhere doesn't show a mark that has since ended
   with_server(() => {
     (tom, unit) = (set_up(), add_unit("P1"))
     expect tom.put("{unit}/ready", "").status() == 200
-    staying = with_key("k").new_request("PUT", "{unit}/design", to_design(1))
+    staying = with_key(admin(), "k").new_request("PUT", "{unit}/design", to_design(1))
     expect staying.send().json_at("ready") == "true"
     _ = expect_repeated(staying, unit, ready: true)
     log_by_hand(unit, [wire("main:5V", "main:3V3")])
@@ -1077,15 +1090,8 @@ test "a mark that races with a new short never stands" {
       admin().new_request("PUT", "/designs/1/intent", based_on(1, clashing_intent))
     }
 
-    statuses = simulate(only: [], () => {
-      tasks.map_index(2, i => if i == 0 {
-        tom.put("{unit}/ready", "").status()
-      } else {
-        short.send().status()
-      })
-    })
-
-    expect statuses[0] is 200 | 409 and statuses[1] is 200 | 201
+    replies = send_at_once([tom.new_request("PUT", "{unit}/ready", ""), short])
+    expect replies[0].status() is 200 | 409 and replies[1].status() is 200 | 201
     expect not is_ready(unit)
   })
 }
@@ -1093,9 +1099,8 @@ test "a mark that races with a new short never stands" {
 test "several technicians can mark a unit at once, and the next mark is its new author's" {
   with_server(() => {
     (tom, unit) = (set_up(), add_unit("P1"))
-    statuses =
-      simulate(only: [], () => tasks.map_index(3, _ => tom.put("{unit}/ready", "").status()))
-    expect statuses == [200, 200, 200] and is_ready(unit)
+    replies = send_at_once(List.filled(3, tom.new_request("PUT", "{unit}/ready", "")))
+    expect replies.map(reply => reply.status()) == [200, 200, 200] and is_ready(unit)
     expect admin().put("{unit}/ready", "").text_at("marked_by") == "admin"
   })
 }
@@ -1260,11 +1265,10 @@ test "a page that races with a change is wholly from before it or after it" {
   set_time_limit(5m)
   with_server(() => {
     (tom, _) = (set_up(), begin_comparison())
-    requests = [
+    replies = send_at_once([
       tom.new_request("GET", "/units/1/differences/2?limit=2", ""),
       tom.new_request("POST", "/units/{each(1, 2)}/changes", cut("main:power")),
-    ]
-    replies = simulate(only: [], () => tasks.map_index(2, i => requests[i].send()))
+    ])
     expect replies[1].status() == 201
 
     // The cut adds two pairs ahead of the wire's, so the first page shows whether it was seen.
@@ -1616,20 +1620,20 @@ test "a rework is only applied to its own design's units, and only if every step
   })
 }
 
-fn with_key(key: Str) -> TestClient { admin().with_header("idempotency-key", key) }
-
 test "of ten requests at once to apply a rework, one logs it, and repeating that logs no more" {
   set_time_limit(5m)
   with_server(() => {
     (tom, unit, id) = (set_up(), add_unit("P1"), add_rework("Sensor on 5V", sensor_on_5v()))
     route = "{unit}/reworks/{id}"
-    replies = simulate(only: [], () => tasks.map_index(10, i => with_key("k{i}").post(route, "")))
+    replies = send_at_once(
+      List.filled_by(10, i => with_key(admin(), "k{i}").new_request("POST", route, ""))
+    )
     winner = replies.find_where(reply => reply.status() == 201) else panic("it wasn't applied")
     for at, reply in replies {
       expect at == winner or (reply.status() == 409 and reply.text_at("code") == "already_applied")
     }
 
-    repeated = with_key("k{winner}").post(route, "")
+    repeated = with_key(admin(), "k{winner}").post(route, "")
     expect repeated.status() == 201 and repeated.body == replies[winner].body
     expect tom.get(unit).int_at("change_count") == 2
   })
@@ -1641,13 +1645,11 @@ test "no entry comes between a rework's steps, whatever is logged at the same ti
     (tom, unit) = (set_up(), add_unit("P1"))
     reworks = [sensor_on_5v(), [cut("main:data"), wire("main:TP", "sensor:SDA"), unplug("main:J1")]]
     ids = reworks.map(steps => add_rework("{steps.size} steps", steps))
-    replies = simulate(only: [], () => {
-      tasks.map_index(3, i => if i < 2 {
-        apply(unit, ids[i])
-      } else {
-        tom.post("{unit}/changes", cut("main:ground"))
-      })
-    })
+    replies = send_at_once([
+      admin().new_request("POST", "{unit}/reworks/{ids[0]}", ""),
+      admin().new_request("POST", "{unit}/reworks/{ids[1]}", ""),
+      tom.new_request("POST", "{unit}/changes", cut("main:ground")),
+    ])
 
     log = tom.get("{unit}/changes")
     expect replies.all(reply => reply.status() == 201) and log.int_at("items.size") == 6
@@ -1666,10 +1668,10 @@ test "whatever fails, a rework is logged whole or not at all, and a retry logs i
   set_time_limit(5m)
   with_server(() => {
     (tom, unit, id) = (set_up(), add_unit("P1"), add_rework("Sensor on 5V", sensor_on_5v()))
-    reply = simulate(() => with_key("k").post("{unit}/reworks/{id}", ""))
+    reply = simulate(() => with_key(admin(), "k").post("{unit}/reworks/{id}", ""))
     count = tom.get(unit).int_at("change_count")
     expect count == 2 or (count == 0 and reply.end is not :status(201))
-    expect with_key("k").post("{unit}/reworks/{id}", "").body == `{"first":1,"last":2}`
+    expect with_key(admin(), "k").post("{unit}/reworks/{id}", "").body == `{"first":1,"last":2}`
     expect tom.get(unit).int_at("change_count") == 2 and statuses(id) == ["in_place"]
   })
 }
@@ -1996,10 +1998,6 @@ test "a comparison can't go on after a move, even if its last pair's pins are go
   })
 }
 
-fn send_at_once(requests: [scenarios.Call]) -> List<Reply> {
-  simulate(only: [], () => tasks.map_index(requests.size, i => requests[i].send()))
-}
-
 fn move_request(unit: Str, design_id: Int) -> scenarios.Call {
   admin().new_request("PUT", "{unit}/design", to_design(design_id))
 }
@@ -2060,14 +2058,14 @@ test "whatever fails, a unit is moved and unmarked together, and a late retry do
   with_server(() => {
     (tom, unit) = (set_up_revisions(), add_unit("P1"))
     expect tom.put("{unit}/ready", "").status() == 200
-    reply = simulate(() => with_key("k").put("{unit}/design", to_design(logger_b)))
+    reply = simulate(() => with_key(admin(), "k").put("{unit}/design", to_design(logger_b)))
     is_moved = tom.get(unit).int_at("design_id") == logger_b
     expect is_ready(unit) != is_moved and (is_moved or reply.end is not :status(200))
 
-    retried = with_key("k").put("{unit}/design", to_design(logger_b))
+    retried = with_key(admin(), "k").put("{unit}/design", to_design(logger_b))
     expect retried.int_at("design_id") == logger_b and retried.body == tom.get(unit).body
     expect_moved(unit, bare)
-    expect with_key("k").put("{unit}/design", to_design(logger_b)).body == retried.body
+    expect with_key(admin(), "k").put("{unit}/design", to_design(logger_b)).body == retried.body
     expect tom.get(unit).int_at("design_id") == bare
   })
 }
