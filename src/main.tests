@@ -26,6 +26,41 @@ with Keys, KeyChecks =
 
 fn with_server(scene: fn()) { test_db.run(main, database.Migrations.steps, scene) }
 
+// Databases as earlier builds left them. Each comment names the first migration that it lacks.
+table OlderDatabase       | migration_count: Size {
+  before_admin_token_rule | 14  // first_admin_has_no_stored_token
+  before_unique_names     | 15  // account_names_are_unique
+  before_reworks          | 16  // create_rework
+  before_moves            | 20  // count_moves
+  with_moves              | 24  // It has all four of the migrations for moves.
+}
+
+fn OlderDatabase.migrations(self) -> List<db.Step> { database.Migrations.steps[..@migration_count] }
+
+// The server upgrades the database as it starts, after `inserts` have added the old rows.
+fn with_server_on(older: OlderDatabase, inserts: [Sql] = [], autostart: Bool = true, scene: fn()) {
+  test_db.run(main, older.migrations(), autostart: autostart, inserts: inserts, scene)
+}
+
+fn wait_until_serving() {
+  expect becomes_true(1m, () => anonymous().get("/healthz").end is :status(200))
+}
+
+// Runs a statement on the server's database, and returns how many rows it wrote.
+fn run_sql(statement: sql.Statement) -> Int {
+  with db.Pool = db.new_pool(), db.Db = test_db.of_scene() { db.execute(statement) }
+}
+
+// Runs a `select … for update` on the server's database, and keeps its locks for a while.
+fn hold_locks(query: sql.Statement, duration: Duration) {
+  with db.Pool = db.new_pool(), db.Db = test_db.of_scene() {
+    db.transaction_no_retry(tx => {
+      _ = tx.execute_and_count(query)
+      wait(duration)
+    })
+  }
+}
+
 fn with_token(name: Str, token: Str) -> TestClient {
   as_user(name).with_header("authorization", "Bearer {token}")
 }
@@ -100,7 +135,7 @@ test "a token that an earlier version stored for the first admin stops working" 
     "insert into account (name, role, token_hash) values ('ada', 'admin', sha256('the token of the second admin'))",
   ]
 
-  test_db.run(main, database.Migrations.steps[..14], inserts: old_tokens, () => {
+  with_server_on(:before_admin_token_rule, inserts: old_tokens, () => {
     expect with_token("ada", "the token of the second admin").get("/designs").status() == 200
     expect with_token("first", "the token of the first admin").get("/designs").status() == 401
   })
@@ -211,7 +246,7 @@ test "accounts from an earlier version keep their names and tokens, and those na
       """,
   ]
 
-  test_db.run(main, database.Migrations.steps[..15], inserts: old_accounts, () => {
+  with_server_on(:before_unique_names, inserts: old_accounts, () => {
     for at, name in ["Tom", "Tom", "   ", "admin"] {
       id = at + 2
       log = with_token("account {id}", "the token of old account {id}").get("/units/1/changes")
@@ -249,16 +284,14 @@ test "every new account's name is fit to read and its own, whatever names were t
   rounds: [[[Piece; 3]; 3]; 4],
 ) {
   set_time_limit(5m)
-  test_db.run(main, database.Migrations.steps[..15], autostart: false, () => {
+  with_server_on(:before_unique_names, autostart: false, () => {
     var names: List<Text> = ["admin"] + old_names.map(pieces => spelled(pieces))
-    with db.Pool = db.new_pool(), db.Db = test_db.of_scene() {
-      for name in names[1..] {
-        _ = db.execute("insert into account (name, role) values ({name}, 'technician')")
-      }
+    for name in names[1..] {
+      _ = run_sql("insert into account (name, role) values ({name}, 'technician')")
     }
 
     start([])
-    expect becomes_true(1m, () => anonymous().get("/healthz").end is :status(200))
+    wait_until_serving()
     for at, round in rounds {
       asked: List<List<Piece>> = round.map(pieces => copy pieces[..]) + [copy old_names[at][..]]
       replies = tasks.map(asked + asked, pieces => request_account(spelled(pieces)))
@@ -285,17 +318,17 @@ test "every new account's name is fit to read and its own, whatever names were t
 test "the database refuses a second account with one name" {
   with_server(() => {
     _ = request_account("Tom")
-    with db.Pool = db.new_pool(), db.Db = test_db.of_scene() {
-      expect db.execute(
-        "insert into account (name, role) values ('Tom', 'admin')"
-      ) fails error.Error { cause: :duplicate(_), .. }
-      expect db.execute("update account set name = 'Tom' where id = 1") fails error.Error {
-        cause: :duplicate(_),
-        ..,
-      }
-
-      expect db.execute("insert into account (name, role) values ('tom', 'admin')") == 1
+    expect run_sql("insert into account (name, role) values ('Tom', 'admin')") fails error.Error {
+      cause: :duplicate(_),
+      ..,
     }
+
+    expect run_sql("update account set name = 'Tom' where id = 1") fails error.Error {
+      cause: :duplicate(_),
+      ..,
+    }
+
+    expect run_sql("insert into account (name, role) values ('tom', 'admin')") == 1
   })
 }
 
@@ -460,20 +493,11 @@ test "a replacement waits for a write that's being saved, and a later write does
         wait(100ms * (i + 1))
         requests[i].send().status()
       }),
-      () => lock_marks_for(1s),
+      () => hold_locks("select unit_id from ready_mark for update", 1s),
     )
 
     expect statuses == [204, 201, 401] and not is_ready(unit)
   })
-}
-
-fn lock_marks_for(duration: Duration) {
-  with db.Pool = db.new_pool(), db.Db = test_db.of_scene() {
-    db.transaction_no_retry(tx => {
-      _ = tx.all<Int>("select unit_id from ready_mark for update")
-      wait(duration)
-    })
-  }
 }
 
 test "of two admins who replace each other's tokens at once, or one twice, just one gets a token" {
@@ -765,12 +789,10 @@ test "the database refuses to rewrite a log or the hardware under it" {
   with_server(() => {
     (tom, unit) = (set_up(), add_unit("P1"))
     _ = tom.post("{unit}/changes", cut("main:data"))
-    with db.Pool = db.new_pool(), db.Db = test_db.of_scene() {
-      expect db.execute("update change set number = 2") fails error.Error { status: 500, .. }
-      expect db.execute("delete from change") fails error.Error { status: 500, .. }
-      expect db.execute("update design set hardware = '[]'") fails error.Error { status: 500, .. }
-      expect db.execute("update design set name = 'Renamed'") == 1
-    }
+    expect run_sql("update change set number = 2") fails error.Error { status: 500, .. }
+    expect run_sql("delete from change") fails error.Error { status: 500, .. }
+    expect run_sql("update design set hardware = '[]'") fails error.Error { status: 500, .. }
+    expect run_sql("update design set name = 'Renamed'") == 1
   })
 }
 
@@ -779,16 +801,14 @@ test "the database refuses a gap in a log" {
     (tom, unit) = (set_up(), add_unit("P1"))
     _ = add_unit("P2")
     _ = tom.post("{unit}/changes", cut("main:data"))
-    with db.Pool = db.new_pool(), db.Db = test_db.of_scene() {
-      expect copy_first_change(unit_id: 1, number: 3) fails error.Error { status: 500, .. }
-      expect copy_first_change(unit_id: 2, number: 2) fails error.Error { status: 500, .. }
-      expect copy_first_change(unit_id: 1, number: 2) == 1
-    }
+    expect copy_first_change(unit_id: 1, number: 3) fails error.Error { status: 500, .. }
+    expect copy_first_change(unit_id: 2, number: 2) fails error.Error { status: 500, .. }
+    expect copy_first_change(unit_id: 1, number: 2) == 1
   })
 }
 
 fn copy_first_change(unit_id: Int, number: Int) -> Int {
-  db.execute("""
+  run_sql("""
     insert into change (unit_id, number, details, author_id)
     select {unit_id}, {number}, details, author_id from change where number = 1
     """)
@@ -1003,14 +1023,12 @@ test "a repeated move that went nowhere doesn't show a mark that has since ended
 // Logs `count` changes for a unit, which cut and mend one track in turn. They're written straight
 // to the database, and the last is stored first.
 fn fill_log(count: Int, unit_id: Int = 1) {
-  with db.Pool = db.new_pool(), db.Db = test_db.of_scene() {
-    _ = db.execute("""
-      insert into change (unit_id, number, details, author_id)
-      select {unit_id}, number, jsonb_build_object('track', 'main:data',
-        'kind', case when number % 2 = 1 then 'cut_track' else 'mend_track' end), 1
-      from generate_series({count}::int, 1, -1) number
-      """)
-  }
+  _ = run_sql("""
+    insert into change (unit_id, number, details, author_id)
+    select {unit_id}, number, jsonb_build_object('track', 'main:data',
+      'kind', case when number % 2 = 1 then 'cut_track' else 'mend_track' end), 1
+    from generate_series({count}::int, 1, -1) number
+    """)
 }
 
 test "a unit whose log is too full to take a short isn't ready, and can't be marked" {
@@ -1019,9 +1037,7 @@ test "a unit whose log is too full to take a short isn't ready, and can't be mar
     fill_log(2_000)
 
     // An earlier version may have left it a mark.
-    if each(true, false) {
-      with db.Pool = db.new_pool(), db.Db = test_db.of_scene() { _ = write_mark(2_000, 1) }
-    }
+    if each(true, false) { _ = write_mark(2_000, 1) }
 
     expect tom.post("{unit}/changes", wire("main:3V3", "main:5V")).text_at("code") == "log_full"
     refused = tom.put("{unit}/ready", "")
@@ -1110,17 +1126,15 @@ test "the database refuses to change what a mark stands for" {
     (_, _) = (set_up(), add_unit("P1"))
     _ = admin().post("/designs", bench.sample.body("Bench"))
     expect admin().put("/designs/1/intent", based_on(1, clashing_intent)).int_at("revision") == 2
-    with db.Pool = db.new_pool(), db.Db = test_db.of_scene() {
-      expect db.execute("update unit set design_id = 2") fails error.Error { status: 500, .. }
-      expect db.execute("update design set revision = 1") fails error.Error { status: 500, .. }
-      expect db.execute("update design set intent = '[]'") fails error.Error { status: 500, .. }
-      expect db.execute("update design set intent = '[]', revision = 3") == 2
-    }
+    expect run_sql("update unit set design_id = 2") fails error.Error { status: 500, .. }
+    expect run_sql("update design set revision = 1") fails error.Error { status: 500, .. }
+    expect run_sql("update design set intent = '[]'") fails error.Error { status: 500, .. }
+    expect run_sql("update design set intent = '[]', revision = 3") == 2
   })
 }
 
 fn write_mark(change_count: Int, revision: Int) -> Int {
-  db.execute("""
+  run_sql("""
     insert into ready_mark (unit_id, change_count, design_revision, author_id)
     values (1, {change_count}, {revision}, 1)
     on conflict (unit_id) do update
@@ -1134,13 +1148,11 @@ test "the database only takes a mark for a unit as it is now" {
     if each(true, false) { expect tom.put("{unit}/ready", "").status() == 200 }
     _ = tom.post("{unit}/changes", cut("main:data"))
     _ = admin().put("/designs/1/intent", based_on(1, `{"nets":[],"supplies":[]}`))
-    with db.Pool = db.new_pool(), db.Db = test_db.of_scene() {
-      for (change_count, revision) in [(0, 2), (2, 2), (1, 1), (1, 3)] {
-        expect write_mark(change_count, revision) fails error.Error { status: 500, .. }
-      }
-
-      expect write_mark(1, 2) == 1
+    for (change_count, revision) in [(0, 2), (2, 2), (1, 1), (1, 3)] {
+      expect write_mark(change_count, revision) fails error.Error { status: 500, .. }
     }
+
+    expect write_mark(1, 2) == 1
   })
 }
 
@@ -1414,10 +1426,8 @@ test "a rework's first faulty step gets the log's 400, with its number" {
 test "the database refuses to edit or delete a rework" {
   with_server(() => {
     (_, _) = (set_up(), add_rework("Sensor on 5V", sensor_on_5v()))
-    with db.Pool = db.new_pool(), db.Db = test_db.of_scene() {
-      expect db.execute("update rework set reason = 'None'") fails error.Error { status: 500, .. }
-      expect db.execute("delete from rework") fails error.Error { status: 500, .. }
-    }
+    expect run_sql("update rework set reason = 'None'") fails error.Error { status: 500, .. }
+    expect run_sql("delete from rework") fails error.Error { status: 500, .. }
   })
 }
 
@@ -1687,7 +1697,7 @@ test "a log from before reworks reads as it did, and takes one" {
     `insert into change (unit_id, number, details, author_id) values (1, 1, '{"kind":"add_wire","from":"a:1","to":"a:2"}', 1)`,
   ]
 
-  test_db.run(main, database.Migrations.steps[..16], inserts: old_rows, () => {
+  with_server_on(:before_reworks, inserts: old_rows, () => {
     expect not admin().get("/units/1/changes").contains("rework")
     expect_applied("/units/1", add_rework("Unwire", [unwire("a:2", "a:1")]), 2, 2)
   })
@@ -1968,7 +1978,7 @@ test "a move that's refused or goes nowhere keeps a mark and a comparison, but a
 }
 
 fn write_move(design_id: Int, move_count: Int) -> Int {
-  db.execute("update unit set design_id = {design_id}, move_count = {move_count} where id = 1")
+  run_sql("update unit set design_id = {design_id}, move_count = {move_count} where id = 1")
 }
 
 test "the database refuses a move that isn't counted, or that leaves the unit its mark" {
@@ -1976,13 +1986,11 @@ test "the database refuses a move that isn't counted, or that leaves the unit it
     (tom, unit, other) = (set_up(), add_unit("P1"), add_unit("P2"))
     add_second_design()
     for marked in [unit, other] { expect tom.put("{marked}/ready", "").status() == 200 }
-    with db.Pool = db.new_pool(), db.Db = test_db.of_scene() {
-      expect write_move(2, move_count: 1) fails error.Error { status: 500, .. }
-      expect tom.delete("{unit}/ready").status() == 204
-      expect write_move(2, move_count: 0) fails error.Error { status: 500, .. }
-      expect write_move(2, move_count: 1) == 1
-      expect write_move(2, move_count: 0) fails error.Error { status: 500, .. }
-    }
+    expect write_move(2, move_count: 1) fails error.Error { status: 500, .. }
+    expect tom.delete("{unit}/ready").status() == 204
+    expect write_move(2, move_count: 0) fails error.Error { status: 500, .. }
+    expect write_move(2, move_count: 1) == 1
+    expect write_move(2, move_count: 0) fails error.Error { status: 500, .. }
   })
 }
 
@@ -2085,7 +2093,7 @@ test "a unit from before moves keeps its mark and its comparison until it's move
     "insert into ready_mark (unit_id, change_count, design_revision, author_id) values (1, 2, 1, 1)",
   ]
 
-  test_db.run(main, database.Migrations.steps[..20], inserts: old_rows, () => {
+  with_server_on(:before_moves, inserts: old_rows, () => {
     rest = "/units/1/differences/2?after=1.2_2.0_0.2"
     expect is_ready("/units/1") and pairs_on(admin().get(rest)) == ["a:2 a:3 P1"]
     expect_moved("/units/1", 2)
@@ -2095,13 +2103,13 @@ test "a unit from before moves keeps its mark and its comparison until it's move
 
 // The migrations of the last build that had no moves.
 type BeforeMoves {}
-BeforeMoves is Schema { steps = database.Migrations.steps[..20] }
+BeforeMoves is Schema { steps = OlderDatabase.before_moves.migrations() }
 
 test "a build from before moves doesn't start on a database that this one has started on" {
   // The database is from before moves, or from a build that had them and kept no other out.
-  steps = database.Migrations.steps[..each(20, 24)]
-  test_db.run(main, steps, inserts: ["update st_step set blocks_rollback = false"], () => {
-    expect becomes_true(1m, () => anonymous().get("/healthz").end is :status(200))
+  older = each<OlderDatabase>(:before_moves, :with_moves)
+  with_server_on(older, inserts: ["update st_step set blocks_rollback = false"], () => {
+    wait_until_serving()
     with db.Pool = db.new_pool() {
       var opened = test_db.of_scene()
       expect opened.migrate<BeforeMoves>() fails error.Error { .. }
