@@ -1,113 +1,34 @@
 // These tests run the real server beside an empty database, on a simulated network and clock.
 import error
 import json
-import keys { FakeKeys }
 import sql
 import tasks
 import server/access_test { Customer }
 import server/db { Schema }
 import server/scenarios {
-  Reply, TestClient, anonymous, as_user, becomes_true, consistently, kill, move_clock, set_peer,
-  silence_connections, start, wait,
+  Reply, TestClient, anonymous, consistently, kill, move_clock, set_peer, silence_connections,
+  start, wait,
 }
 import server/test_db
 import ./bench { Blueprint, Purpose, Work }
+import ./intent
 import ./samples
 import ./workshop { Action, Design, Which, Workshop }
-import ./intent
-
-with scenarios
-
-const admin_token: Str = "the admin's token for tests"
-
-// The test database accepts any client, so its password is empty.
-with Keys, KeyChecks =
-  FakeKeys.with_keys([("DATABASE_URL", "".bytes), ("ADMIN_TOKEN", admin_token.bytes)])
-
-fn with_server(scene: fn()) { test_db.run(main, database.Migrations.steps, scene) }
-
-// Databases as earlier builds left them. Each comment names the first migration that it lacks.
-table OlderDatabase       | migration_count: Size {
-  before_admin_token_rule | 14  // first_admin_has_no_stored_token
-  before_unique_names     | 15  // account_names_are_unique
-  before_reworks          | 16  // create_rework
-  before_moves            | 20  // count_moves
-  with_moves              | 24  // It has all four of the migrations for moves.
+import ./scenes/actions {
+  add_account, add_rework, add_second_design, add_unit, apply, begin_comparison, expect_applied,
+  expect_moved, expect_refused, fill_log, is_name_taken, is_ready, log_by_hand, move, pairs_on,
+  preview_of, request_account, request_rework, set_up, statuses,
+}
+import ./scenes/bodies {
+  account_body, back_to_3v3, based_on, clashing_intent, cut, every_kind_of_step, mend, plug,
+  rework_body, sensor_on_5v, to_design, unplug, unwire, wire, with_test_point,
+}
+import ./scenes/harness {
+  OlderDatabase, admin, hold_locks, run_sql, send_at_once, wait_until_serving, with_key,
+  with_server, with_server_on, with_token,
 }
 
-fn OlderDatabase.migrations(self) -> List<db.Step> { database.Migrations.steps[..@migration_count] }
-
-// The server upgrades the database as it starts, after `inserts` have added the old rows.
-fn with_server_on(older: OlderDatabase, inserts: [Sql] = [], autostart: Bool = true, scene: fn()) {
-  test_db.run(main, older.migrations(), autostart: autostart, inserts: inserts, scene)
-}
-
-fn wait_until_serving() {
-  expect becomes_true(1m, () => anonymous().get("/healthz").end is :status(200))
-}
-
-// Runs a statement on the server's database, and returns how many rows it wrote.
-fn run_sql(statement: sql.Statement) -> Int {
-  with db.Pool = db.new_pool(), db.Db = test_db.of_scene() { db.execute(statement) }
-}
-
-// Runs a `select … for update` on the server's database, and keeps its locks for a while.
-fn hold_locks(query: sql.Statement, duration: Duration) {
-  with db.Pool = db.new_pool(), db.Db = test_db.of_scene() {
-    db.transaction_no_retry(tx => {
-      _ = tx.execute_and_count(query)
-      wait(duration)
-    })
-  }
-}
-
-fn with_token(name: Str, token: Str) -> TestClient {
-  as_user(name).with_header("authorization", "Bearer {token}")
-}
-
-fn admin() -> TestClient { with_token("admin", admin_token) }
-
-fn with_key(client: TestClient, key: Str) -> TestClient {
-  client.with_header("idempotency-key", key)
-}
-
-// The test is run again for other orders of the server's tasks.
-fn send_at_once(requests: [scenarios.Call]) -> List<Reply> {
-  simulate(only: [], () => tasks.map_index(requests.size, i => requests[i].send()))
-}
-
-fn account_body(name: Str, role: Role = :technician) -> Text {
-  json.object().text("name", name).text("role", role.name).finish()
-}
-
-fn request_account(name: Str, role: Role = :technician) -> Reply {
-  admin().post("/accounts", account_body(name, role))
-}
-
-fn add_account(name: Str, role: Role) -> TestClient {
-  id = request_account(name, role).int_at("id")
-  with_token(name, admin().post("/accounts/{id}/token", "").text_at("token"))
-}
-
-// Enters the sample design, and returns a technician.
-fn set_up() -> TestClient {
-  expect admin().post("/designs", samples.design_json).status() == 201
-  add_account("tom", :technician)
-}
-
-// Returns the new unit's path.
-fn add_unit(serial: Str, design_id: Int = 1) -> Text {
-  body = json.object().text("serial", serial).int("design_id", design_id).finish()
-  "/units/{admin().post("/units", body).int_at("id")}"
-}
-
-fn cut(track: Str) -> Text {
-  json.object().text("kind", "cut_track").text("track", track).finish()
-}
-
-fn wire(from: Str, to: Str) -> Text {
-  json.object().text("kind", "add_wire").text("from", from).text("to", to).finish()
-}
+with main
 
 // ## Accounts
 
@@ -142,6 +63,7 @@ test "a token that an earlier version stored for the first admin stops working" 
 }
 
 type AccountId = Int where 1 <= it <= 3
+
 type Renewal = by_request(AccountId) | by_setting
 
 test "an account's newest token is the only one that works, however it was renewed" (
@@ -181,10 +103,6 @@ test "an account's newest token is the only one that works, however it was renew
       }
     }
   })
-}
-
-fn is_name_taken(reply: Reply) -> Bool {
-  reply.status() == 409 and reply.text_at("code") == "name_taken"
 }
 
 test "a new account can't have exactly the name of another" {
@@ -589,9 +507,6 @@ test "a designer revises a design's nets and supplies" {
   })
 }
 
-// The body of an edit. `intent` is a JSON object with its nets and supplies.
-fn based_on(revision: Int, intent: Str) -> Text { "\{\"revision\":{revision},{intent[1..]}" }
-
 const ground_supply: Str = `,{"name":"GND","pins":["main:GND"]}`
 
 // Enters the sample design without its GND supply, and returns its intent as a designer reads it.
@@ -603,7 +518,6 @@ fn enter_without_ground() -> Text {
 }
 
 fn with_ground(intent: Str) -> Text { "{intent.trim_suffix("]}")}{ground_supply}]}" }
-fn with_test_point(intent: Str) -> Text { intent.replace(`"main:SDA"`, `"main:SDA","main:TP"`) }
 
 test "an edit that doesn't say what it was based on replaces nothing" {
   with_server(() => {
@@ -871,8 +785,6 @@ test "a crossed cable shows as accidental joins and missing ones" {
 
 // ## Marking a unit ready
 
-fn is_ready(unit: Str) -> Bool { admin().get(unit).json_at("ready") == "true" }
-
 test "a unit isn't marked ready while two supplies are connected, and the refusal shows the path" {
   with_server(() => {
     (tom, unit) = (set_up(), add_unit("P1"))
@@ -1020,17 +932,6 @@ test "a repeated move that went nowhere doesn't show a mark that has since ended
   })
 }
 
-// Logs `count` changes for a unit, which cut and mend one track in turn. They're written straight
-// to the database, and the last is stored first.
-fn fill_log(count: Int, unit_id: Int = 1) {
-  _ = run_sql("""
-    insert into change (unit_id, number, details, author_id)
-    select {unit_id}, number, jsonb_build_object('track', 'main:data',
-      'kind', case when number % 2 = 1 then 'cut_track' else 'mend_track' end), 1
-    from generate_series({count}::int, 1, -1) number
-    """)
-}
-
 test "a unit whose log is too full to take a short isn't ready, and can't be marked" {
   with_server(() => {
     (tom, unit) = (set_up(), add_unit("P1"))
@@ -1055,9 +956,6 @@ test "a unit can be ready until the last change that its log takes" {
     expect not is_ready(unit) and tom.put("{unit}/ready", "").int_at("path.size") == 1
   })
 }
-
-const clashing_intent: Str =
-  `{"nets":[],"supplies":[{"name":"a","pins":["main:3V3"]},{"name":"b","pins":["sensor:VDD"]}]}`
 
 test "revising a design ends its units' marks" {
   with_server(() => {
@@ -1211,21 +1109,6 @@ test "units of two designs are compared on the pins that both have" {
   })
 }
 
-// The pairs on a page of a comparison, each as "from to joined_in".
-fn pairs_on(page: Reply) -> List<Text> {
-  items = json.parse(page.body).at("items").items()
-  items.map(item => "{item.at("from").text()} {item.at("to").text()} {item.at("joined_in").text()}")
-}
-
-// Adds P1, P2 and P3, with a wire on P1. Returns the `next` after two pairs of P1 against P2.
-fn begin_comparison() -> Text {
-  for serial in ["P1", "P2", "P3"] { _ = add_unit(serial) }
-  _ = admin().post("/units/1/changes", wire("main:TP", "main:SDA"))
-  page = admin().get("/units/1/differences/2?limit=2")
-  expect pairs_on(page) == ["main:SDA main:TP P1", "main:TP main:J1.2 P1"]
-  page.text_at("next")
-}
-
 test "a comparison can't go on once a unit has been rewired, and has to start again" {
   with_server(() => {
     (tom, next) = (set_up(), begin_comparison())
@@ -1294,43 +1177,6 @@ test "a page that races with a change is wholly from before it or after it" {
 }
 
 // ## Entering reworks
-
-fn unwire(from: Str, to: Str) -> Text { wire(from, to).replace("add_wire", "remove_wire") }
-fn mend(track: Str) -> Text { cut(track).replace("cut_track", "mend_track") }
-
-fn unplug(connector: Str) -> Text {
-  json.object().text("kind", "remove_cable").text("connector", connector).finish()
-}
-
-fn plug(name: Str, from: Str, to: Str, conductors: Str) -> Text {
-  cable = json.object().text("kind", "swap_cable").text("name", name)
-  cable.text("from", from).text("to", to).raw("conductors", conductors).finish()
-}
-
-fn rework_body(name: Str, steps: [Text], reason: Str = "It browns out.") -> Text {
-  named = json.object().text("name", name).text("reason", reason)
-  named.raw("changes", "[{steps.join(",")}]").finish()
-}
-
-fn request_rework(name: Str, steps: [Text], reason: Str = "It browns out.") -> Reply {
-  admin().post("/designs/1/reworks", rework_body(name, steps, reason))
-}
-
-fn add_rework(name: Str, steps: [Text]) -> Int { request_rework(name, steps).int_at("id") }
-
-fn sensor_on_5v() -> List<Text> { [cut("main:power"), wire("main:5V", "sensor:VDD")] }
-
-fn back_to_3v3() -> List<Text> { [unwire("sensor:VDD", "main:5V"), mend("main:power")] }
-
-fn every_kind_of_step() -> List<Text> {
-  sensor_on_5v()
-    + back_to_3v3()
-    + [unplug("main:J1"), plug("spare", "sensor:J1", "main:J1", "[[3,1],[1,2]]")]
-}
-
-fn add_second_design() {
-  expect admin().post("/designs", samples.design_json.replace("Logger", "B")).int_at("id") == 2
-}
 
 test "a designer enters a rework, under a name that's unique within its design" {
   with_server(() => {
@@ -1433,17 +1279,6 @@ test "the database refuses to edit or delete a rework" {
 
 // ## Who has a rework
 
-fn statuses(rework: Int) -> List<Text> {
-  items = json.parse(admin().get("/reworks/{rework}/units").body).at("items").items()
-  items.map(item => copy item.at("status").text())
-}
-
-fn log_by_hand(unit: Str, changes: [Text]) {
-  for change in changes {
-    expect admin().post("{unit}/changes", change).status() == 201
-  }
-}
-
 test "a rework's units are those of its design, a page at a time, oldest first" {
   with_server(() => {
     (tom, id) = (set_up(), add_rework("Sensor on 5V", sensor_on_5v()))
@@ -1475,25 +1310,6 @@ test "a rework is in place where all of it was logged by hand, or the unit was b
 }
 
 // ## Applying a rework
-
-fn apply(unit: Str, rework: Int) -> Reply { admin().post("{unit}/reworks/{rework}", "") }
-
-fn expect_applied(unit: Str, rework: Int, first: Int, last: Int) {
-  reply = apply(unit, rework)
-  expect reply.status() == 201 and reply.int_at("first") == first and reply.int_at("last") == last
-}
-
-fn preview_of(unit: Str, rework: Int) -> Reply { admin().get("{unit}/reworks/{rework}/preview") }
-
-// Expects a 409 that leaves the unit as it was, and the same from a preview.
-fn expect_refused(unit: Str, rework: Int, code: Str, step: Int? = none) {
-  before = admin().get(unit).body
-  (previewed, refused) = (preview_of(unit, rework), apply(unit, rework))
-  expect previewed.status() == 409 and previewed.body == refused.body
-  expect refused.status() == 409 and refused.text_at("code") == code
-  expect json.parse(refused.body).at("step").opt_int() == step
-  expect admin().get(unit).body == before
-}
 
 test "a rework's steps are logged under the caller's name, and end the unit's mark" {
   with_server(() => {
@@ -1788,7 +1604,9 @@ test "what one step puts in and a later one takes out is checked too" {
 // ## Moving a unit to another design
 
 const logger = 1
+
 const logger_b = 2
+
 const bare = 3
 
 // Returns `text` with the one place where it has `part` replaced.
@@ -1808,16 +1626,6 @@ fn set_up_revisions() -> TestClient {
   expect admin().post("/designs", edited(edited(sample, ribbon, ""), "Logger", "Bare")).int_at("id")
     == bare
   tom
-}
-
-fn to_design(design_id: Int) -> Text { json.object().int("design_id", design_id).finish() }
-fn move(unit: Str, design_id: Int) -> Reply { admin().put("{unit}/design", to_design(design_id)) }
-
-fn expect_moved(unit: Str, design_id: Int) {
-  log = admin().get("{unit}/changes").body
-  moved = move(unit, design_id)
-  expect moved.status() == 200 and moved.int_at("design_id") == design_id
-  expect admin().get(unit).body == moved.body and admin().get("{unit}/changes").body == log
 }
 
 fn expect_misfit(unit: Str, design_id: Int, number: Int) {
@@ -2103,6 +1911,7 @@ test "a unit from before moves keeps its mark and its comparison until it's move
 
 // The migrations of the last build that had no moves.
 type BeforeMoves {}
+
 BeforeMoves is Schema { steps = OlderDatabase.before_moves.migrations() }
 
 test "a build from before moves doesn't start on a database that this one has started on" {
