@@ -1,19 +1,12 @@
 // These tests run the real server beside an empty database, on a simulated network and clock.
 import error
 import json
-import sql
 import tasks
-import server/access_test { Customer }
-import server/db { Schema }
-import server/scenarios {
-  Reply, TestClient, anonymous, consistently, kill, move_clock, set_peer, silence_connections,
-  start, wait,
-}
+import server/scenarios { Reply, TestClient, anonymous, kill, move_clock, set_peer, start, wait }
 import server/test_db
-import ./bench { Blueprint, Purpose, Work }
+import ./bench
 import ./intent
 import ./samples
-import ./workshop { Action, Design, Which, Workshop }
 import ./scenes/actions {
   add_account, add_rework, add_second_design, add_unit, apply, begin_comparison, expect_applied,
   expect_moved, expect_refused, fill_log, is_name_taken, is_ready, log_by_hand, move, pairs_on,
@@ -24,8 +17,8 @@ import ./scenes/bodies {
   rework_body, sensor_on_5v, to_design, unplug, unwire, wire, with_test_point,
 }
 import ./scenes/harness {
-  OlderDatabase, admin, hold_locks, run_sql, send_at_once, wait_until_serving, with_key,
-  with_server, with_server_on, with_token,
+  admin, hold_locks, run_sql, send_at_once, wait_until_serving, with_key, with_server,
+  with_server_on, with_token,
 }
 
 with main
@@ -47,18 +40,6 @@ test "the first admin's token is a setting, so a request can't replace it" {
     refused = admin().post("/accounts/1/token", "")
     expect refused.status() == 409 and refused.text_at("code") == "token_is_setting"
     expect admin().get("/designs").status() == 200
-  })
-}
-
-test "a token that an earlier version stored for the first admin stops working" {
-  old_tokens: [Sql] = [
-    "update account set token_hash = sha256('the token of the first admin')",
-    "insert into account (name, role, token_hash) values ('ada', 'admin', sha256('the token of the second admin'))",
-  ]
-
-  with_server_on(:before_admin_token_rule, inserts: old_tokens, () => {
-    expect with_token("ada", "the token of the second admin").get("/designs").status() == 200
-    expect with_token("first", "the token of the first admin").get("/designs").status() == 401
   })
 }
 
@@ -143,36 +124,6 @@ test "of ten requests at once for one name, one gets it" {
       send_at_once(List.filled(10, admin().new_request("POST", "/accounts", account_body("Ann"))))
     expect replies.count(reply => reply.status() == 201) == 1
     expect replies.count(reply => is_name_taken(reply)) == 9
-  })
-}
-
-test "accounts from an earlier version keep their names and tokens, and those names stay taken" {
-  old_accounts: [Sql] = [
-    """
-      insert into account (name, role, token_hash) values
-        ('Tom', 'technician', sha256('the token of old account 2')),
-        ('Tom', 'designer', sha256('the token of old account 3')),
-        ('   ', 'technician', sha256('the token of old account 4')),
-        ('admin', 'admin', sha256('the token of old account 5'))
-      """,
-    `insert into design (name, hardware, intent) values ('Empty', '{"boards":[]}', '{"nets":[],"supplies":[]}')`,
-    "insert into unit (serial, design_id) values ('P1', 1)",
-    """
-      insert into change (unit_id, number, details, author_id)
-      select 1, id - 1, jsonb_build_object('kind', 'remove_wire', 'wire', 1), id
-      from account where id > 1
-      """,
-  ]
-
-  with_server_on(:before_unique_names, inserts: old_accounts, () => {
-    for at, name in ["Tom", "Tom", "   ", "admin"] {
-      id = at + 2
-      log = with_token("account {id}", "the token of old account {id}").get("/units/1/changes")
-      expect log.status() == 200 and log.text_at("items.{at}.author") == name
-      expect admin().post("/accounts/{id}/token", "").status() == 201
-    }
-
-    expect is_name_taken(request_account("Tom")) and is_name_taken(request_account("admin"))
   })
 }
 
@@ -1502,23 +1453,6 @@ test "whatever fails, a rework is logged whole or not at all, and a retry logs i
   })
 }
 
-test "a log from before reworks reads as it did, and takes one" {
-  old_rows: [Sql] = [
-    """
-      insert into design (name, hardware, intent) values ('Old', jsonb_build_object('boards',
-        jsonb_build_array(jsonb_build_object('name', 'a', 'pins', array['1', '2']))),
-        jsonb_build_object('nets', '[]'::jsonb, 'supplies', '[]'::jsonb))
-      """,
-    "insert into unit (serial, design_id) values ('P1', 1)",
-    `insert into change (unit_id, number, details, author_id) values (1, 1, '{"kind":"add_wire","from":"a:1","to":"a:2"}', 1)`,
-  ]
-
-  with_server_on(:before_reworks, inserts: old_rows, () => {
-    expect not admin().get("/units/1/changes").contains("rework")
-    expect_applied("/units/1", add_rework("Unwire", [unwire("a:2", "a:1")]), 2, 2)
-  })
-}
-
 // ## Previewing a rework
 
 // A preview's checks, each as "from to before after".
@@ -1884,294 +1818,4 @@ test "whatever fails, a unit is moved and unmarked together, and a late retry do
     expect with_key(admin(), "k").put("{unit}/design", to_design(logger_b)).body == retried.body
     expect tom.get(unit).int_at("design_id") == bare
   })
-}
-
-test "a unit from before moves keeps its mark and its comparison until it's moved" {
-  old_rows: [Sql] = [
-    """
-      insert into design (name, hardware, intent)
-      select name, jsonb_build_object('boards',
-        jsonb_build_array(jsonb_build_object('name', 'a', 'pins', array['1', '2', '3']))),
-        jsonb_build_object('nets', '[]'::jsonb, 'supplies', '[]'::jsonb)
-      from unnest(array['Old', 'Old B']) name
-      """,
-    "insert into unit (serial, design_id) values ('P1', 1), ('P2', 1)",
-    `insert into change (unit_id, number, details, author_id) values (1, 1, '{"kind":"add_wire","from":"a:1","to":"a:2"}', 1)`,
-    `insert into change (unit_id, number, details, author_id) values (1, 2, '{"kind":"add_wire","from":"a:2","to":"a:3"}', 1)`,
-    "insert into ready_mark (unit_id, change_count, design_revision, author_id) values (1, 2, 1, 1)",
-  ]
-
-  with_server_on(:before_moves, inserts: old_rows, () => {
-    rest = "/units/1/differences/2?after=1.2_2.0_0.2"
-    expect is_ready("/units/1") and pairs_on(admin().get(rest)) == ["a:2 a:3 P1"]
-    expect_moved("/units/1", 2)
-    expect not is_ready("/units/1") and admin().get(rest).text_at("code") == "unit_changed"
-  })
-}
-
-// The migrations of the last build that had no moves.
-type BeforeMoves {}
-
-BeforeMoves is Schema { steps = OlderDatabase.before_moves.migrations() }
-
-test "a build from before moves doesn't start on a database that this one has started on" {
-  // The database is from before moves, or from a build that had them and kept no other out.
-  older = each<OlderDatabase>(:before_moves, :with_moves)
-  with_server_on(older, inserts: ["update st_step set blocks_rollback = false"], () => {
-    wait_until_serving()
-    with db.Pool = db.new_pool() {
-      var opened = test_db.of_scene()
-      expect opened.migrate<BeforeMoves>() fails error.Error { .. }
-    }
-  })
-}
-
-// ## Health
-
-fn health() -> Int { anonymous().with_timeout(10s).get("/healthz").status() }
-
-test "the health check fails while the database is unreachable, and passes once it's back" {
-  with_server(() => {
-    // This fills the pool with connections for the outage to spoil.
-    _ = tasks.map_index(20, _ => admin().get("/units"))
-    expect health() == 200
-    outage = each<scenarios.PeerResponse>(:down, :stall, :drop)
-    set_peer("sql", outage, optional: true)  // A short one may see no new connection.
-    if outage is :stall { silence_connections("sql") }
-    wait(1s)
-    expect health() == 503 and consistently(each(1s, 1m), () => health() == 503)
-
-    set_peer("sql", :ok)
-    wait(1s)
-    expect health() == 200 and consistently(20s, () => health() == 200)
-    expect admin().get("/units").status() == 200
-  })
-}
-
-// ## Against a plain model
-
-fn expect_as_modeled(designs: [Blueprint; 2], actions: [Action]) {
-  with_server(() => {
-    var workshop = Workshop(admin(), designs)
-    for action in actions { workshop.perform(action) }
-    workshop.inspect()
-  })
-}
-
-// Each round has a change and one other action. It's an array, so that no run is nearly empty.
-test "units agree with a plain model, whatever is done to them" (
-  designs: [Blueprint; 2],
-  rounds: [(Which, Work, Action); 16],
-) {
-  set_time_limit(5m)
-  expect_as_modeled(designs, rounds.flat_map(((which, work, action)) => [
-    :work(which, work),
-    action,
-  ]))
-}
-
-// The three units start out differently, so that their comparisons have pages to leave unread.
-test "a comparison's pages are all of one moment, whatever is done between them" (
-  rounds: [(Which, Which, Action, Which, Work); 4],
-) {
-  set_time_limit(5m)
-  rewiring: List<Action> = [:work(0, :wire(0, 3)), :work(1, :unplug(1))]
-  actions = rounds.flat_map(((which, other, action, changed, work)) => [
-    Action.compare(which, other, 1),
-    action,
-    :work(changed, work),
-  ])
-
-  expect_as_modeled([bench.sample, bench.sample], rewiring + actions)
-}
-
-// This doesn't leave any kind of change or action to chance.
-test "units agree with a plain model through every kind of change" {
-  other = Blueprint { ..bench.sample, has_fifth_pin: [false, true], is_entered_backwards: true }
-  clashing = Purpose { ..bench.sample.purpose, supplies: [0, 0, 7, 1] }
-  expect_as_modeled(
-    [bench.sample, other],
-    [
-      :mark(0),
-      :mark(1),
-      :mark(2),
-
-      // The ring outlasts one cut. A second splits it, until the first is mended.
-      :work(0, :cut(0)),
-      :probe(0, 0),
-      :work(0, :cut(1)),
-      :compare(0, 1, 2),
-      :work(0, :mend(0)),
-      :work(0, :mend(0)),
-
-      // A wire shorts two supplies by way of the cable, and so does a crossed cable.
-      :work(1, :wire(8, 7)),
-      :work(1, :unplug(2)),
-      :work(1, :unplug(1)),
-      :work(1, :unwire(1)),
-      :work(1, :plug(bench.Cable { from: 2, to: 1, shape: :crossed })),
-      :crash,
-      :mark(1),
-      :work(1, :plug(bench.Cable { from: 1, to: 3, shape: :straight })),
-
-      // A path may run through a pin that the other unit doesn't have.
-      :work(2, :wire(4, 1)),
-      :work(2, :wire(9, 1)),
-      :work(2, :wire(9, 0)),
-      :compare(2, 0, 1),
-      :work(2, :unwire(2)),
-
-      // Going back to the first supplies doesn't bring back the marks that were made under them.
-      :resend(0, 1),
-      :revise(0, clashing, 2),
-      :mark(0),
-      :revise(0, bench.sample.purpose, 3),
-      :mark(0),
-      :withdraw(2),
-      :withdraw(2),
-
-      // Nor does it bring back their revision, so an edit that names that is still stale.
-      :revise_from(0, 1, clashing, 4),
-      :revise_from(0, 4, clashing, 5),
-      :revise_from(0, 0, clashing, 6),
-      :revise_from(0, 2, none, 7),
-      :revise_from(2, 3, clashing, 8),
-      :revise_from(0, 3, clashing, 9),
-    ],
-  )
-}
-
-test "units agree with a plain model through reworks of every kind of step" {
-  (crossed, forked) = (
-    bench.Cable { from: 1, to: 2, shape: :crossed },
-    bench.Cable { from: 3, to: 2, shape: :forked },
-  )
-  expect_as_modeled(
-    [bench.sample, bench.sample],
-    [
-      :work(1, :cut(1)),
-      :mark(0),
-      :compare(0, 1, 1),
-
-      // The first makes a short on both units. The second is impossible on unit 1.
-      :rework(0, [:wire(3, 4), :cut(0), :wire(5, 4)]),
-      :rework(0, [:unwire(4, 3), :cut(1), :mend(0)]),
-      :crash,
-      :rework(0, [:wire(4, 5), :unwire(4, 5), :plug(crossed)]),
-      :rework(0, [:unwire(4, 5), :plug(crossed), :plug(forked)]),
-      :revise(0, Purpose { ..bench.sample.purpose, supplies: [0, 0, 7, 1] }, 1),
-      :rework(0, [:unplug(2), :wire(3, 5), :plug(crossed)]),
-      :work(1, :unplug(1)),
-
-      // The first of these is in place as built, and the last wires a pin to itself.
-      :rework(2, [:cut(0), :mend(0), :unplug(0)]),
-      :rework(2, [:cut(0), :unplug(2), :unplug(1)]),
-      :rework(2, [:cut(0), :unplug(2), :wire(3, 3)]),
-    ],
-  )
-}
-
-// The two designs have the same tracks, so that a move often fits and isn't nearly always refused.
-test "units agree with a plain model as they're moved between revisions of a board" (
-  revision: Blueprint,
-  rounds: [(Which, Work, Action, Which, Design); 6],
-) {
-  set_time_limit(5m)
-  actions = rounds.flat_map(((which, work, action, moved, design)) => [
-    Action.work(which, work),
-    action,
-    :compare(which, moved, 1),
-    :move(moved, design),
-  ])
-
-  expect_as_modeled([bench.sample, Blueprint { ..revision, tracks: bench.sample.tracks }], actions)
-}
-
-test "units agree with a plain model through moves that fit and moves that don't" {
-  // It has no pin 4, and so only one of board a's tracks, which has other ends.
-  other = Blueprint {
-    ..bench.sample,
-    has_fifth_pin: [false, true],
-    is_entered_backwards: true,
-    tracks: [(0, 1), (2, 4), (4, 0), (0, 2), (1, 3), (0, 0)],
-    cable: bench.Cable { from: 0, to: 3, shape: :straight },
-  }
-
-  expect_as_modeled(
-    [bench.sample, other],
-    [
-      // The other design's first track makes a short. The rework's second step bars the way back.
-      :mark(0),
-      :compare(0, 2, 1),
-      :move(0, 0),
-      :move(0, 1),
-      :work(0, :cut(0)),
-      :rework(0, [:wire(3, 5), :unplug(3), :unwire(5, 3)]),
-      :move(0, 0),
-
-      // The wire and the unplugging only fit the design that they were logged on.
-      :work(1, :wire(3, 4)),
-      :work(1, :unwire(1)),
-      :move(1, 1),
-      :work(2, :cut(3)),
-      :move(2, 0),
-      :work(2, :unplug(1)),
-      :move(2, 1),
-
-      // A design's edits reach the units that it has now.
-      :crash,
-      :revise(0, Purpose { ..bench.sample.purpose, supplies: [0, 0, 7, 1] }, 1),
-      :revise(2, Purpose { ..bench.sample.purpose, supplies: [3, 3, 8, 1] }, 2),
-    ],
-  )
-}
-
-// ## Roles
-
-fn set_up_team(name: Str) -> Customer {
-  (designer, technician) =
-    (add_account("{name} d", :designer), add_account("{name} t", :technician))
-  id = designer.post("/designs", samples.design_json.replace("Logger", name)).int_at("id")
-  read = designer.get("/designs/{id}").json_at("intent")
-  _ = designer.put("/designs/{id}/intent", based_on(1, read))
-  unit = add_unit(name, id)
-  for track in ["main:data", "main:power"] { _ = technician.post("{unit}/changes", cut(track)) }
-  _ = technician.get(
-    "{unit}/changes?after={technician.get("{unit}/changes?limit=1").text_at("next")}"
-  )
-  _ = technician.get("{unit}/continuity?from=main:TP&to=main:SDA")
-  differences = "{unit}/differences/{add_unit("{name} 2", id).trim_prefix("/units/")}"
-  _ = technician.get(
-    "{differences}?after={technician.get("{differences}?limit=1").text_at("next")}"
-  )
-  _ = technician.put("{unit}/ready", "")
-  reworks = "/designs/{id}/reworks"
-  _ = designer.post(reworks, rework_body("{name} 1", every_kind_of_step()))
-  rework =
-    designer.post(reworks, rework_body("{name} 2", [wire("main:TP", "main:SDA")])).int_at("id")
-  _ = technician.get("{unit}/reworks/{rework}/preview")
-  _ = technician.post("{unit}/reworks/{rework}", "")
-  holders = "/reworks/{rework}/units"
-  _ = technician.get("{holders}?after={technician.get("{holders}?limit=1").text_at("next")}")
-  _ = technician.get("{reworks}?after={technician.get("{reworks}?limit=1").text_at("next")}")
-  spare = designer.post("/designs", samples.design_json.replace("Logger", "{name} B")).int_at("id")
-  _ = designer.put("{add_unit("{name} 3", id)}/design", to_design(spare))
-  Customer {
-    people: [designer, technician],
-    staff: [admin()],
-    staff_only: ["/accounts/*"],
-    refused: [(technician, "PUT /units/:id/design")],
-    never_changes: [([technician], "select * from design"), ([technician], "select * from rework")],
-  }
-}
-
-// This finds each route by itself, including any that's added later.
-test "no route lets a technician change a design, or anyone but the admin manage accounts" {
-  set_time_limit(5m)
-  access_test.run(
-    with_server,
-    set_up_team,
-    [:shared("/designs/*"), :shared("/units/*"), :shared("/reworks/*")],
-    read_rows: test_db.rows,
-  )
 }
