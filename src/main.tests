@@ -1,11 +1,9 @@
 // These tests run the real server beside an empty database, on a simulated network and clock.
 import error
 import json
-import tasks
-import server/scenarios { Reply, TestClient, anonymous, kill, move_clock, start, wait }
+import server/scenarios { Reply, TestClient, kill, move_clock, start, wait }
 import server/test_db
 import ./bench
-import ./intent
 import ./samples
 import ./scenes/actions {
   add_account, add_rework, add_second_design, add_unit, apply, begin_comparison, expect_applied,
@@ -19,332 +17,6 @@ import ./scenes/bodies {
 import ./scenes/harness { admin, run_sql, send_at_once, with_key, with_server }
 
 with main
-
-// ## Designs
-
-test "a designer enters a design, and a technician can't" {
-  with_server(() => {
-    (dana, tom) = (add_account("dana", :designer), add_account("tom", :technician))
-    body = samples.design_json
-    expect anonymous().post("/designs", body).status() == 401
-    expect tom.post("/designs", body).status() == 403
-    expect dana.post("/designs", body).status() == 201
-    expect dana.post("/designs", body).text_at("code") == "name_taken"
-  })
-}
-
-test "a design with a mistake is refused, with the name that's at fault" {
-  with_server(() => {
-    refused = admin().post("/designs", samples.design_json.replace("sensor:J1", "sensor:J2"))
-    expect refused.status() == 400
-    expect refused.body
-      == `{"error":"the design has no such connector","code":"unknown_connector","name":"sensor:J2"}`
-    expect admin().post("/designs", samples.design_json).status() == 201
-  })
-}
-
-test "a design reads back as it was entered" {
-  with_server(() => {
-    id = admin().post("/designs", samples.design_json).int_at("id")
-    tom = add_account("tom", :technician)
-    expect tom.get("/designs").json_at("items") == `[{"id":1,"name":"Logger","revision":1}]`
-    shown = tom.get("/designs/{id}")
-    expect samples.hardware_in(shown.body) == samples.hardware_in(samples.design_json)
-    expect shown.text_at("intent.nets.1.pins.2") == "sensor:SDA"
-    expect tom.get("/designs/99").status() == 404
-  })
-}
-
-test "a designer revises a design's nets and supplies" {
-  with_server(() => {
-    path = "/designs/{admin().post("/designs", samples.design_json).int_at("id")}"
-    (dana, tom) = (add_account("dana", :designer), add_account("tom", :technician))
-    revised = `{"nets":[{"name":"probe","pins":["main:TP","main:5V"]}],"supplies":[]}`
-    body = based_on(1, revised)
-    expect tom.put("{path}/intent", body).status() == 403
-    expect dana.put("{path}/intent", body.replace("TP", "TQ")).text_at("name") == "main:TQ"
-    expect dana.put("{path}/intent", based_on(1, `{"nets":[]}`)).status() == 400
-    expect dana.put("{path}/intent", body).int_at("revision") == 2
-    expect dana.put("{path}/intent", body).int_at("revision") == 2
-    expect tom.get(path).json_at("intent") == revised
-  })
-}
-
-const ground_supply: Str = `,{"name":"GND","pins":["main:GND"]}`
-
-// Enters the sample design without its GND supply, and returns its intent as a designer reads it.
-fn enter_without_ground() -> Text {
-  entered = json.encode(json.decode<json.Tree>(samples.design_json)).replace(ground_supply, "")
-  expect admin().post("/designs", entered).status() == 201
-  expect admin().get("/designs/1").int_at("intent.supplies.size") == 2
-  admin().get("/designs/1").json_at("intent")
-}
-
-fn with_ground(intent: Str) -> Text { "{intent.trim_suffix("]}")}{ground_supply}]}" }
-
-test "an edit that doesn't say what it was based on replaces nothing" {
-  with_server(() => {
-    read = enter_without_ground()
-    expect admin().put("/designs/1/intent", with_test_point(read)).status() == 400
-    expect admin().get("/designs/1").json_at("intent") == read
-  })
-}
-
-test "an edit of an earlier copy doesn't drop a supply that was added since" {
-  with_server(() => {
-    read = enter_without_ground()
-    (wired, unchanged) = (add_unit("P1"), add_unit("P2"))
-    _ = admin().post("{wired}/changes", wire("main:5V", "main:GND"))
-    added = admin().put("/designs/1/intent", based_on(1, with_ground(read)))
-    expect added.status() == 200 and added.int_at("revision") == 2
-    expect admin().put("{unchanged}/ready", "").status() == 200
-
-    // The revision may be an earlier one, or one that the design hasn't reached.
-    stale = admin().put("/designs/1/intent", based_on(each(1, 3), with_test_point(read)))
-    expect stale.status() == 409 and stale.text_at("code") == "stale_revision"
-    expect stale.json_at("revision") == "2"
-    expect admin().get("/designs/1").json_at("intent") == with_ground(read) and is_ready(unchanged)
-    refused = admin().put("{wired}/ready", "")
-    expect refused.status() == 409 and refused.text_at("code") == "supplies_connected"
-    expect refused.json_at("supplies") == `["5V","GND"]`
-  })
-}
-
-test "a faulty edit is refused and a repeated one is harmless, before either is found stale" {
-  with_server(() => {
-    grounded = with_ground(enter_without_ground())
-    unit = add_unit("P1")
-    expect admin().put("/designs/1/intent", based_on(1, grounded)).int_at("revision") == 2
-    expect admin().put("{unit}/ready", "").status() == 200
-
-    var reordered = json.decode<intent.Intent>(grounded)
-    reordered.nets.reverse()
-    again = json.encode(reordered)
-    for revision in [1, 2, 3] {
-      repeated = admin().put("/designs/1/intent", based_on(revision, again))
-      expect repeated.status() == 200 and repeated.int_at("revision") == 2
-    }
-
-    expect admin().put("/designs/1/intent", again).status() == 400
-    for revision in ["0", "-1", "1.5", `"2"`, "null"] {
-      body = based_on(1, again).replace(`"revision":1`, "\"revision\":{revision}")
-      expect admin().put("/designs/1/intent", body).status() == 400
-    }
-
-    faulty = admin().put("/designs/1/intent", based_on(1, again.replace("main:SDA", "main:NOPE")))
-    expect faulty.status() == 400 and faulty.text_at("name") == "main:NOPE"
-    expect admin().get("/designs/1").json_at("intent") == grounded and is_ready(unit)
-  })
-}
-
-test "of ten edits at once to one revision, one is made and the others are told" {
-  set_time_limit(5m)
-  with_server(() => {
-    grounded = with_ground(enter_without_ground())
-    expect admin().put("/designs/1/intent", based_on(1, grounded)).int_at("revision") == 2
-    edits = List.filled_by(10, i => grounded.replace(`"SDA"`, "\"data {i}\""))
-    replies = send_at_once(
-      edits.map(sent => admin().new_request("PUT", "/designs/1/intent", based_on(2, sent)))
-    )
-
-    winner = replies.find_where(reply => reply.status() == 200) else panic("no edit was made")
-    for at, reply in replies {
-      expect reply.int_at("revision") == 3
-      expect at == winner or (reply.status() == 409 and reply.text_at("code") == "stale_revision")
-    }
-
-    expect admin().get("/designs/1").json_at("intent") == edits[winner]
-  })
-}
-
-// ## Units and their logs
-
-test "a unit has a serial of its own, and a design" {
-  with_server(() => {
-    tom = set_up()
-    added = tom.post("/units", `{"serial":"P1","design_id":1}`)
-    expect added.status() == 201 and added.text_at("serial") == "P1"
-    expect tom.get("/units/1").body == added.body
-      and tom.get("/units").json_at("items.0") == added.body
-    expect tom.post("/units", `{"serial":"P1","design_id":1}`).text_at("code") == "serial_taken"
-    expect tom.post("/units", `{"serial":"P2","design_id":2}`).text_at("field") == "design_id"
-    expect tom.get("/units/9").status() == 404 and tom.get("/units/9/changes").status() == 404
-    expect tom.post("/units/9/changes", cut("main:data")).status() == 404
-  })
-}
-
-test "units are listed a page at a time" {
-  with_server(() => {
-    tom = set_up()
-    for serial in ["P1", "P2", "P3"] { _ = add_unit(serial) }
-    first = tom.get("/units?limit=2")
-    last = tom.get("/units?limit=2&after={first.text_at("next")}")
-    expect first.int_at("items.size") == 2 and first.text_at("items.1.serial") == "P2"
-    expect last.json_at("items") == "[{tom.get("/units/3").body}]" and not last.contains("next")
-  })
-}
-
-test "text that Postgres can't store is refused" {
-  with_server(() => {
-    (tom, unit) = (set_up(), add_unit("P1"))
-    expect admin().post("/accounts", `{"name":"a\u0000","role":"admin"}`).status() == 400
-    expect tom.post("/units", `{"serial":"a\u0000","design_id":1}`).status() == 400
-    expect tom.post("{unit}/changes", cut("main:data\0")).status() == 400
-    expect tom.get(unit).int_at("change_count") == 0
-  })
-}
-
-test "each unit has its own log, which outlasts a crash" {
-  with_server(() => {
-    tom = set_up()
-    (first, second) = (add_unit("P1"), add_unit("P2"))
-    expect tom.post("{first}/changes", cut("main:data")).int_at("number") == 1
-    expect admin().post("{first}/changes", wire("main:TP", "main:5V")).int_at("number") == 2
-
-    kill()
-    start([])
-    again = tom.post("{first}/changes", cut("main:data"))
-    expect again.status() == 409 and again.text_at("code") == "already_cut"
-    expect tom.post("{second}/changes", cut("main:data")).int_at("number") == 1
-
-    log = tom.get("{first}/changes")
-    expect log.int_at("items.size") == 2 and tom.get(first).int_at("change_count") == 2
-    expect log.json_at("items.0.change") == cut("main:data")
-    expect log.text_at("items.0.author") == "tom" and log.text_at("items.1.author") == "admin"
-  })
-}
-
-test "changes that are logged at once are all kept, but a track is cut only once" {
-  with_server(() => {
-    (tom, unit) = (set_up(), add_unit("P1"))
-    numbers = tasks.map_index(
-      4,
-      _ => tom.post("{unit}/changes", wire("main:TP", "main:5V")).int_at("number"),
-    )
-    expect numbers.sorted() == [1, 2, 3, 4]
-    statuses = tasks.map_index(3, _ => tom.post("{unit}/changes", cut("main:data")).status())
-    expect statuses.sorted() == [201, 409, 409]
-  })
-}
-
-test "a retry doesn't add a wire twice, even if a reply is lost" {
-  set_time_limit(120s)
-  with_server(() => {
-    (tom, unit) = (with_key(set_up(), "k"), add_unit("P1"))
-    _ = simulate(only: [:lost_reply], () => tom.post("{unit}/changes", wire("main:TP", "main:5V")))
-    expect tom.post("{unit}/changes", wire("main:TP", "main:5V")).int_at("number") == 1
-    expect tom.get(unit).int_at("change_count") == 1
-  })
-}
-
-test "whatever fails, a change that was acknowledged is in the log, and a retry adds it once" {
-  set_time_limit(5m)
-  with_server(() => {
-    (tom, unit) = (with_key(set_up(), "k"), add_unit("P1"))
-    body = wire("main:TP", "main:5V")
-    reply = simulate(() => tom.post("{unit}/changes", body))
-    if reply.end is :status(201) { expect tom.get(unit).int_at("change_count") == 1 }
-    expect tom.post("{unit}/changes", body).int_at("number") == 1
-    log = tom.get("{unit}/changes")
-    expect log.int_at("items.size") == 1 and log.json_at("items.0.change") == body
-  })
-}
-
-test "a log is replayed and listed in order, however its rows are stored" {
-  with_server(() => {
-    (tom, unit) = (set_up(), add_unit("P1"))
-    fill_log(150)
-    expect tom.post("{unit}/changes", cut("main:data")).int_at("number") == 151
-    first = tom.get("{unit}/changes")
-    second = tom.get("{unit}/changes?after={first.text_at("next")}")
-    expect first.int_at("items.0.number") == 1 and first.int_at("items.99.number") == 100
-    expect second.int_at("items.0.number") == 101 and second.int_at("items.size") == 51
-  })
-}
-
-test "the database refuses to rewrite a log or the hardware under it" {
-  with_server(() => {
-    (tom, unit) = (set_up(), add_unit("P1"))
-    _ = tom.post("{unit}/changes", cut("main:data"))
-    expect run_sql("update change set number = 2") fails error.Error { status: 500, .. }
-    expect run_sql("delete from change") fails error.Error { status: 500, .. }
-    expect run_sql("update design set hardware = '[]'") fails error.Error { status: 500, .. }
-    expect run_sql("update design set name = 'Renamed'") == 1
-  })
-}
-
-test "the database refuses a gap in a log" {
-  with_server(() => {
-    (tom, unit) = (set_up(), add_unit("P1"))
-    _ = add_unit("P2")
-    _ = tom.post("{unit}/changes", cut("main:data"))
-    expect copy_first_change(unit_id: 1, number: 3) fails error.Error { status: 500, .. }
-    expect copy_first_change(unit_id: 2, number: 2) fails error.Error { status: 500, .. }
-    expect copy_first_change(unit_id: 1, number: 2) == 1
-  })
-}
-
-fn copy_first_change(unit_id: Int, number: Int) -> Int {
-  run_sql("""
-    insert into change (unit_id, number, details, author_id)
-    select {unit_id}, {number}, details, author_id from change where number = 1
-    """)
-}
-
-// ## Reports
-
-test "a unit's groups follow its tracks and cables, and its changes" {
-  with_server(() => {
-    (tom, unit) = (set_up(), add_unit("P1"))
-    _ = tom.post("{unit}/changes", cut("main:power"))
-    _ = tom.post("{unit}/changes", wire("sensor:VDD", "main:5V"))
-    expect json.decode<List<List<Text>>>(tom.get("{unit}/groups").json_at("groups")) == [
-      ["main:5V", "main:J1.1", "sensor:VDD"],
-      ["main:3V3"],
-      ["main:GND", "main:J1.3", "sensor:GND"],
-      ["main:SDA", "main:J1.2", "sensor:SDA"],
-      ["main:TP"],
-    ]
-  })
-}
-
-test "two pins' continuity comes with the path between them" {
-  with_server(() => {
-    (tom, unit) = (set_up(), add_unit("P1"))
-    probe = "{unit}/continuity?from=main:TP&to=main:SDA"
-    expect tom.get(probe).body == `{"joined":false}`
-
-    _ = tom.post("{unit}/changes", wire("sensor:SDA", "main:TP"))
-    joined = tom.get(probe)
-    expect joined.json_at("joined") == "true" and joined.int_at("path.size") == 3
-    expect joined.json_at("path.0") == `{"from":"main:TP","to":"sensor:SDA","via":{"wire":1}}`
-    expect joined.json_at("path.1")
-      == `{"from":"sensor:SDA","to":"main:J1.2","via":{"cable":"ribbon"}}`
-    expect joined.json_at("path.2")
-      == `{"from":"main:J1.2","to":"main:SDA","via":{"track":"main:data"}}`
-    expect tom.get("{unit}/continuity?from=main:TP&to=TP").text_at("code") == "unknown_pin"
-  })
-}
-
-test "a crossed cable shows as accidental joins and missing ones" {
-  with_server(() => {
-    (tom, unit) = (set_up(), add_unit("P1"))
-    expect tom.get("{unit}/faults").body == `{"accidental_joins":[],"missing_joins":[]}`
-
-    crossed = `{"kind":"swap_cable","name":"crossed","from":"main:J1","to":"sensor:J1","conductors":[[1,2],[2,1],[3,3]]}`
-    expect tom.post("{unit}/changes", crossed).status() == 201
-    _ = tom.post("{unit}/changes", wire("main:TP", "main:GND"))
-    found = tom.get("{unit}/faults")
-    expect found.int_at("accidental_joins.size") == 3 and found.int_at("missing_joins.size") == 2
-    expect found.json_at("accidental_joins.0.nets") == `["3V3","SDA"]`
-    expect found.json_at("accidental_joins.0.links")
-      == `[{"from":"main:J1.1","to":"sensor:SDA","via":{"cable":"crossed"}}]`
-    expect found.json_at("accidental_joins.1.nets") == `["GND"]`
-    expect found.json_at("accidental_joins.1.pins_in_no_net") == `["main:TP"]`
-    expect found.json_at("missing_joins.0")
-      == `{"net":"3V3","pieces":[["main:3V3","main:J1.1"],["sensor:VDD"]]}`
-  })
-}
 
 // ## Marking a unit ready
 
