@@ -1,26 +1,27 @@
-// These tests run the real server beside an empty database, on a simulated network and clock.
+// Moving a unit to another design.
 import error
 import json
 import server/scenarios { TestClient }
-import ./samples
-import ./scenes/actions {
+import ../main
+import ../samples
+import ./actions {
   add_account, add_rework, add_second_design, add_unit, begin_comparison, expect_applied,
   expect_moved, expect_refused, fill_log, is_ready, log_by_hand, move, pairs_on, set_up, statuses,
 }
-import ./scenes/bodies {
+import ./bodies {
   cut, mend, plug, rework_body, sensor_on_5v, to_design, unplug, wire, with_test_point,
 }
-import ./scenes/harness { admin, run_sql, send_at_once, with_key, with_server }
+import ./harness { admin, run_sql, send_at_once, with_key, with_server }
 
 with main
-
-// ## Moving a unit to another design
 
 const logger = 1
 
 const logger_b = 2
 
 const bare = 3
+
+const no_faults: Str = `{"accidental_joins":[],"missing_joins":[]}`
 
 // Returns `text` with the one place where it has `part` replaced.
 fn edited(text: Str, part: Str, replacement: Str) -> Text {
@@ -41,6 +42,10 @@ fn set_up_revisions() -> TestClient {
   tom
 }
 
+fn move_request(unit: Str, design_id: Int) -> scenarios.Call {
+  admin().new_request("PUT", "{unit}/design", to_design(design_id))
+}
+
 fn expect_misfit(unit: Str, design_id: Int, number: Int) {
   before = admin().get(unit).body
   refused = move(unit, design_id)
@@ -48,7 +53,7 @@ fn expect_misfit(unit: Str, design_id: Int, number: Int) {
   expect refused.json_at("number") == "{number}" and admin().get(unit).body == before
 }
 
-const no_faults: Str = `{"accidental_joins":[],"missing_joins":[]}`
+// ## Moving
 
 test "a designer moves a unit, which then has the new design's boards" {
   with_server(() => {
@@ -160,6 +165,8 @@ test "a full log doesn't prevent a move, and is still full" {
   })
 }
 
+// ## Marks and comparisons
+
 test "a move ends its own unit's mark, and moving back doesn't restore it" {
   with_server(() => {
     (tom, unit, other) = (set_up_revisions(), add_unit("P1"), add_unit("P2"))
@@ -198,23 +205,6 @@ test "a move that's refused or goes nowhere keeps a mark and a comparison, but a
   })
 }
 
-fn write_move(design_id: Int, move_count: Int) -> Int {
-  run_sql("update unit set design_id = {design_id}, move_count = {move_count} where id = 1")
-}
-
-test "the database refuses a move that isn't counted, or that leaves the unit its mark" {
-  with_server(() => {
-    (tom, unit, other) = (set_up(), add_unit("P1"), add_unit("P2"))
-    add_second_design()
-    for marked in [unit, other] { expect tom.put("{marked}/ready", "").status() == 200 }
-    expect write_move(2, move_count: 1) fails error.Error { status: 500, .. }
-    expect tom.delete("{unit}/ready").status() == 204
-    expect write_move(2, move_count: 0) fails error.Error { status: 500, .. }
-    expect write_move(2, move_count: 1) == 1
-    expect write_move(2, move_count: 0) fails error.Error { status: 500, .. }
-  })
-}
-
 test "a comparison can't go on after a move, even if its last pair's pins are gone" {
   with_server(() => {
     (tom, next) = (set_up(), begin_comparison())
@@ -227,9 +217,7 @@ test "a comparison can't go on after a move, even if its last pair's pins are go
   })
 }
 
-fn move_request(unit: Str, design_id: Int) -> scenarios.Call {
-  admin().new_request("PUT", "{unit}/design", to_design(design_id))
-}
+// ## Requests at once, and failures
 
 test "of a move and an entry that doesn't fit it, sent at once, just one is made" {
   set_time_limit(5m)
@@ -296,5 +284,24 @@ test "whatever fails, a unit is moved and unmarked together, and a late retry do
     expect_moved(unit, bare)
     expect with_key(admin(), "k").put("{unit}/design", to_design(logger_b)).body == retried.body
     expect tom.get(unit).int_at("design_id") == bare
+  })
+}
+
+// ## The database's rules
+
+fn write_move(design_id: Int, move_count: Int) -> Int {
+  run_sql("update unit set design_id = {design_id}, move_count = {move_count} where id = 1")
+}
+
+test "the database refuses a move that isn't counted, or that leaves the unit its mark" {
+  with_server(() => {
+    (tom, unit, other) = (set_up(), add_unit("P1"), add_unit("P2"))
+    add_second_design()
+    for marked in [unit, other] { expect tom.put("{marked}/ready", "").status() == 200 }
+    expect write_move(2, move_count: 1) fails error.Error { status: 500, .. }
+    expect tom.delete("{unit}/ready").status() == 204
+    expect write_move(2, move_count: 0) fails error.Error { status: 500, .. }
+    expect write_move(2, move_count: 1) == 1
+    expect write_move(2, move_count: 0) fails error.Error { status: 500, .. }
   })
 }
