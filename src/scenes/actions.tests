@@ -34,7 +34,7 @@ pub fn add_second_design() {
 
 // ## Units, logs and marks
 
-// Returns the new unit's path.
+// Returns the start of the new unit's URLs.
 pub fn add_unit(serial: Str, design_id: Int = 1) -> Text {
   body = json.object().text("serial", serial).int("design_id", design_id).finish()
   "/units/{admin().post("/units", body).int_at("id")}"

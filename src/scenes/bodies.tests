@@ -2,6 +2,12 @@
 import json
 import ../access { Role }
 
+// Returns `text` with the one place where it has `part` replaced.
+pub fn edited(text: Str, part: Str, replacement: Str) -> Text {
+  expect text.count(part) == 1
+  text.replace(part, replacement)
+}
+
 // ## Accounts, designs and moves
 
 pub fn account_body(name: Str, role: Role = :technician) -> Text {
@@ -30,6 +36,11 @@ pub fn wire(from: Str, to: Str) -> Text {
   json.object().text("kind", "add_wire").text("from", from).text("to", to).finish()
 }
 
+pub fn remove_wire(number: Int) -> Text {
+  json.object().text("kind", "remove_wire").int("wire", number).finish()
+}
+
+// A rework's step names the wire by its pins, where a log's change has its number.
 pub fn unwire(from: Str, to: Str) -> Text { wire(from, to).replace("add_wire", "remove_wire") }
 
 pub fn plug(name: Str, from: Str, to: Str, conductors: Str) -> Text {

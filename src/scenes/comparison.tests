@@ -3,7 +3,7 @@ import server/scenarios { kill, start }
 import ../main
 import ../samples
 import ./actions { add_unit, begin_comparison, pairs_on, set_up }
-import ./bodies { based_on, cut, mend, wire }
+import ./bodies { based_on, cut, mend, remove_wire, wire }
 import ./harness { admin, send_at_once, with_server }
 
 with main
@@ -64,7 +64,7 @@ test "units of two designs are compared on the pins that both have" {
 test "a comparison can't go on once a unit has been rewired, and has to start again" {
   with_server(() => {
     (tom, next) = (set_up(), begin_comparison())
-    _ = tom.post("/units/1/changes", `{"kind":"remove_wire","wire":1}`)
+    _ = tom.post("/units/1/changes", remove_wire(1))
     _ = tom.post("/units/1/changes", wire("main:5V", "main:3V3"))
     stale = tom.get("/units/1/differences/2?after={next}")
     expect stale.status() == 409 and stale.text_at("code") == "unit_changed"

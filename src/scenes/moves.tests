@@ -9,25 +9,18 @@ import ./actions {
   expect_moved, expect_refused, fill_log, is_ready, log_by_hand, move, pairs_on, set_up, statuses,
 }
 import ./bodies {
-  cut, mend, plug, rework_body, sensor_on_5v, to_design, unplug, wire, with_test_point,
+  cut, edited, mend, plug, remove_wire, rework_body, sensor_on_5v, to_design, unplug, wire,
+  with_test_point,
 }
 import ./harness { admin, run_sql, send_at_once, with_key, with_server }
 
 with main
 
 const logger = 1
-
 const logger_b = 2
-
 const bare = 3
 
 const no_faults: Str = `{"accidental_joins":[],"missing_joins":[]}`
-
-// Returns `text` with the one place where it has `part` replaced.
-fn edited(text: Str, part: Str, replacement: Str) -> Text {
-  expect text.count(part) == 1
-  text.replace(part, replacement)
-}
 
 // Enters Logger, Logger B and Bare, and returns a technician.
 fn set_up_revisions() -> TestClient {
@@ -112,6 +105,26 @@ test "an entry only has to be possible after those before it" {
   })
 }
 
+test "a logged cable keeps its positions through a move, and links the pins that are there now" {
+  with_server(() => {
+    (tom, unit) = (set_up(), add_unit("P1"))
+    log_by_hand(unit, [plug("spare", "main:J1", "sensor:J1", "[[1,1]]")])
+    probe = "{unit}/continuity?from=main:J1.1&to="
+    expect tom.get("{probe}sensor:VDD").json_at("joined") == "true"
+
+    reversed = edited(
+      edited(samples.design_json, "Logger", "Reversed"),
+      `"J1", "pins": ["VDD", "SDA", "GND"]`,
+      `"J1", "pins": ["GND", "SDA", "VDD"]`,
+    )
+    expect admin().post("/designs", reversed).int_at("id") == 2
+    expect_moved(unit, 2)
+    expect tom.get("{probe}sensor:GND").json_at("path")
+      == `[{"from":"main:J1.1","to":"sensor:GND","via":{"cable":"spare"}}]`
+    expect tom.get("{probe}sensor:VDD").body == `{"joined":false}`
+  })
+}
+
 test "a moved unit is listed for its new design's reworks, and its entries keep their rework" {
   with_server(() => {
     (tom, unit) = (set_up_revisions(), add_unit("P6"))
@@ -128,7 +141,7 @@ test "a moved unit is listed for its new design's reworks, and its entries keep 
     same = rework_body("Sensor on 5V", sensor_on_5v())
     twin = admin().post("/designs/{logger_b}/reworks", same).int_at("id")
     expect statuses(twin) == ["in_place"]
-    log_by_hand(unit, [`{"kind":"remove_wire","wire":2}`])
+    log_by_hand(unit, [remove_wire(2)])
     expect statuses(twin) == ["not_applied"]
     expect_moved(unit, logger)
     expect statuses(id) == ["undone"] and statuses(twin).is_empty()

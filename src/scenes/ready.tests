@@ -7,7 +7,7 @@ import ../main
 import ./actions {
   add_account, add_second_design, add_unit, expect_moved, fill_log, is_ready, log_by_hand, set_up,
 }
-import ./bodies { based_on, clashing_intent, cut, to_design, wire }
+import ./bodies { based_on, clashing_intent, cut, remove_wire, to_design, wire }
 import ./harness { admin, run_sql, send_at_once, with_key, with_server }
 
 with main
@@ -57,6 +57,25 @@ test "a unit isn't marked ready while two supplies are connected, and the refusa
   })
 }
 
+test "a refusal shows one short, and the next try shows the next" {
+  with_server(() => {
+    (tom, unit) = (set_up(), add_unit("P1"))
+    log_by_hand(unit, [wire("main:5V", "main:3V3"), wire("main:GND", "main:3V3")])
+    first = tom.put("{unit}/ready", "")
+    expect first.status() == 409 and first.json_at("supplies") == `["5V","3V3"]`
+    expect first.json_at("path") == `[{"from":"main:5V","to":"main:3V3","via":{"wire":1}}]`
+
+    log_by_hand(unit, [remove_wire(1)])
+    second = tom.put("{unit}/ready", "")
+    expect second.status() == 409 and second.json_at("supplies") == `["3V3","GND"]`
+    expect second.json_at("path") == `[{"from":"main:3V3","to":"main:GND","via":{"wire":2}}]`
+
+    log_by_hand(unit, [remove_wire(2)])
+    marked = tom.put("{unit}/ready", "")
+    expect marked.status() == 200 and marked.int_at("change_count") == 4
+  })
+}
+
 test "a change ends its own unit's mark, and a repeated request doesn't bring it back" {
   with_server(() => {
     tom = set_up()
@@ -70,7 +89,7 @@ test "a change ends its own unit's mark, and a repeated request doesn't bring it
     expect tom.put("{first}/ready", "").status() == 409
     expect not is_ready(first) and is_ready(second)
 
-    _ = tom.post("{first}/changes", `{"kind":"remove_wire","wire":1}`)
+    _ = tom.post("{first}/changes", remove_wire(1))
     expect not is_ready(first)
     expect tom.put("{first}/ready", "").status() == 200 and is_ready(first)
     expect tom.delete("{first}/ready").status() == 204 and not is_ready(first) and is_ready(second)
@@ -95,6 +114,17 @@ test "a repeated mark doesn't undo a withdrawal, or take over a colleague's mark
   })
 }
 
+test "a repeated withdrawal doesn't end a later mark" {
+  with_server(() => {
+    (tom, unit) = (set_up(), add_unit("P1"))
+    withdrawal = with_key(tom, "k1").new_request("DELETE", "{unit}/ready", "")
+    expect tom.put("{unit}/ready", "").status() == 200
+    expect withdrawal.send().status() == 204 and not is_ready(unit)
+    expect tom.put("{unit}/ready", "").status() == 200
+    expect withdrawal.send().status() == 204 and is_ready(unit)
+  })
+}
+
 test "a repeated mark shows what was logged since, even a short, but a refused one is tried again" {
   with_server(() => {
     (tom, unit) = (set_up(), add_unit("P3"))
@@ -108,7 +138,7 @@ test "a repeated mark shows what was logged since, even a short, but a refused o
     refused = k3.send()
     expect refused.status() == 409 and refused.text_at("code") == "supplies_connected"
     expect refused.json_at("path") == `[{"from":"main:5V","to":"main:3V3","via":{"wire":2}}]`
-    log_by_hand(unit, [`{"kind":"remove_wire","wire":2}`])
+    log_by_hand(unit, [remove_wire(2)])
     _ = expect_repeated(k2, unit, ready: false)
     expect k3.send().json_at("ready") == "true"
   })

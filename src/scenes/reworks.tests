@@ -7,7 +7,8 @@ import ./actions {
   set_up, statuses,
 }
 import ./bodies {
-  back_to_3v3, cut, every_kind_of_step, mend, plug, rework_body, sensor_on_5v, unplug, unwire, wire,
+  back_to_3v3, cut, every_kind_of_step, mend, plug, remove_wire, rework_body, sensor_on_5v, unplug,
+  unwire, wire,
 }
 import ./harness { admin, run_sql, send_at_once, with_key, with_server }
 
@@ -199,14 +200,14 @@ test "a rework can be undone, by hand or by another, and applied again" {
     for unit in [p1, p2] { expect_applied(unit, id, 1, 2) }
     log_by_hand(p3, sensor_on_5v())
 
-    log_by_hand(p1, [`{"kind":"remove_wire","wire":2}`])
+    log_by_hand(p1, [remove_wire(2)])
     expect statuses(id)[0] == "undone"
     expect_refused(p1, id, "already_cut", step: 1)
     log_by_hand(p1, [mend("main:power")])
     expect_applied(p1, id, 5, 6)
     back = add_rework("Back to 3V3", back_to_3v3())
     expect_applied(p1, back, 7, 8)
-    expect tom.get("{p1}/changes").json_at("items.6.change") == `{"kind":"remove_wire","wire":6}`
+    expect tom.get("{p1}/changes").json_at("items.6.change") == remove_wire(6)
     expect statuses(id) == ["undone", "in_place", "in_place", "not_applied"]
     expect statuses(back) == ["in_place", "not_applied", "not_applied", "in_place"]
   })
@@ -248,7 +249,7 @@ test "a step removes a wire only if just one runs between its pins" {
       wire("main:5V", "sensor:VDD"),
     ])
     expect_refused(unit, back, "ambiguous_wire", step: 1)
-    log_by_hand(unit, [`{"kind":"remove_wire","wire":2}`, `{"kind":"remove_wire","wire":3}`])
+    log_by_hand(unit, [remove_wire(2), remove_wire(3)])
     expect_refused(unit, back, "no_such_wire", step: 1)
 
     // The wire may be one that an earlier step added.

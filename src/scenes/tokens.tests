@@ -4,7 +4,9 @@ import server/scenarios { Reply, TestClient, kill, set_peer, start, wait }
 import server/test_db
 import ../main
 import ../samples
-import ./actions { add_account, add_rework, add_second_design, add_unit, is_ready, set_up }
+import ./actions {
+  add_account, add_rework, add_second_design, add_unit, is_ready, request_account, set_up,
+}
 import ./bodies { back_to_3v3, based_on, cut, rework_body, sensor_on_5v, to_design, wire }
 import ./harness { admin, hold_locks, with_key, with_server, with_token }
 
@@ -38,6 +40,17 @@ test "only the admin hands out tokens, and a new token ends the last one" {
   })
 }
 
+test "a token's replacement is made again when it's repeated, whatever its key" {
+  with_server(() => {
+    _ = request_account("Tom")
+    request = with_key(admin(), "k").new_request("POST", "/accounts/2/token", "")
+    (first, second) = (request.send(), request.send())
+    expect first.status() == 201 and second.status() == 201
+    expect with_token("first", first.text_at("token")).get("/units").status() == 401
+    expect with_token("second", second.text_at("token")).get("/units").status() == 200
+  })
+}
+
 test "the first admin's token is a setting, so a request can't replace it" {
   with_server(() => {
     refused = admin().post("/accounts/1/token", "")
@@ -47,7 +60,6 @@ test "the first admin's token is a setting, so a request can't replace it" {
 }
 
 type AccountId = Int where 1 <= it <= 3
-
 type Renewal = by_request(AccountId) | by_setting
 
 test "an account's newest token is the only one that works, however it was renewed" (

@@ -96,7 +96,6 @@ test "a unit from before moves keeps its mark and its comparison until it's move
 
 // The migrations of the last build that had no moves.
 type BeforeMoves {}
-
 BeforeMoves is Schema { steps = OlderDatabase.before_moves.migrations() }
 
 test "a build from before moves doesn't start on a database that this one has started on" {
