@@ -12,6 +12,7 @@ import ./access { Designer, Designs, Identity }
 import ./hardware { Hardware, Layout, Name }
 import ./intent { Intent, NamedPins, Plan }
 import ./mistakes { Mistake }
+import ./refusals
 
 pub fn add_routes(edit router: http.Router<Identity>) {
   router.read("GET /designs", list_designs)
@@ -48,7 +49,7 @@ pub fn check_id(edit tx: Tx, id: Int) -> Int {
 }
 
 fn checked_plan(hardware: Hardware, intent: Intent) -> Plan {
-  Plan.of(intent, Layout.of(hardware)) catch Mistake(mistake) { fail mistake.error() }
+  Plan.of(intent, Layout.of(hardware)) catch Mistake(mistake) { fail refusals.mistake(mistake) }
 }
 
 pub fn Design.layout(self) -> Layout {
@@ -90,7 +91,7 @@ fn replace_intent(designer: Designer, edit tx: Tx, id: Int, sent: Edit) -> Summa
     return Summary { id: design.id, name: design.name, revision: design.revision }
   }
 
-  if sent.revision != design.revision { fail mistakes.stale_revision(design.revision) }
+  if sent.revision != design.revision { fail refusals.stale_revision(design.revision) }
   save_edit(designer, edit tx, id, sent)
 }
 

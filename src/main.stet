@@ -14,10 +14,10 @@ import ./accounts
 import ./comparison
 import ./database
 import ./designs
-import ./mistakes
 import ./moves
 import ./preview
 import ./ready
+import ./refusals
 import ./reports
 import ./reworks
 import ./units
@@ -132,7 +132,7 @@ pub fn main() {
         port,
         http_config,
         request => access.sign_in(request, admin_token),
-        mistakes.respond,
+        refusals.respond,
         router => add_routes(edit router, opened),
       )
     }

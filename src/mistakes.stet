@@ -1,7 +1,5 @@
-// What can be wrong with a design or a change, and how the caller is told.
-import error
-import json
-import server/http
+// What can be wrong with a design, a change, a rework's step or a log that's replayed. The code
+// that checks those fails with these, and refusals.stet turns them into responses.
 
 pub table Kind         | status: u16 | message: Literal {
   duplicate_name       | 400         | "this name is given twice"
@@ -26,49 +24,8 @@ pub table Kind         | status: u16 | message: Literal {
 // `name` says which pin, track or other thing is at fault.
 pub data Mistake { kind: Kind, name: Text }
 
-pub fn Mistake.error(self) -> error.Error { @kind.error([("name", @name)]) }
-
 // A mistake in one of a rework's steps, which are numbered from 1.
 pub data FaultyStep { number: Int, mistake: Mistake }
 
-pub fn FaultyStep.error(self) -> error.Error {
-  @mistake.kind.error([("name", @mistake.name), ("step", "{@number}")])
-}
-
 // An entry of a log that a design would have refused. Entries are numbered from 1.
 pub data Misfit { number: Int }
-
-pub fn Misfit.error(self) -> error.Error {
-  message: Literal = "the design would have refused this entry of the unit's log"
-  refusal = error.conflict("{message}", code: "log_does_not_fit")
-  error.with_sentence(refusal, message, [("number", "{@number}")])
-}
-
-fn Kind.error(self, details: [(Text, Text)]) -> error.Error {
-  // A wire that isn't there has one code, whether it was named by its number or by its pins.
-  code: Kind = if self is :no_wire_between { :no_such_wire } else { self }
-  error.with_sentence(error.new(@status, "{@message}", code: "{code}"), @message, details)
-}
-
-pub fn stale_revision(present: Int) -> error.Error {
-  message: Literal = "this edit isn't based on the design's present revision"
-  refusal = error.conflict("{message}", code: "stale_revision")
-  error.with_sentence(refusal, message, [("revision", "{present}")])
-}
-
-// Makes the response to any failure. It's the library's, with the name, the step, the number or
-// the revision added for those above, and the supplies and the path for a mark that's refused.
-pub fn respond(request: http.Request, failure: error.Error) -> http.Response {
-  (message, values) = failure.sentence() else return http.json_errors(request, failure)
-  body = json.object().text("error", message).text("code", failure.client_code())
-  detailed = match values {
-    [("name", name)] => body.text("name", name)
-    [("name", name), ("step", step)] => body.text("name", name).raw("step", step)
-    [("number", number)] => body.raw("number", number)
-    [("revision", revision)] => body.raw("revision", revision)
-    [("supplies", supplies), ("path", path)] => body.raw("supplies", supplies).raw("path", path)
-    else => return http.json_errors(request, failure)
-  }
-
-  http.json(failure.status, detailed.finish())
-}

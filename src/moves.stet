@@ -8,6 +8,7 @@ import ./access { Designer, Identity }
 import ./designs
 import ./mistakes { Misfit }
 import ./ready
+import ./refusals
 import ./units { Summary }
 import ./wiring { Wiring }
 
@@ -32,7 +33,9 @@ fn move_unit(
   if design_id == unit.design_id { return http.Noted { note: (), reply: unit } }
 
   layout = designs.find(edit tx, design_id).layout()
-  _ = Wiring.replay(layout, units.read_log(edit tx, id)) catch Misfit(entry) { fail entry.error() }
+  _ = Wiring.replay(layout, units.read_log(edit tx, id)) catch Misfit(entry) {
+    fail refusals.misfit(entry)
+  }
 
   // Nobody has checked the unit against this design's wiring and supplies.
   ready.withdraw_mark(designer.writer, edit tx, id)

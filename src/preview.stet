@@ -9,13 +9,11 @@ import ./reports { Faults }
 import ./reworks { Rework }
 import ./supplies
 import ./units
-import ./views { Step }
+import ./views { ShownShort }
 
 pub fn add_routes(edit router: http.Router<Identity>) {
   router.query("GET /units/:id/reworks/:rework_id/preview", show_preview)
 }
-
-data ShownShort { supplies: (Text, Text), path: List<Step> }
 
 // Whether a meter beeps between two pins before the whole rework, and after it.
 data MeterCheck { from: Text, to: Text, before: Bool, after: Bool }
@@ -52,10 +50,7 @@ fn show_preview(_: SignedIn<Identity>, edit tx: Tx, id: Int, rework_id: Int) -> 
   pairs = procedure.touched_pairs(rework.changes.value, layout, unit.wiring)
   Preview {
     faults: reports.faults_in(after, layout, unit.plan),
-    short: supplies.find_short(after, unit.plan.supply_of).map(short => ShownShort {
-      supplies: short.supplies,
-      path: views.steps(layout, short.route),
-    }),
+    short: supplies.find_short(after, unit.plan.supply_of).map(short => views.short(layout, short)),
     checks: pairs.map(((from, to)) => MeterCheck {
       from: layout.pin_names[from],
       to: layout.pin_names[to],

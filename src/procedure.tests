@@ -1,4 +1,5 @@
 import ./bench { Bench, Blueprint }
+import ./refusals
 import ./samples
 import ./wiring { Change }
 
@@ -111,7 +112,7 @@ test "reworks agree with a plain model" (drawn: Blueprint, rounds: [[bench.Step;
       :impossible(code, number) => {
         expect carry_out(sent, layout, wiring) fails FaultyStep(faulty)
           and faulty.number == number
-          and faulty.error().client_code() == code
+          and refusals.faulty_step(faulty).client_code() == code
       }
       :done(expected) => {
         pairs = touched_pairs(sent, layout, wiring)

@@ -3,20 +3,18 @@
 // Those say nothing of which design it was, so moving a unit to another withdraws its mark.
 part proofs/ready
 
-import error
-import json
 import sql { Row }
 import server/db { Tx }
 import server/http
 import server/verbs { Verbs }
 import ./access { Identity, Marks, Writer }
 import ./continuity { Circuit, joined }
+import ./designs { Design }
 import ./hardware { Layout }
-import ./supplies { Short }
+import ./refusals
+import ./supplies
 import ./units { Stored, Summary, Unit }
 import ./wiring { Change }
-import ./designs { Design }
-import ./views
 
 pub fn add_routes(edit router: http.Router<Identity>) {
   // The mark may have ended before a repeat, so that shows the unit as it is by then.
@@ -35,8 +33,8 @@ fn mark_ready(writer: Writer, edit tx: Tx, id: Int) -> http.Noted<(), Int> {
 
   // It saves a mark or shows a short, and never both.
   claim if succeeds { save_mark.calls.size == 1 }
-  claim save_mark.calls.size + refuse.calls.size <= 1
-  claim before refuse(layout, short) {
+  claim save_mark.calls.size + refusals.supplies_connected.calls.size <= 1
+  claim before refusals.supplies_connected(layout, short) {
     any units.load returned unit {
       any Unit.circuit returned circuit {
         unit.id == id
@@ -50,7 +48,7 @@ fn mark_ready(writer: Writer, edit tx: Tx, id: Int) -> http.Noted<(), Int> {
   unit = units.load(edit tx, id)
   circuit = unit.circuit()
   if supplies.find_short(circuit, unit.plan.supply_of) is some(short) {
-    fail refuse(unit.layout, short)
+    fail refusals.supplies_connected(unit.layout, short)
   }
 
   // If the unit's next change couldn't be logged, nothing would end its mark.
@@ -87,14 +85,6 @@ fn save_mark(writer: Writer, edit tx: Tx, clearance: Clearance) {
       design_revision = excluded.design_revision, author_id = excluded.author_id, marked_at = now()
     """
   _ = tx.insert_all(access.marks_to_edit(writer), [mark], on_conflict: renewal)
-}
-
-fn refuse(layout: Layout, short: Short) -> error.Error {
-  message: Literal = "two different power supplies are connected"
-  error.with_sentence(error.conflict("{message}", code: "supplies_connected"), message, [
-    ("supplies", json.encode(short.supplies)),
-    ("path", json.encode(views.steps(layout, short.route))),
-  ])
 }
 
 pub fn withdraw_mark(writer: Writer, edit tx: Tx, id: Int) {

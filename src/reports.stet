@@ -9,6 +9,7 @@ import ./faults
 import ./hardware { FullName, Layout }
 import ./intent { Plan }
 import ./mistakes { Mistake }
+import ./refusals
 import ./units
 import ./views { Step }
 
@@ -31,7 +32,7 @@ data Reading is Json { joined: Bool, path: List<Step>? }
 fn probe(_: SignedIn<Identity>, edit tx: Tx, id: Int, probes: Probes) -> Reading {
   unit = units.load(edit tx, id)
   (from, to) = (unit.layout.pin(probes.from), unit.layout.pin(probes.to)) catch Mistake(mistake) {
-    fail mistake.error()
+    fail refusals.mistake(mistake)
   }
 
   route = unit.circuit().route(from, to)

@@ -12,6 +12,7 @@ import ./designs
 import ./hardware { Name }
 import ./mistakes { FaultyStep }
 import ./procedure { Outcome, Steps }
+import ./refusals
 import ./units { Unit, max_changes }
 
 pub fn add_routes(edit router: http.Router<Identity>) {
@@ -47,7 +48,7 @@ data NewRework is Json { name: Name, reason: Reason, changes: Steps }
 
 fn add_rework(designer: Designer, edit tx: Tx, id: Int, new: NewRework) -> Created<Summary> {
   layout = designs.find(edit tx, id).layout()
-  procedure.check(new.changes, layout) catch FaultyStep(step) { fail step.error() }
+  procedure.check(new.changes, layout) catch FaultyStep(step) { fail refusals.faulty_step(step) }
   added = tx.execute_one<Summary>("""
     insert into {access.reworks_to_add(designer)} (design_id, name, reason, changes)
     values ({id}, {new.name}, {new.reason}, {json.AsText(new.changes)})
@@ -103,7 +104,9 @@ pub fn Rework.try_on(self, unit: Unit) -> Outcome {
     )
   }
 
-  procedure.carry_out(steps, unit.layout, unit.wiring) catch FaultyStep(step) { fail step.error() }
+  procedure.carry_out(steps, unit.layout, unit.wiring) catch FaultyStep(step) {
+    fail refusals.faulty_step(step)
+  }
 }
 
 data Applied is Json { first: Int, last: Int }

@@ -14,6 +14,7 @@ import ./designs { Design }
 import ./hardware { Layout, Name }
 import ./intent { Plan }
 import ./mistakes { Misfit, Mistake }
+import ./refusals
 import ./wiring { Change, Wiring }
 
 pub const max_changes = 2_000
@@ -230,7 +231,7 @@ fn log_change(writer: Writer, edit tx: Tx, id: Int, change: Change) -> Created<L
 
   var unit = load(edit tx, id)
   unit.check_log_has_room()
-  unit.wiring.apply(unit.layout, change) catch Mistake(mistake) { fail mistake.error() }
+  unit.wiring.apply(unit.layout, change) catch Mistake(mistake) { fail refusals.mistake(mistake) }
   number = unit.wiring.change_count
   save_entry(writer, edit tx, NewEntry {
     unit_id: id,

@@ -1,7 +1,8 @@
-// Pins and links as a reply shows them, by name.
+// Pins, links and shorts as a reply shows them, by name.
 import json { Json }
 import ./continuity { Link, Via }
 import ./hardware { Layout }
+import ./supplies { Short }
 
 pub data Step is Json { from: Text, to: Text, via: Via }
 
@@ -15,4 +16,10 @@ pub fn steps(layout: Layout, links: [Link]) -> List<Step> {
 
 pub fn pins(layout: Layout, numbers: [Size]) -> List<Text> {
   numbers.map(pin => copy layout.pin_names[pin])
+}
+
+pub data ShownShort is Json { supplies: (Text, Text), path: List<Step> }
+
+pub fn short(layout: Layout, found: Short) -> ShownShort {
+  ShownShort { supplies: found.supplies, path: steps(layout, found.route) }
 }
