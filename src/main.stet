@@ -14,6 +14,7 @@ import ./accounts
 import ./comparison
 import ./database
 import ./designs
+import ./logs
 import ./moves
 import ./preview
 import ./ready
@@ -42,8 +43,8 @@ claim before ready.save_mark(_, _, clearance) inside db.change {
 }
 
 // No other routes add to a log.
-claim never uses access.changes_to_add except [units.log_change, units.save_rework]
-claim never uses units.save_rework except [reworks.apply]
+claim never uses access.changes_to_add except [logs.append]
+claim never uses logs.append except [units.log_change, reworks.apply]
 
 // Whatever the route, a unit is only moved once its whole log has been replayed on the new design's
 // hardware, and its mark has been withdrawn, in the same transaction.
@@ -52,7 +53,7 @@ claim never uses access.units_to_move except [moves.save_move]
 
 claim before moves.save_move(_, _, id, design_id) inside db.change {
   any designs.find(_, found_id) returned design {
-    found_id == design_id and any units.read_log(_, log_id) returned log {
+    found_id == design_id and any logs.read(_, log_id) returned log {
       log_id == id
         and any Wiring.replay(layout, replayed) returned _ {
           layout.is_of(design.hardware.value) and replayed == log

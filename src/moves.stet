@@ -6,6 +6,7 @@ import server/http
 import server/verbs { Verbs }
 import ./access { Designer, Identity }
 import ./designs
+import ./logs
 import ./mistakes { Misfit }
 import ./ready
 import ./refusals
@@ -33,7 +34,7 @@ fn move_unit(
   if design_id == unit.design_id { return http.Noted { note: (), reply: unit } }
 
   layout = designs.find(edit tx, design_id).layout()
-  _ = Wiring.replay(layout, units.read_log(edit tx, id)) catch Misfit(entry) {
+  _ = Wiring.replay(layout, logs.read(edit tx, id)) catch Misfit(entry) {
     fail refusals.misfit(entry)
   }
 

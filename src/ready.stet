@@ -11,6 +11,7 @@ import ./access { Identity, Marks, Writer }
 import ./continuity { Circuit, joined }
 import ./designs { Design }
 import ./hardware { Layout }
+import ./logs
 import ./refusals
 import ./supplies
 import ./units { Stored, Summary, Unit }
@@ -26,7 +27,7 @@ pub fn add_routes(edit router: http.Router<Identity>) {
 type Clearance { pub readonly unit: Unit, circuit: Circuit }
   claim @unit.wiring.has_just(@circuit.links)
   claim supplies.are_apart(@circuit.links, @unit.plan.supply_of)
-  claim @unit.wiring.change_count < units.max_changes
+  claim @unit.wiring.change_count < logs.max_changes
 
 fn mark_ready(writer: Writer, edit tx: Tx, id: Int) -> http.Noted<(), Int> {
   claim before save_mark(_, _, clearance) { clearance.unit.id == id }
@@ -52,7 +53,7 @@ fn mark_ready(writer: Writer, edit tx: Tx, id: Int) -> http.Noted<(), Int> {
   }
 
   // If the unit's next change couldn't be logged, nothing would end its mark.
-  unit.check_log_has_room()
+  logs.check_room_for_change(unit.wiring.change_count)
   save_mark(writer, edit tx, Clearance { unit, circuit })
   http.Noted { note: (), reply: id }
 }

@@ -10,10 +10,11 @@ import server/verbs { Verbs }
 import ./access { Designer, Identity, Reworks, Writer }
 import ./designs
 import ./hardware { Name }
+import ./logs
 import ./mistakes { FaultyStep }
 import ./procedure { Outcome, Steps }
 import ./refusals
-import ./units { Unit, max_changes }
+import ./units { Unit }
 
 pub fn add_routes(edit router: http.Router<Identity>) {
   router.with(http.Options { max_body: 1 << 20 }, large => {
@@ -79,7 +80,7 @@ pub fn find(edit tx: Tx, id: Int) -> Rework { error.found(tx.find<Rework>(access
 pub fn Rework.try_on(self, unit: Unit) -> Outcome {
   claim if succeeds { result.is_of(@changes.value, unit.layout, unit.wiring) }
   claim if succeeds {
-    @design_id == unit.design_id and result.wiring.change_count <= max_changes
+    @design_id == unit.design_id and result.wiring.change_count <= logs.max_changes
   }
 
   // Once it has been applied, it's in place.
@@ -97,13 +98,7 @@ pub fn Rework.try_on(self, unit: Unit) -> Outcome {
     fail error.conflict("this rework is already in place", code: "already_applied")
   }
 
-  if steps.size > max_changes - unit.wiring.change_count {
-    fail error.conflict(
-      "the steps would take this unit's log past {max_changes} changes",
-      code: "log_full",
-    )
-  }
-
+  logs.check_room_for_steps(unit.wiring.change_count, steps.size)
   procedure.carry_out(steps, unit.layout, unit.wiring) catch FaultyStep(step) {
     fail refusals.faulty_step(step)
   }
@@ -113,10 +108,11 @@ data Applied is Json { first: Int, last: Int }
 
 fn apply(writer: Writer, edit tx: Tx, id: Int, rework_id: Int) -> Created<Applied> {
   // What's saved is what this rework would do to this unit, as both were just read.
-  claim before units.save_rework(_, _, saved_unit, saved_id, changes) {
-    saved_unit.id == id and saved_id == rework_id and any find(_, found_id) returned rework {
+  claim before logs.append(_, _, unit_id, change_count, changes, saved_id) {
+    unit_id == id and saved_id == rework_id and any find(_, found_id) returned rework {
       found_id == rework_id and any units.load returned unit {
-        identical(unit, saved_unit)
+        unit.id == id
+          and change_count == unit.wiring.change_count
           and any Rework.try_on(tried, on) returned outcome {
             tried == rework and identical(on, unit) and outcome.changes == changes
           }
@@ -124,11 +120,11 @@ fn apply(writer: Writer, edit tx: Tx, id: Int, rework_id: Int) -> Created<Applie
     }
   }
 
-  claim if succeeds { units.save_rework.calls.size == 1 }
+  claim if succeeds { logs.append.calls.size == 1 }
 
   (rework, unit) = (find(edit tx, rework_id), units.load(edit tx, id))
   outcome = rework.try_on(unit)
-  units.save_rework(writer, edit tx, unit, rework_id, outcome.changes)
+  logs.append(writer, edit tx, id, unit.wiring.change_count, outcome.changes, rework_id)
   Created(Applied { first: unit.wiring.change_count + 1, last: outcome.wiring.change_count })
 }
 

@@ -8,16 +8,15 @@ import server/http { Created, SignedIn }
 import server/owned
 import server/row_ids { Id, Searchable }
 import server/verbs { Verbs }
-import ./access { Changes, Identity, Units, Writer }
+import ./access { Identity, Units, Writer }
 import ./continuity { Circuit }
 import ./designs { Design }
 import ./hardware { Layout, Name }
 import ./intent { Plan }
+import ./logs { max_changes }
 import ./mistakes { Misfit, Mistake }
 import ./refusals
 import ./wiring { Change, Wiring }
-
-pub const max_changes = 2_000
 
 pub fn add_routes(edit router: http.Router<Identity>) {
   router.change("POST /units", add_unit)
@@ -141,7 +140,7 @@ pub fn load(edit tx: Tx, id: Int) -> Unit {
   claim if succeeds {
     result.id == id and any find_stored(_, unit_id) returned stored {
       any designs.find(_, design_id) returned design {
-        any read_log(_, log_id) returned log {
+        any logs.read(_, log_id) returned log {
           unit_id == id
             and log_id == id
             and design_id == stored.design_id
@@ -154,7 +153,7 @@ pub fn load(edit tx: Tx, id: Int) -> Unit {
 
   stored = find_stored(edit tx, id)
   design = designs.find(edit tx, stored.design_id)
-  log = read_log(edit tx, id)
+  log = logs.read(edit tx, id)
   Unit.of(id, stored.serial, stored.move_count, design, log) catch _ {
     panic("designs and changes are checked before they're saved")
   }
@@ -182,7 +181,7 @@ pub fn Unit.of(id: Int, serial: Str, move_count: Int, design: Design, log: [Chan
 
 // This is for many units of one design, which can share its layout.
 pub fn load_wiring(edit tx: Tx, id: Int, layout: Layout) -> Wiring {
-  Wiring.replay(layout, read_log(edit tx, id)) catch Misfit(_) {
+  Wiring.replay(layout, logs.read(edit tx, id)) catch Misfit(_) {
     panic("changes are checked before they're saved")
   }
 }
@@ -191,86 +190,27 @@ pub fn Unit.circuit(self) -> Circuit { @wiring.circuit(@layout) }
 
 // ## The log
 
-pub fn Unit.check_log_has_room(self) {
-  claim succeeds == (@wiring.change_count < max_changes)
-
-  if @wiring.change_count >= max_changes {
-    fail error.conflict("this unit's log is full, at {max_changes} changes", code: "log_full")
-  }
-}
-
-pub fn read_log(edit tx: Tx, id: Int) -> List<Change> {
-  rows = tx.all<json.AsText<Change>>(
-    "select details from {access.changes()} where unit_id = {id} order by number"
-  )
-  rows.map(row => copy row.value)
-}
-
-data NewEntry is Row {
-  unit_id: Int,
-  number: Int,
-  details: json.AsText<Change>,
-  author_id: Int,
-  rework_id: Int? = none,
-}
-
 data Logged is Json { number: Int }
 
 fn log_change(writer: Writer, edit tx: Tx, id: Int, change: Change) -> Created<Logged> {
   // The change goes at the end of its own unit's log as it was sent, and only if it's possible.
-  claim before save_entry(_, _, entry) {
-    entry.unit_id == id and entry.details.value == change and any load(_, loaded) returned unit {
+  claim before logs.append(_, _, unit_id, change_count, saved, _) {
+    unit_id == id and saved.size == 1 and saved[0] == change and any load(_, loaded) returned unit {
       loaded == id
-        and entry.number == unit.wiring.change_count + 1
+        and change_count == unit.wiring.change_count
         and unit.wiring.allows(unit.layout, change)
     }
   }
 
-  claim before save_entry(_, _, entry) { entry.rework_id is none }
-  claim if succeeds { save_entry.calls.size == 1 }
+  claim before logs.append(_, _, _, _, _, rework_id) { rework_id is none }
+  claim if succeeds { logs.append.calls.size == 1 }
 
   var unit = load(edit tx, id)
-  unit.check_log_has_room()
+  change_count = unit.wiring.change_count
+  logs.check_room_for_change(change_count)
   unit.wiring.apply(unit.layout, change) catch Mistake(mistake) { fail refusals.mistake(mistake) }
-  number = unit.wiring.change_count
-  save_entry(writer, edit tx, NewEntry {
-    unit_id: id,
-    number,
-    details: json.AsText(change),
-    author_id: writer.account_id,
-  })
-
-  Created(Logged { number })
-}
-
-fn save_entry(writer: Writer, edit tx: Tx, entry: NewEntry) {
-  tx.insert(access.changes_to_add(writer), entry)
-}
-
-// Adds a rework's changes to the end of a unit's log, in one statement.
-pub fn save_rework(writer: Writer, edit tx: Tx, unit: Unit, rework_id: Int, changes: [Change]) {
-  claim before Tx.insert_all<Changes, sql.Everyone, NewEntry>(_, _, entries, _) {
-    entries.size == changes.size and every at, entry in entries {
-      entry.unit_id == unit.id
-        and entry.number == unit.wiring.change_count + at + 1
-        and entry.details.value == changes[at]
-        and entry.rework_id == rework_id
-    }
-  }
-
-  claim if succeeds {
-    Tx.insert_all<Changes, sql.Everyone, NewEntry>.calls.size == 1
-  }
-
-  entries = List.filled_by(changes.size, at => NewEntry {
-    unit_id: unit.id,
-    number: unit.wiring.change_count + at + 1,
-    details: json.AsText(changes[at]),
-    author_id: writer.account_id,
-    rework_id,
-  })
-
-  _ = tx.insert_all(access.changes_to_add(writer), entries)
+  logs.append(writer, edit tx, id, change_count, [change], rework_id: none)
+  Created(Logged { number: unit.wiring.change_count })
 }
 
 data Entry is Json, Row {
