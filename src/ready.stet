@@ -1,6 +1,4 @@
-// Marking a unit ready. A mark records how long the unit's log was, and its design's revision. It
-// only counts while both are the same, so it can't cover wiring or supplies that weren't checked.
-// Those say nothing of which design it was, so moving a unit to another withdraws its mark.
+// The routes that mark a unit ready, and withdraw its mark. marks.stet says how long a mark counts.
 part proofs/ready
 
 import sql { Row }

@@ -14,6 +14,7 @@ import ./designs { Design }
 import ./hardware { Layout, Name }
 import ./intent { Plan }
 import ./logs { max_changes }
+import ./marks
 import ./mistakes { Misfit, Mistake }
 import ./refusals
 import ./wiring { Change, Wiring }
@@ -79,8 +80,7 @@ pub fn Stored.summary(self) -> Summary {
   // Whatever is done next to a ready unit can be logged, so no short can hide behind its mark.
   claim if result.ready { @change_count < max_changes }
 
-  is_current = @marked_change_count == @change_count and @marked_revision == @design_revision
-  ready = is_current and @change_count < max_changes
+  ready = marks.counts(@marked_change_count, @marked_revision, @change_count, @design_revision)
   Summary {
     id: @id,
     serial: @serial,
