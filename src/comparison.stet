@@ -7,7 +7,8 @@ import server/verbs { Verbs }
 import ./access { Identity }
 import ./hardware { Layout }
 import ./meter { Pair, SharedPin }
-import ./units { Unit }
+import ./rebuild
+import ./units
 
 pub fn add_routes(edit router: http.Router<Identity>) {
   router.query("GET /units/:id/differences/:other_id", compare)
@@ -36,8 +37,8 @@ fn compare(
 ) -> Differences {
   // The caller's cursor is checked against these two units, as they've been read.
   claim before page_start(sent, subject, _) {
-    sent == paging.after and subject.ids == (id, other_id) and any units.load returned one {
-      any units.load returned other {
+    sent == paging.after and subject.ids == (id, other_id) and any rebuild.load returned one {
+      any rebuild.load returned other {
         (one.id, other.id) == (id, other_id)
           and subject.versions.0 == one.wiring.change_count + one.move_count
           and subject.versions.1 == other.wiring.change_count + other.move_count
@@ -52,7 +53,7 @@ fn compare(
 
   claim before cursor_at(subject, _) { page_start(subject: subject) returned _ }
 
-  (first, second) = (units.load(edit tx, id), units.load(edit tx, other_id))
+  (first, second) = (rebuild.load(edit tx, id), rebuild.load(edit tx, other_id))
   shared = shared_pins(first.layout, second.layout)
   subject = Subject.of(first, second)
   after = page_start(paging.after, subject, shared.size)
@@ -121,12 +122,12 @@ fn unshared_pins(layout: Layout, other: Layout) -> List<Text> {
 // pairs, at the same positions.
 pub data Subject { ids: (Int, Int), versions: (Int, Int) }
 
-fn Subject.of(first: Unit, second: Unit) -> Subject {
+fn Subject.of(first: rebuild.Unit, second: rebuild.Unit) -> Subject {
   Subject { ids: (first.id, second.id), versions: (version(first), version(second)) }
 }
 
 // Neither count ever falls, so a version stands for one log on one design.
-fn version(unit: Unit) -> Int { unit.wiring.change_count + unit.move_count }
+fn version(unit: rebuild.Unit) -> Int { unit.wiring.change_count + unit.move_count }
 
 data Cursor { subject: Subject, last: Pair }
 

@@ -18,6 +18,7 @@ import ./logs
 import ./moves
 import ./preview
 import ./ready
+import ./rebuild
 import ./refusals
 import ./reports
 import ./reworks
@@ -39,7 +40,7 @@ claim before access.reworks_to_add(_) inside db.change { access.hold_token retur
 claim never uses access.marks_to_edit except [ready.save_mark, ready.withdraw_mark]
 
 claim before ready.save_mark(_, _, clearance) inside db.change {
-  any units.load returned unit { identical(unit, clearance.unit) }
+  any rebuild.load returned unit { identical(unit, clearance.unit) }
 }
 
 // No other routes add to a log.

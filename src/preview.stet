@@ -5,6 +5,7 @@ import server/http { SignedIn }
 import server/verbs { Verbs }
 import ./access { Identity }
 import ./procedure
+import ./rebuild
 import ./reports { Faults }
 import ./reworks { Rework }
 import ./supplies
@@ -24,7 +25,7 @@ fn show_preview(_: SignedIn<Identity>, edit tx: Tx, id: Int, rework_id: Int) -> 
   // It tries this rework on this unit, as applying does.
   claim before Rework.try_on(tried, on) {
     on.id == id
-      and (any units.load returned unit { identical(unit, on) })
+      and (any rebuild.load returned unit { identical(unit, on) })
       and any reworks.find(_, found_id) returned rework {
         found_id == rework_id and rework == tried
       }
@@ -43,7 +44,7 @@ fn show_preview(_: SignedIn<Identity>, edit tx: Tx, id: Int, rework_id: Int) -> 
     }
   }
 
-  (rework, unit) = (reworks.find(edit tx, rework_id), units.load(edit tx, id))
+  (rework, unit) = (reworks.find(edit tx, rework_id), rebuild.load(edit tx, id))
   layout = unit.layout
   outcome = rework.try_on(unit)
   (before, after) = (unit.circuit(), outcome.wiring.circuit(layout))

@@ -10,9 +10,10 @@ import ./continuity { Circuit, joined }
 import ./designs { Design }
 import ./hardware { Layout }
 import ./logs
+import ./rebuild
 import ./refusals
 import ./supplies
-import ./units { Stored, Summary, Unit }
+import ./units { Stored, Summary }
 import ./wiring { Change }
 
 pub fn add_routes(edit router: http.Router<Identity>) {
@@ -22,7 +23,7 @@ pub fn add_routes(edit router: http.Router<Identity>) {
 }
 
 // What it takes to save a mark.
-type Clearance { pub readonly unit: Unit, circuit: Circuit }
+type Clearance { pub readonly unit: rebuild.Unit, circuit: Circuit }
   claim @unit.wiring.has_just(@circuit.links)
   claim supplies.are_apart(@circuit.links, @unit.plan.supply_of)
   claim @unit.wiring.change_count < logs.max_changes
@@ -34,8 +35,8 @@ fn mark_ready(writer: Writer, edit tx: Tx, id: Int) -> http.Noted<(), Int> {
   claim if succeeds { save_mark.calls.size == 1 }
   claim save_mark.calls.size + refusals.supplies_connected.calls.size <= 1
   claim before refusals.supplies_connected(layout, short) {
-    any units.load returned unit {
-      any Unit.circuit returned circuit {
+    any rebuild.load returned unit {
+      any rebuild.Unit.circuit returned circuit {
         unit.id == id
           and identical(layout, unit.layout)
           and unit.wiring.has_just(circuit.links)
@@ -44,7 +45,7 @@ fn mark_ready(writer: Writer, edit tx: Tx, id: Int) -> http.Noted<(), Int> {
     }
   }
 
-  unit = units.load(edit tx, id)
+  unit = rebuild.load(edit tx, id)
   circuit = unit.circuit()
   if supplies.find_short(circuit, unit.plan.supply_of) is some(short) {
     fail refusals.supplies_connected(unit.layout, short)
@@ -60,7 +61,7 @@ fn show_marked(_: Writer, edit tx: Tx, id: Int) -> Summary? { units.find(edit tx
 
 data Mark is Row { unit_id: Int, change_count: Int, design_revision: Int, author_id: Int }
 
-spec fn Mark.is_for(self, unit: Unit) -> Bool {
+spec fn Mark.is_for(self, unit: rebuild.Unit) -> Bool {
   @unit_id == unit.id
     and @change_count == unit.wiring.change_count
     and @design_revision == unit.design_revision

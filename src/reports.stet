@@ -9,6 +9,7 @@ import ./faults
 import ./hardware { FullName, Layout }
 import ./intent { Plan }
 import ./mistakes { Mistake }
+import ./rebuild
 import ./refusals
 import ./units
 import ./views { Step }
@@ -22,7 +23,7 @@ pub fn add_routes(edit router: http.Router<Identity>) {
 data Groups is Json { groups: List<List<Text>> }
 
 fn list_groups(_: SignedIn<Identity>, edit tx: Tx, id: Int) -> Groups {
-  unit = units.load(edit tx, id)
+  unit = rebuild.load(edit tx, id)
   Groups { groups: unit.circuit().groups().map(group => views.pins(unit.layout, group)) }
 }
 
@@ -30,7 +31,7 @@ data Probes is http.Query { from: FullName, to: FullName }
 data Reading is Json { joined: Bool, path: List<Step>? }
 
 fn probe(_: SignedIn<Identity>, edit tx: Tx, id: Int, probes: Probes) -> Reading {
-  unit = units.load(edit tx, id)
+  unit = rebuild.load(edit tx, id)
   (from, to) = (unit.layout.pin(probes.from), unit.layout.pin(probes.to)) catch Mistake(mistake) {
     fail refusals.mistake(mistake)
   }
@@ -45,7 +46,7 @@ pub data Missing { net: Text, pieces: List<List<Text>> }
 pub data Faults is Json { accidental_joins: List<Accidental>, missing_joins: List<Missing> }
 
 fn list_faults(_: SignedIn<Identity>, edit tx: Tx, id: Int) -> Faults {
-  unit = units.load(edit tx, id)
+  unit = rebuild.load(edit tx, id)
   faults_in(unit.circuit(), unit.layout, unit.plan)
 }
 

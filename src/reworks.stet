@@ -13,8 +13,9 @@ import ./hardware { Name }
 import ./logs
 import ./mistakes { FaultyStep }
 import ./procedure { Outcome, Steps }
+import ./rebuild
 import ./refusals
-import ./units { Unit }
+import ./units
 
 pub fn add_routes(edit router: http.Router<Identity>) {
   router.with(http.Options { max_body: 1 << 20 }, large => {
@@ -77,7 +78,7 @@ pub fn find(edit tx: Tx, id: Int) -> Rework { error.found(tx.find<Rework>(access
 // ## Applying
 
 // Returns what applying this to `unit` would do, or fails with the first reason to refuse it.
-pub fn Rework.try_on(self, unit: Unit) -> Outcome {
+pub fn Rework.try_on(self, unit: rebuild.Unit) -> Outcome {
   claim if succeeds { result.is_of(@changes.value, unit.layout, unit.wiring) }
   claim if succeeds {
     @design_id == unit.design_id and result.wiring.change_count <= logs.max_changes
@@ -110,7 +111,7 @@ fn apply(writer: Writer, edit tx: Tx, id: Int, rework_id: Int) -> Created<Applie
   // What's saved is what this rework would do to this unit, as both were just read.
   claim before logs.append(_, _, unit_id, change_count, changes, saved_id) {
     unit_id == id and saved_id == rework_id and any find(_, found_id) returned rework {
-      found_id == rework_id and any units.load returned unit {
+      found_id == rework_id and any rebuild.load returned unit {
         unit.id == id
           and change_count == unit.wiring.change_count
           and any Rework.try_on(tried, on) returned outcome {
@@ -122,7 +123,7 @@ fn apply(writer: Writer, edit tx: Tx, id: Int, rework_id: Int) -> Created<Applie
 
   claim if succeeds { logs.append.calls.size == 1 }
 
-  (rework, unit) = (find(edit tx, rework_id), units.load(edit tx, id))
+  (rework, unit) = (find(edit tx, rework_id), rebuild.load(edit tx, id))
   outcome = rework.try_on(unit)
   logs.append(writer, edit tx, id, unit.wiring.change_count, outcome.changes, rework_id)
   Created(Applied { first: unit.wiring.change_count + 1, last: outcome.wiring.change_count })
@@ -157,7 +158,7 @@ fn list_statuses(
     """
   page = tx.page<Candidate>(candidates, "id", paging.page())
   items = page.items.map(unit => {
-    wiring = units.load_wiring(edit tx, unit.id, layout)
+    wiring = rebuild.load_wiring(edit tx, unit.id, layout)
     is_in_place = procedure.is_in_place(rework.changes.value, layout, wiring)
     UnitStatus {
       id: unit.id,

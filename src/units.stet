@@ -16,6 +16,7 @@ import ./intent { Plan }
 import ./logs { max_changes }
 import ./marks
 import ./mistakes { Misfit, Mistake }
+import ./rebuild
 import ./refusals
 import ./wiring { Change, Wiring }
 
@@ -92,7 +93,9 @@ pub fn Stored.summary(self) -> Summary {
   }
 }
 
-fn find_stored(edit tx: Tx, id: Int) -> Stored { error.found(tx.find<Stored>(stored_units(), id)) }
+pub fn find_stored(edit tx: Tx, id: Int) -> Stored {
+  error.found(tx.find<Stored>(stored_units(), id))
+}
 
 pub fn find(edit tx: Tx, id: Int) -> Summary { find_stored(edit tx, id).summary() }
 
@@ -115,79 +118,6 @@ fn list_units(_: SignedIn<Identity>, paging: owned.Wanted<100>) -> Page<Summary>
 
 fn show_unit(_: SignedIn<Identity>, edit tx: Tx, id: Int) -> Summary { find(edit tx, id) }
 
-// A unit, as its design and its log describe it.
-pub type Unit {
-  pub readonly id: Int,
-  pub readonly serial: Text,
-  pub readonly move_count: Int,
-  pub readonly design_id: Int,
-  pub readonly design_revision: Int,
-  pub readonly layout: Layout,
-  pub readonly plan: Plan,
-  pub readonly wiring: Wiring,
-}
-
-pub spec fn Unit.is_of(self, design: Design, log: [Change]) -> Bool {
-  @design_id == design.id.value
-    and @design_revision == design.revision
-    and @layout.is_of(design.hardware.value)
-    and @plan.is_of(design.intent.value, @layout)
-    and @wiring.is_of(@layout, log)
-}
-
-pub fn load(edit tx: Tx, id: Int) -> Unit {
-  // It's made from this unit's own design and log.
-  claim if succeeds {
-    result.id == id and any find_stored(_, unit_id) returned stored {
-      any designs.find(_, design_id) returned design {
-        any logs.read(_, log_id) returned log {
-          unit_id == id
-            and log_id == id
-            and design_id == stored.design_id
-            and result.move_count == stored.move_count
-            and result.is_of(design, log)
-        }
-      }
-    }
-  }
-
-  stored = find_stored(edit tx, id)
-  design = designs.find(edit tx, stored.design_id)
-  log = logs.read(edit tx, id)
-  Unit.of(id, stored.serial, stored.move_count, design, log) catch _ {
-    panic("designs and changes are checked before they're saved")
-  }
-}
-
-pub fn Unit.of(id: Int, serial: Str, move_count: Int, design: Design, log: [Change]) -> Unit {
-  claim if succeeds {
-    result.id == id and result.move_count == move_count and result.is_of(design, log)
-  }
-
-  layout = Layout.of(design.hardware.value)
-  plan = Plan.of(design.intent.value, layout)
-  wiring = Wiring.replay(layout, log)
-  Unit {
-    id,
-    serial,
-    move_count,
-    design_id: design.id.value,
-    design_revision: design.revision,
-    layout,
-    plan,
-    wiring,
-  }
-}
-
-// This is for many units of one design, which can share its layout.
-pub fn load_wiring(edit tx: Tx, id: Int, layout: Layout) -> Wiring {
-  Wiring.replay(layout, logs.read(edit tx, id)) catch Misfit(_) {
-    panic("changes are checked before they're saved")
-  }
-}
-
-pub fn Unit.circuit(self) -> Circuit { @wiring.circuit(@layout) }
-
 // ## The log
 
 data Logged is Json { number: Int }
@@ -195,20 +125,23 @@ data Logged is Json { number: Int }
 fn log_change(writer: Writer, edit tx: Tx, id: Int, change: Change) -> Created<Logged> {
   // The change goes at the end of its own unit's log as it was sent, and only if it's possible.
   claim before logs.append(_, _, unit_id, change_count, saved, _) {
-    unit_id == id and saved.size == 1 and saved[0] == change and any load(_, loaded) returned unit {
-      loaded == id
-        and change_count == unit.wiring.change_count
-        and unit.wiring.allows(unit.layout, change)
-    }
+    unit_id == id
+      and saved.size == 1
+      and saved[0] == change
+      and any rebuild.load(_, loaded) returned unit {
+        loaded == id
+          and change_count == unit.wiring.change_count
+          and unit.wiring.allows(unit.layout, change)
+      }
   }
 
   claim before logs.append(_, _, _, _, _, rework_id) { rework_id is none }
   claim if succeeds { logs.append.calls.size == 1 }
 
-  var unit = load(edit tx, id)
+  var unit = rebuild.load(edit tx, id)
   change_count = unit.wiring.change_count
   logs.check_room_for_change(change_count)
-  unit.wiring.apply(unit.layout, change) catch Mistake(mistake) { fail refusals.mistake(mistake) }
+  unit.apply(change) catch Mistake(mistake) { fail refusals.mistake(mistake) }
   logs.append(writer, edit tx, id, change_count, [change], rework_id: none)
   Created(Logged { number: unit.wiring.change_count })
 }
