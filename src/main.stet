@@ -11,6 +11,7 @@ import server/db { Db, Tx }
 import server/http
 import ./access { Identity, Role }
 import ./accounts
+import ./changes
 import ./comparison
 import ./database
 import ./designs
@@ -45,7 +46,7 @@ claim before ready.save_mark(_, _, clearance) inside db.change {
 
 // No other routes add to a log.
 claim never uses access.changes_to_add except [logs.append]
-claim never uses logs.append except [units.log_change, reworks.apply]
+claim never uses logs.append except [changes.log_change, reworks.apply]
 
 // Whatever the route, a unit is only moved once its whole log has been replayed on the new design's
 // hardware, and its mark has been withdrawn, in the same transaction.
@@ -86,6 +87,7 @@ fn add_routes(edit router: http.Router<Identity>, opened: db.Database) {
   router.with(http.Options { cpu: 10s, memory: 512 << 20 }, heavy => {
     designs.add_routes(edit heavy)
     units.add_routes(edit heavy)
+    changes.add_routes(edit heavy)
     moves.add_routes(edit heavy)
     reports.add_routes(edit heavy)
     ready.add_routes(edit heavy)
