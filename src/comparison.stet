@@ -7,8 +7,7 @@ import server/verbs { Verbs }
 import ./access { Identity }
 import ./hardware { Layout }
 import ./meter { Pair, SharedPin }
-import ./rebuild
-import ./units
+import ./rebuild { Unit }
 
 pub fn add_routes(edit router: http.Router<Identity>) {
   router.query("GET /units/:id/differences/:other_id", compare)
@@ -122,12 +121,12 @@ fn unshared_pins(layout: Layout, other: Layout) -> List<Text> {
 // pairs, at the same positions.
 pub data Subject { ids: (Int, Int), versions: (Int, Int) }
 
-fn Subject.of(first: rebuild.Unit, second: rebuild.Unit) -> Subject {
+fn Subject.of(first: Unit, second: Unit) -> Subject {
   Subject { ids: (first.id, second.id), versions: (version(first), version(second)) }
 }
 
 // Neither count ever falls, so a version stands for one log on one design.
-fn version(unit: rebuild.Unit) -> Int { unit.wiring.change_count + unit.move_count }
+fn version(unit: Unit) -> Int { unit.wiring.change_count + unit.move_count }
 
 data Cursor { subject: Subject, last: Pair }
 

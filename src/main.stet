@@ -7,7 +7,7 @@ import settings
 import system
 import tasks
 import server/config
-import server/db { Db, Tx }
+import server/db { Db }
 import server/http
 import ./access { Identity, Role }
 import ./accounts

@@ -9,7 +9,6 @@ import ./rebuild
 import ./reports { Faults }
 import ./reworks { Rework }
 import ./supplies
-import ./units
 import ./views { ShownShort }
 
 pub fn add_routes(edit router: http.Router<Identity>) {

@@ -10,7 +10,7 @@ import ./continuity { Circuit, joined }
 import ./designs { Design }
 import ./hardware { Layout }
 import ./logs
-import ./rebuild
+import ./rebuild { Unit }
 import ./refusals
 import ./supplies
 import ./units { Stored, Summary }
@@ -23,7 +23,7 @@ pub fn add_routes(edit router: http.Router<Identity>) {
 }
 
 // What it takes to save a mark.
-type Clearance { pub readonly unit: rebuild.Unit, circuit: Circuit }
+type Clearance { pub readonly unit: Unit, circuit: Circuit }
   claim @unit.wiring.has_just(@circuit.links)
   claim supplies.are_apart(@circuit.links, @unit.plan.supply_of)
   claim @unit.wiring.change_count < logs.max_changes
@@ -36,7 +36,7 @@ fn mark_ready(writer: Writer, edit tx: Tx, id: Int) -> http.Noted<(), Int> {
   claim save_mark.calls.size + refusals.supplies_connected.calls.size <= 1
   claim before refusals.supplies_connected(layout, short) {
     any rebuild.load returned unit {
-      any rebuild.Unit.circuit returned circuit {
+      any Unit.circuit returned circuit {
         unit.id == id
           and identical(layout, unit.layout)
           and unit.wiring.has_just(circuit.links)
@@ -61,7 +61,7 @@ fn show_marked(_: Writer, edit tx: Tx, id: Int) -> Summary? { units.find(edit tx
 
 data Mark is Row { unit_id: Int, change_count: Int, design_revision: Int, author_id: Int }
 
-spec fn Mark.is_for(self, unit: rebuild.Unit) -> Bool {
+spec fn Mark.is_for(self, unit: Unit) -> Bool {
   @unit_id == unit.id
     and @change_count == unit.wiring.change_count
     and @design_revision == unit.design_revision

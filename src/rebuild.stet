@@ -1,14 +1,14 @@
 // Rebuilding a unit. Its wiring isn't stored. It's worked out from its design and its log, so that
 // it can't disagree with them.
-import server/db
-import ./continuity
-import ./designs
-import ./hardware
-import ./intent
+import server/db { Tx }
+import ./continuity { Circuit }
+import ./designs { Design }
+import ./hardware { Layout }
+import ./intent { Plan }
 import ./logs
-import ./mistakes
+import ./mistakes { Misfit }
 import ./units
-import ./wiring
+import ./wiring { Change, Wiring }
 
 // A unit, as its design and its log describe it.
 pub type Unit {
@@ -17,12 +17,12 @@ pub type Unit {
   pub readonly move_count: Int,
   pub readonly design_id: Int,
   pub readonly design_revision: Int,
-  pub readonly layout: hardware.Layout,
-  pub readonly plan: intent.Plan,
-  pub readonly wiring: wiring.Wiring,
+  pub readonly layout: Layout,
+  pub readonly plan: Plan,
+  pub readonly wiring: Wiring,
 }
 
-pub spec fn Unit.is_of(self, design: designs.Design, log: [wiring.Change]) -> Bool {
+pub spec fn Unit.is_of(self, design: Design, log: [Change]) -> Bool {
   @design_id == design.id.value
     and @design_revision == design.revision
     and @layout.is_of(design.hardware.value)
@@ -30,7 +30,7 @@ pub spec fn Unit.is_of(self, design: designs.Design, log: [wiring.Change]) -> Bo
     and @wiring.is_of(@layout, log)
 }
 
-pub fn load(edit tx: db.Tx, id: Int) -> Unit {
+pub fn load(edit tx: Tx, id: Int) -> Unit {
   // It's made from this unit's own design and log.
   claim if succeeds {
     result.id == id and any units.find_stored(_, unit_id) returned stored {
@@ -54,20 +54,14 @@ pub fn load(edit tx: db.Tx, id: Int) -> Unit {
   }
 }
 
-pub fn Unit.of(
-  id: Int,
-  serial: Str,
-  move_count: Int,
-  design: designs.Design,
-  log: [wiring.Change],
-) -> Unit {
+pub fn Unit.of(id: Int, serial: Str, move_count: Int, design: Design, log: [Change]) -> Unit {
   claim if succeeds {
     result.id == id and result.move_count == move_count and result.is_of(design, log)
   }
 
-  layout = hardware.Layout.of(design.hardware.value)
-  plan = intent.Plan.of(design.intent.value, layout)
-  wiring = wiring.Wiring.replay(layout, log)
+  layout = Layout.of(design.hardware.value)
+  plan = Plan.of(design.intent.value, layout)
+  wiring = Wiring.replay(layout, log)
   Unit {
     id,
     serial,
@@ -80,18 +74,18 @@ pub fn Unit.of(
   }
 }
 
-pub fn Unit.circuit(self) -> continuity.Circuit { @wiring.circuit(@layout) }
+pub fn Unit.circuit(self) -> Circuit { @wiring.circuit(@layout) }
 
 // This changes the unit in memory, and saves nothing.
-pub fn Unit.apply(edit self, change: wiring.Change) {
+pub fn Unit.apply(edit self, change: Change) {
   claim succeeds == (old @wiring).allows(old @layout, change)
 
   @wiring.apply(@layout, change)
 }
 
 // This is for many units of one design, which can share its layout.
-pub fn load_wiring(edit tx: db.Tx, id: Int, layout: hardware.Layout) -> wiring.Wiring {
-  wiring.Wiring.replay(layout, logs.read(edit tx, id)) catch mistakes.Misfit(_) {
+pub fn load_wiring(edit tx: Tx, id: Int, layout: Layout) -> Wiring {
+  Wiring.replay(layout, logs.read(edit tx, id)) catch Misfit(_) {
     panic("changes are checked before they're saved")
   }
 }

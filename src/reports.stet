@@ -11,7 +11,6 @@ import ./intent { Plan }
 import ./mistakes { Mistake }
 import ./rebuild
 import ./refusals
-import ./units
 import ./views { Step }
 
 pub fn add_routes(edit router: http.Router<Identity>) {

@@ -13,9 +13,8 @@ import ./hardware { Name }
 import ./logs
 import ./mistakes { FaultyStep }
 import ./procedure { Outcome, Steps }
-import ./rebuild
+import ./rebuild { Unit }
 import ./refusals
-import ./units
 
 pub fn add_routes(edit router: http.Router<Identity>) {
   router.with(http.Options { max_body: 1 << 20 }, large => {
@@ -78,7 +77,7 @@ pub fn find(edit tx: Tx, id: Int) -> Rework { error.found(tx.find<Rework>(access
 // ## Applying
 
 // Returns what applying this to `unit` would do, or fails with the first reason to refuse it.
-pub fn Rework.try_on(self, unit: rebuild.Unit) -> Outcome {
+pub fn Rework.try_on(self, unit: Unit) -> Outcome {
   claim if succeeds { result.is_of(@changes.value, unit.layout, unit.wiring) }
   claim if succeeds {
     @design_id == unit.design_id and result.wiring.change_count <= logs.max_changes

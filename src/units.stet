@@ -8,15 +8,10 @@ import server/owned
 import server/row_ids { Id, Searchable }
 import server/verbs { Verbs }
 import ./access { Identity, Units, Writer }
-import ./continuity { Circuit }
-import ./designs { Design }
-import ./hardware { Layout, Name }
-import ./intent { Plan }
+import ./designs
+import ./hardware { Name }
 import ./logs { max_changes }
 import ./marks
-import ./rebuild
-import ./refusals
-import ./wiring { Change, Wiring }
 
 pub fn add_routes(edit router: http.Router<Identity>) {
   router.change("POST /units", add_unit)

@@ -1,7 +1,5 @@
 part of ready
 
-import ../rebuild
-
 // ## Why a unit that's shown as ready has no short
 
 // A unit's design and its log, at one time.
@@ -41,7 +39,7 @@ pub proof fn ready_unit_has_no_short(
   stored: Stored,
 ) {
   // The mark was saved as `save_mark` saves it.
-  require rebuild.Unit.of(
+  require Unit.of(
     mark.unit_id, stored.serial, clearance.unit.move_count, then.design, then.log,
   ) returns checked and identical(checked, clearance.unit)
   require mark.is_for(clearance.unit)
@@ -53,9 +51,7 @@ pub proof fn ready_unit_has_no_short(
     stored.marked_revision == mark.design_revision
 
   claim if stored.summary().ready {
-    rebuild.Unit.of(
-      mark.unit_id, stored.serial, stored.move_count, now.design, now.log,
-    ) returns unit
+    Unit.of(mark.unit_id, stored.serial, stored.move_count, now.design, now.log) returns unit
       and unit.wiring.has_just(clearance.circuit.links)
       and has_no_short(now.design, unit.layout, clearance.circuit)
   }
