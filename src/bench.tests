@@ -229,7 +229,7 @@ pub fn Bench.perform(edit self, work: Work) -> Bool {
 
 fn Bench.pull(edit self, at: Int) { @cables.retain(cable => cable.from != at and cable.to != at) }
 
-// Every track, wire and conductor that's in place.
+// Every track, wire and conductor that's present.
 pub fn Bench.metal(self) -> List<Metal> {
   var found = copy @wires
   for track in 0..6 {

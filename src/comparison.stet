@@ -18,10 +18,10 @@ type PageSize = Int where 1 <= it <= 10_000
 data Paging is http.Query { after: Text? = none, limit: PageSize = 1_000 }
 
 // `joined_in` is the serial of the unit on which the meter beeps.
-data Reading { from: Text, to: Text, joined_in: Text }
+data Difference { from: Text, to: Text, joined_in: Text }
 
 data Differences is Json {
-  items: List<Reading>,
+  items: List<Difference>,
   next: Text?,
   pins_only_in_first: List<Text>,
   pins_only_in_second: List<Text>,
@@ -62,7 +62,7 @@ fn compare(
   found = meter.telling_pairs(first_circuit, second_circuit, shared, after, paging.limit + 1)
   items = found.first_items(paging.limit).map(pair => {
     (from, to) = (shared[pair.a].first, shared[pair.b].first)
-    Reading {
+    Difference {
       from: first.layout.pin_names[from],
       to: first.layout.pin_names[to],
       joined_in: if first_circuit.joins(from, to) { first.serial } else { second.serial },

@@ -11,7 +11,7 @@ import ./intent { Plan }
 import ./mistakes { Mistake }
 import ./rebuild
 import ./refusals
-import ./views { Step }
+import ./views { ShownLink }
 
 pub fn add_routes(edit router: http.Router<Identity>) {
   router.query("GET /units/:id/groups", list_groups)
@@ -27,20 +27,23 @@ fn list_groups(_: SignedIn<Identity>, edit tx: Tx, id: Int) -> Groups {
 }
 
 data Probes is http.Query { from: FullName, to: FullName }
-data Reading is Json { joined: Bool, path: List<Step>? }
+data Continuity is Json { joined: Bool, path: List<ShownLink>? }
 
-fn probe(_: SignedIn<Identity>, edit tx: Tx, id: Int, probes: Probes) -> Reading {
+fn probe(_: SignedIn<Identity>, edit tx: Tx, id: Int, probes: Probes) -> Continuity {
   unit = rebuild.load(edit tx, id)
   (from, to) = (unit.layout.pin(probes.from), unit.layout.pin(probes.to)) catch Mistake(mistake) {
     fail refusals.mistake(mistake)
   }
 
   route = unit.circuit().route(from, to)
-  Reading { joined: route is not none, path: route.map(links => views.steps(unit.layout, links)) }
+  Continuity {
+    joined: route is not none,
+    path: route.map(links => views.links(unit.layout, links)),
+  }
 }
 
 // `links` are those that lead from one of these nets to another, or to a pin that's in no net.
-pub data Accidental { nets: List<Text>, pins_in_no_net: List<Text>, links: List<Step> }
+pub data Accidental { nets: List<Text>, pins_in_no_net: List<Text>, links: List<ShownLink> }
 pub data Missing { net: Text, pieces: List<List<Text>> }
 pub data Faults is Json { accidental_joins: List<Accidental>, missing_joins: List<Missing> }
 
@@ -54,7 +57,7 @@ pub fn faults_in(circuit: Circuit, layout: Layout, plan: Plan) -> Faults {
   accidental_joins = faults.accidental_joins(circuit, net_of).map(join => Accidental {
     nets: Set.of(join.pins.filter_map(pin => copy net_of[pin])).keys(),
     pins_in_no_net: views.pins(layout, join.pins.filter(pin => net_of[pin] is none)),
-    links: views.steps(layout, join.links),
+    links: views.links(layout, join.links),
   })
 
   missing_joins = faults.missing_joins(circuit, net_of).map(join => Missing {

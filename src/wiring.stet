@@ -207,7 +207,7 @@ pub spec fn is_left_in(log: [Change], count: Int, piece: Piece) -> Bool {
 }
 
 // Whether `piece` was built in or put in, and hasn't been taken out since.
-pub spec fn is_in_place(layout: Layout, log: [Change], piece: Piece) -> Bool {
+pub spec fn is_present(layout: Layout, log: [Change], piece: Piece) -> Bool {
   (is_built_in(layout, piece) and is_left_in(log, 0, piece)) or any at, change in log {
     change.puts_in(layout, at + 1, piece) and is_left_in(log, at + 1, piece)
   }
@@ -215,7 +215,7 @@ pub spec fn is_in_place(layout: Layout, log: [Change], piece: Piece) -> Bool {
 
 pub spec fn Wiring.is_of(self, layout: Layout, log: [Change]) -> Bool {
   @change_count == log.size
-    and every piece: Piece { @holds(piece) == is_in_place(layout, log, piece) }
+    and every piece: Piece { @holds(piece) == is_present(layout, log, piece) }
 }
 
 // Fails at the first entry that's impossible after those before it.
@@ -232,9 +232,9 @@ pub fn Wiring.replay(layout: Layout, log: [Change]) -> Wiring {
 
     wiring.apply(layout, change) catch Mistake(_) { fail Misfit { number: at + 1 } }
     prove every piece: Piece {
-      is_in_place(layout, log[..at + 1], piece)
+      is_present(layout, log[..at + 1], piece)
         == (change.puts_in(layout, at + 1, piece)
-          or (is_in_place(layout, log[..at], piece) and not change.takes_out(piece)))
+          or (is_present(layout, log[..at], piece) and not change.takes_out(piece)))
     } by {
       last_change_decides(layout, log[..at + 1], piece)
     }
@@ -287,7 +287,7 @@ pub proof fn only_pieces_conduct(wiring: Wiring, link: Link) {
   }
 }
 
-// Whether `links` has everything that's in place, and nothing else.
+// Whether `links` has everything that's present, and nothing else.
 pub spec fn Wiring.has_just(self, links: [Link]) -> Bool {
   every link: Link { links.has(link) == @conducts(link) }
 }
