@@ -24,8 +24,9 @@ pub spec fn is_linked(links: [Link], a: Int, b: Int) -> Bool {
   }
 }
 
-// Whether `pins` lead from `a` to `b`, with a link between each and the next.
-pub spec fn is_path(links: [Link], pins: [Int], a: Int, b: Int) -> Bool {
+// Whether `pins` lead from `a` to `b`, with a link between each and the next. A chain lists the
+// pins along the way, where a path lists the links.
+pub spec fn is_chain(links: [Link], pins: [Int], a: Int, b: Int) -> Bool {
   pins.size > 0
     and pins[0] == a
     and pins[pins.size - 1] == b
@@ -33,7 +34,7 @@ pub spec fn is_path(links: [Link], pins: [Int], a: Int, b: Int) -> Bool {
 }
 
 // Two pins are joined without the last link, or else by way of it. The two lemmas below show that
-// this is so exactly when there's a path between them.
+// this is so exactly when there's a chain between them.
 pub spec fn joined(links: [Link], a: Int, b: Int) -> Bool {
   last = links.last() else return a == b
   rest = links[..links.size - 1]
@@ -42,23 +43,23 @@ pub spec fn joined(links: [Link], a: Int, b: Int) -> Bool {
     or (joined(rest, a, last.to) and joined(rest, last.from, b))
 }
 
-pub proof fn any_path_joins(links: [Link], pins: [Int], a: Int, b: Int) {
-  require is_path(links, pins, a, b)
+pub proof fn any_chain_joins(links: [Link], pins: [Int], a: Int, b: Int) {
+  require is_chain(links, pins, a, b)
   claim joined(links, a, b)
 
   if pins.size > 1 {
     previous = pins[pins.size - 2]
-    any_path_joins(links, pins[..pins.size - 1], a, previous)
+    any_chain_joins(links, pins[..pins.size - 1], a, previous)
     link_joins(links, previous, b)
     joined_is_transitive(links, a, previous, b)
   }
 }
 
-pub proof fn only_a_path_joins(links: [Link], a: Int, b: Int) {
+pub proof fn only_a_chain_joins(links: [Link], a: Int, b: Int) {
   require joined(links, a, b)
-  claim is_path(links, some_path(links, a, b), a, b)
+  claim is_chain(links, some_chain(links, a, b), a, b)
 
-  some_path_is_path(links, a, b)
+  some_chain_is_chain(links, a, b)
 }
 
 // ## Tracing
@@ -206,20 +207,21 @@ pub fn Circuit.groups_among(self, pins: [Size]) -> List<List<Size>> {
 
 // ## Showing a path
 
-// Whether `steps` lead from `a` to `b`, and each is one of `links`, perhaps turned around.
-pub spec fn is_route(links: [Link], steps: [Link], a: Int, b: Int) -> Bool {
-  (every step in steps {
-    links.has(step) or links.has(Link { from: step.to, to: step.from, via: step.via })
+// Whether `path` leads from `a` to `b`, and each of its links is one of `links`, perhaps turned
+// around.
+pub spec fn is_path(links: [Link], path: [Link], a: Int, b: Int) -> Bool {
+  (every link in path {
+    links.has(link) or links.has(Link { from: link.to, to: link.from, via: link.via })
   })
-    and (every i in 1..steps.size { steps[i - 1].to == steps[i].from })
-    and if steps.size == 0 { a == b } else { steps[0].from == a and steps[steps.size - 1].to == b }
+    and (every i in 1..path.size { path[i - 1].to == path[i].from })
+    and if path.size == 0 { a == b } else { path[0].from == a and path[path.size - 1].to == b }
 }
 
-pub proof fn any_route_joins(links: [Link], steps: [Link], a: Int, b: Int) {
-  claim if is_route(links, steps, a, b) { joined(links, a, b) }
+pub proof fn any_path_joins(links: [Link], path: [Link], a: Int, b: Int) {
+  claim if is_path(links, path, a, b) { joined(links, a, b) }
 
-  if is_route(links, steps, a, b) and steps.last() is some(last) {
-    any_route_joins(links, steps[..steps.size - 1], a, last.from)
+  if is_path(links, path, a, b) and path.last() is some(last) {
+    any_path_joins(links, path[..path.size - 1], a, last.from)
     link_joins(links, last.from, b)
     joined_is_transitive(links, a, last.from, b)
   }
@@ -229,24 +231,24 @@ fn Link.turned(self) -> Link { Link { from: @to, to: @from, via: @via } }
 
 // Returns the fewest links that lead from `a` to `b`. The library's search proposes them, and each
 // is checked here.
-pub fn Circuit.route(self, a: Size, b: Size) -> List<Link>? {
+pub fn Circuit.path(self, a: Size, b: Size) -> List<Link>? {
   claim (result is not none) == joined(@links, a, b)
-  claim if result is some(steps) { is_route(@links, steps, a, b) }
+  claim if result is some(path) { is_path(@links, path, a, b) }
 
   if not @joins(a, b) { return none }
-  var steps = List<Link>(), at = a
+  var path = List<Link>(), at = a
   for index in @search(a, b) {
-    invariant is_route(@links, steps, a, at)
+    invariant is_path(@links, path, a, at)
 
-    link = @links[index]
-    step = if link.from == at { link } else { link.turned() }
-    if step.from != at { panic("each link of a path begins where the last one ended") }
-    at = step.to
-    steps.push(step)
+    found = @links[index]
+    link = if found.from == at { found } else { found.turned() }
+    if link.from != at { panic("each link of a path begins where the last one ended") }
+    at = link.to
+    path.push(link)
   }
 
   if at != b { panic("a path ends at its goal") }
-  steps
+  path
 }
 
 fn Circuit.search(self, a: Size, b: Size) -> List<u32> {

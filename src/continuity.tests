@@ -18,17 +18,17 @@ test "each pin is listed once" (ends: List<(SmallPin, SmallPin)>) {
   expect groups.flat_map(group => copy group).sorted() == [0, 1, 2, 3, 4, 5, 6, 7]
 }
 
-test "a route takes the shorter way round, and runs from the first pin to the second" {
+test "a path takes the shorter way round, and runs from the first pin to the second" {
   ring = circuit_of(6, [(0, 1), (1, 2), (2, 3), (4, 3), (0, 4)])
-  expect ring.route(3, 0) is some(steps) and steps.map(step => step.to) == [4, 0]
-  expect ring.route(5, 5) == some([]) and ring.route(0, 5) is none
+  expect ring.path(3, 0) is some(path) and path.map(link => link.to) == [4, 0]
+  expect ring.path(5, 5) == some([]) and ring.path(0, 5) is none
 }
 
-test "a route is found for any two joined pins" (
+test "a path is found for any two joined pins" (
   ends: List<(SmallPin, SmallPin)>,
   a: SmallPin,
   b: SmallPin,
 ) {
   circuit = circuit_of(8, ends.map(((from, to)) => (Int(from), Int(to))))
-  expect (circuit.route(a, b) is not none) == circuit.joins(a, b)
+  expect (circuit.path(a, b) is not none) == circuit.joins(a, b)
 }

@@ -35,11 +35,8 @@ fn probe(_: SignedIn<Identity>, edit tx: Tx, id: Int, probes: Probes) -> Continu
     fail refusals.mistake(mistake)
   }
 
-  route = unit.circuit().route(from, to)
-  Continuity {
-    joined: route is not none,
-    path: route.map(links => views.links(unit.layout, links)),
-  }
+  path = unit.circuit().path(from, to)
+  Continuity { joined: path is not none, path: path.map(links => views.links(unit.layout, links)) }
 }
 
 // `links` are those that lead from one of these nets to another, or to a pin that's in no net.

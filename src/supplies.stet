@@ -1,6 +1,6 @@
 // Whether two different power supplies are connected. `supply_of` has an item for each pin, which
 // names the supply that comes out of it, if any does.
-import ./continuity { Circuit, Link, is_route, joined }
+import ./continuity { Circuit, Link, is_path, joined }
 
 pub spec fn are_apart(links: [Link], supply_of: [Text?]) -> Bool {
   every a, one in supply_of {
@@ -10,14 +10,14 @@ pub spec fn are_apart(links: [Link], supply_of: [Text?]) -> Bool {
   }
 }
 
-// Two supplies, a pin of each, and a route from the one pin to the other.
-pub data Short { supplies: (Text, Text), from: Size, to: Size, route: List<Link> }
+// Two supplies, a pin of each, and a path from the one pin to the other.
+pub data Short { supplies: (Text, Text), from: Size, to: Size, path: List<Link> }
 
 pub spec fn is_short(links: [Link], supply_of: [Text?], short: Short) -> Bool {
   short.supplies.0 != short.supplies.1
     and supply_of.get(short.from) == some(some(short.supplies.0))
     and supply_of.get(short.to) == some(some(short.supplies.1))
-    and is_route(links, short.route, short.from, short.to)
+    and is_path(links, short.path, short.from, short.to)
 }
 
 // If there are several shorts, this returns the one whose second pin comes first in the design.
@@ -41,8 +41,8 @@ pub fn find_short(circuit: Circuit, supply_of: [Text?]) -> Short? {
 
     supply = source else continue
     if latest.get(circuit.labels[to]) is some((from, other)) and other != supply {
-      route = circuit.route(from, to) else panic("pins with one label are joined")
-      return Short { supplies: (other, supply), from, to, route }
+      path = circuit.path(from, to) else panic("pins with one label are joined")
+      return Short { supplies: (other, supply), from, to, path }
     }
 
     latest[circuit.labels[to]] = (to, supply)

@@ -12,5 +12,5 @@ test "a supply may be joined to itself, and to pins that are no supply's" {
 test "any pin of a supply can be shorted, by way of other pins" {
   short = short_with([(2, 3), (3, 1)]) else panic("there's a short")
   expect short.supplies == ("5V", "3V3") and short.from == 1
-  expect short.route.map(step => step.to) == [3, 2]
+  expect short.path.map(link => link.to) == [3, 2]
 }

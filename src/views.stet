@@ -21,5 +21,5 @@ pub fn pins(layout: Layout, numbers: [Size]) -> List<Text> {
 pub data ShownShort is Json { supplies: (Text, Text), path: List<ShownLink> }
 
 pub fn short(layout: Layout, found: Short) -> ShownShort {
-  ShownShort { supplies: found.supplies, path: links(layout, found.route) }
+  ShownShort { supplies: found.supplies, path: links(layout, found.path) }
 }

@@ -2,7 +2,7 @@
 part proofs/wiring
 
 import json { Json }
-import ./continuity { Circuit, Link, is_route, joined, pair_of }
+import ./continuity { Circuit, Link, is_path, joined, pair_of }
 import ./hardware { Cable, FittedCable, FullName, Layout }
 import ./mistakes { Misfit, Mistake }
 
@@ -315,13 +315,13 @@ pub proof fn other_path_outlasts_cut(
   track: Text,
   was: Circuit,
   now: Circuit,
-  steps: [Link],
+  path: [Link],
   a: Int,
   b: Int,
 ) {
   require after.is_after_cut(before, track), before.has_just(was.links), after.has_just(now.links)
-  require is_route(was.links, steps, a, b), every step in steps { step.via != :track(track) }
+  require is_path(was.links, path, a, b), every link in path { link.via != :track(track) }
   claim joined(now.links, a, b)
 
-  continuity.any_route_joins(now.links, steps, a, b)
+  continuity.any_path_joins(now.links, path, a, b)
 }

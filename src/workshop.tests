@@ -355,17 +355,17 @@ fn Workshop.expect_reports(self, which: Which) {
   expect found.json_at("missing_joins") == json.encode(missing_joins(model))
 }
 
-// Expects a shortest path from `from` to `to`, each of whose steps is really there.
-fn expect_path(model: Bench, steps: [Metal], from: Text, to: Text) {
+// Expects a shortest path from `from` to `to`, each of whose links is really there.
+fn expect_path(model: Bench, links: [Metal], from: Text, to: Text) {
   metal = model.metal()
   var at = from
-  for step in steps {
-    expect step.from == at
-    expect metal.has(step) or metal.has(Metal { from: step.to, to: step.from, via: step.via })
-    at = step.to
+  for link in links {
+    expect link.from == at
+    expect metal.has(link) or metal.has(Metal { from: link.to, to: link.from, via: link.via })
+    at = link.to
   }
 
-  expect at == to and model.distances(from).get(to) == steps.size
+  expect at == to and model.distances(from).get(to) == links.size
 }
 
 // Measures from one pin to each of the ten that a design may have.
@@ -444,13 +444,13 @@ fn Workshop.mark(edit self, which: Which) {
   expect reply.status() == if is_shorted(model) { 409 } else { 200 }
   if not is_shorted(model) { return unit.marks.push(Accepted { request, reply }) }
 
-  steps = json.decode<List<Metal>>(reply.json_at("path"))
-  (from, to) = (steps[0].from, steps[steps.size - 1].to)
+  links = json.decode<List<Metal>>(reply.json_at("path"))
+  (from, to) = (links[0].from, links[links.size - 1].to)
   (one, other) = (reply.text_at("supplies.0"), reply.text_at("supplies.1"))
   expect one != other
     and model.design.supply_of(from) == one
     and model.design.supply_of(to) == other
-  expect_path(model, steps, from, to)
+  expect_path(model, links, from, to)
 }
 
 // ## Comparing units

@@ -1,6 +1,6 @@
 part of continuity
 
-// ## Paths
+// ## Chains
 
 proof fn joined_is_reflexive(links: [Link], a: Int) { claim joined(links, a, a) }
 
@@ -31,42 +31,42 @@ proof fn link_joins(links: [Link], a: Int, b: Int) {
   if is_linked(rest, a, b) { link_joins(rest, a, b) }
 }
 
-// A path from `a` to `b`, if they're joined.
-pub spec fn some_path(links: [Link], a: Int, b: Int) -> [Int] {
+// A chain from `a` to `b`, if they're joined.
+pub spec fn some_chain(links: [Link], a: Int, b: Int) -> [Int] {
   last = links.last() else return [a]
   rest = links[..links.size - 1]
-  if joined(rest, a, b) { return some_path(rest, a, b) }
+  if joined(rest, a, b) { return some_chain(rest, a, b) }
   if joined(rest, a, last.from) and joined(rest, last.to, b) {
-    return some_path(rest, a, last.from) + some_path(rest, last.to, b)
+    return some_chain(rest, a, last.from) + some_chain(rest, last.to, b)
   }
 
-  some_path(rest, a, last.to) + some_path(rest, last.from, b)
+  some_chain(rest, a, last.to) + some_chain(rest, last.from, b)
 }
 
-proof fn some_path_is_path(links: [Link], a: Int, b: Int) {
+proof fn some_chain_is_chain(links: [Link], a: Int, b: Int) {
   require joined(links, a, b)
-  claim is_path(links, some_path(links, a, b), a, b)
+  claim is_chain(links, some_chain(links, a, b), a, b)
 
   if links.last() is some(last) {
     rest = links[..links.size - 1]
     if joined(rest, a, b) {
-      some_path_is_path(rest, a, b)
+      some_chain_is_chain(rest, a, b)
     } else {
       is_forward = joined(rest, a, last.from) and joined(rest, last.to, b)
       (near, far) = if is_forward { (last.from, last.to) } else { (last.to, last.from) }
-      some_path_is_path(rest, a, near)
-      some_path_is_path(rest, far, b)
+      some_chain_is_chain(rest, a, near)
+      some_chain_is_chain(rest, far, b)
 
-      // Both halves are still paths with the last link added, and it joins the one to the other.
-      path_outlasts_new_link(links, some_path(rest, a, near), a, near)
-      path_outlasts_new_link(links, some_path(rest, far, b), far, b)
+      // Both halves are still chains with the last link added, and it joins the one to the other.
+      chain_outlasts_new_link(links, some_chain(rest, a, near), a, near)
+      chain_outlasts_new_link(links, some_chain(rest, far, b), far, b)
     }
   }
 }
 
-proof fn path_outlasts_new_link(links: [Link], pins: [Int], a: Int, b: Int) {
-  require links.size > 0, is_path(links[..links.size - 1], pins, a, b)
-  claim is_path(links, pins, a, b)
+proof fn chain_outlasts_new_link(links: [Link], pins: [Int], a: Int, b: Int) {
+  require links.size > 0, is_chain(links[..links.size - 1], pins, a, b)
+  claim is_chain(links, pins, a, b)
 }
 
 // ## Tracing

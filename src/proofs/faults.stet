@@ -15,20 +15,20 @@ proof fn joins_have_stray_links(links: [Link], net_of: [Text?]) {
       }
     }
   } by {
-    continuity.only_a_path_joins(links, a, b)
-    path_has_stray_link(links, net_of, continuity.some_path(links, a, b), a, b)
+    continuity.only_a_chain_joins(links, a, b)
+    chain_has_stray_link(links, net_of, continuity.some_chain(links, a, b), a, b)
   }
 }
 
-proof fn path_has_stray_link(links: [Link], net_of: [Text?], pins: [Int], a: Int, b: Int) {
-  require continuity.is_path(links, pins, a, b), not are_meant_to_join(net_of, a, b)
+proof fn chain_has_stray_link(links: [Link], net_of: [Text?], pins: [Int], a: Int, b: Int) {
+  require continuity.is_chain(links, pins, a, b), not are_meant_to_join(net_of, a, b)
   claim reaches_stray_link(links, net_of, a)
 
   previous = pins[pins.size - 2]
   earlier = pins[..pins.size - 1]
   if are_meant_to_join(net_of, a, previous) {
-    continuity.any_path_joins(links, earlier, a, previous)
+    continuity.any_chain_joins(links, earlier, a, previous)
   } else {
-    path_has_stray_link(links, net_of, earlier, a, previous)
+    chain_has_stray_link(links, net_of, earlier, a, previous)
   }
 }
