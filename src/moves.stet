@@ -14,11 +14,13 @@ import ./units { Summary }
 import ./wiring { Wiring }
 
 pub fn add_routes(edit router: http.Router<Identity>) {
+  // Unlike `change`, this lets `show_moved` choose what a repeat shows.
   router.change_then("PUT /units/:id/design", move_unit, show_moved)
 }
 
 data Destination is Json { design_id: Int }
 
+// The note is empty for the same reason as in `ready.mark_ready`.
 fn move_unit(
   designer: Designer,
   edit tx: Tx,
@@ -29,6 +31,7 @@ fn move_unit(
   claim before save_move(_, _, moved, _) { moved == id }
   claim before ready.withdraw_mark(_, _, unmarked) { unmarked == id }
 
+  // The body is read after this, so that an unknown unit gets 404 even if the body would get 400.
   unit = units.find(edit tx, id)
   design_id = designs.check_id(edit tx, sent.read().design_id)
   if design_id == unit.design_id { return http.Noted { note: (), reply: unit } }
@@ -45,7 +48,7 @@ fn move_unit(
 }
 
 // A repeat gets the first reply, unless that shows a mark, which may have ended since.
-fn show_moved(_: Designer, edit tx: Tx, first: Summary) -> Summary? {
+fn show_moved(_: Designer, edit tx: Tx, first: Summary) -> Summary {
   if first.ready { units.find(edit tx, first.id.value) } else { first }
 }
 

@@ -28,6 +28,8 @@ type Clearance { pub readonly unit: Unit, circuit: Circuit }
   claim supplies.are_apart(@circuit.links, @unit.plan.supply_of)
   claim @unit.wiring.change_count < logs.max_changes
 
+// `change_then` takes only a `Noted`, whose note is for an audit trail that this server doesn't
+// keep. Its `reply` is kept with the request's key, and passed to `show_marked`.
 fn mark_ready(writer: Writer, edit tx: Tx, id: Int) -> http.Noted<(), Int> {
   claim before save_mark(_, _, clearance) { clearance.unit.id == id }
 
@@ -57,7 +59,7 @@ fn mark_ready(writer: Writer, edit tx: Tx, id: Int) -> http.Noted<(), Int> {
   http.Noted { note: (), reply: id }
 }
 
-fn show_marked(_: Writer, edit tx: Tx, id: Int) -> Summary? { units.find(edit tx, id) }
+fn show_marked(_: Writer, edit tx: Tx, id: Int) -> Summary { units.find(edit tx, id) }
 
 data Mark is Row { unit_id: Int, change_count: Int, design_revision: Int, author_id: Int }
 

@@ -25,7 +25,8 @@ pub fn add_routes(edit router: http.Router<Identity>) {
   router.query("GET /reworks/:id", show_rework)
   router.change("POST /units/:id/reworks/:rework_id", apply)
 
-  // A page replays up to 100 logs, which takes nearly the usual 30 s if all are the largest.
+  // A page replays up to 100 logs. If all are the largest, that takes 25 to 95 s, and longest for a
+  // design with thousands of cables. So the usual limit of 30 s is too short.
   router.with(http.Options { time_limit: 2m }, slow => {
     slow.query("GET /reworks/:id/units", list_statuses)
   })

@@ -59,6 +59,9 @@ pub type Summary {
 }
 
 pub Summary is Json
+
+// The library searches a write's reply for ids, so that no repeat shows a row that has been
+// deleted. It can't look in a type with private fields unless this line lets it.
 pub Summary is Searchable
 
 pub fn Stored.summary(self) -> Summary {
