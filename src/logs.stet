@@ -55,7 +55,7 @@ pub fn append(
   changes: [Change],
   rework_id: Int?,
 ) {
-  claim before Tx.insert_all<Changes, sql.Everyone, NewEntry>(_, _, entries, _) {
+  claim before save(_, _, entries) {
     entries.size == changes.size and every at, entry in entries {
       entry.unit_id == unit_id
         and entry.number == change_count + at + 1
@@ -64,9 +64,7 @@ pub fn append(
     }
   }
 
-  claim if succeeds {
-    Tx.insert_all<Changes, sql.Everyone, NewEntry>.calls.size == 1
-  }
+  claim if succeeds { save.calls.size == 1 }
 
   entries = List.filled_by(changes.size, at => NewEntry {
     unit_id,
@@ -76,5 +74,28 @@ pub fn append(
     rework_id,
   })
 
-  _ = tx.insert_all(access.changes_to_add(writer), entries)
+  save(writer, edit tx, entries)
+}
+
+fn save(writer: Writer, edit tx: Tx, entries: [NewEntry]) {
+  claim before Tx.insert<Changes, sql.Everyone, NewEntry>(_, _, sent) {
+    entries.size == 1 and identical(sent, entries[0])
+  }
+
+  claim before Tx.insert_all<Changes, sql.Everyone, NewEntry>(_, _, sent, _) {
+    identical(sent, entries)
+  }
+
+  claim if succeeds {
+    Tx.insert<Changes, sql.Everyone, NewEntry>.calls.size
+        + Tx.insert_all<Changes, sql.Everyone, NewEntry>.calls.size
+      == 1
+  }
+
+  // `insert` goes along with the commit, which saves a round trip on most changes.
+  if entries is [entry] {
+    tx.insert(access.changes_to_add(writer), entry)
+  } else {
+    _ = tx.insert_all(access.changes_to_add(writer), entries)
+  }
 }
